@@ -1,0 +1,28 @@
+// Volumes and dilution factors. Both are exact, so that volumes always add up.
+
+// A volume in nanoliters. People read and write it in microliters.
+pub type Volume = Int where it >= 0
+
+// A sum of volumes, which may be too large for a Volume.
+pub type Total = i128 where it >= 0
+
+// A factor of 10 is one part of sample in ten parts of mixture, and 1 is undiluted.
+pub type Factor = Millionths where it >= 1
+
+pub type Millionths = Decimal(6)
+type Microliters = Decimal(3)
+
+pub fn parse_volume(microliters: Str) -> Volume? {
+  Volume.of((try Microliters.read(microliters)).units)
+}
+
+pub fn parse_factor(text: Str) -> Factor? { Factor.of(try Millionths.read(text)) }
+
+pub fn microliters(volume: Total) -> Text {
+  "{volume / 1000}.{Int(volume % 1000).zero_pad(3)}".without_trailing_zeros()
+}
+
+// Returns how much of a mixture is sample, to the nearest nanoliter. A tie rounds up.
+pub fn sample_in(mixture: Volume, factor: Factor) -> Volume {
+  mixture.mul_div(1_000_000, factor.units, :half_up) else panic("a part fits if the whole does")
+}
