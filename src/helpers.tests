@@ -1,4 +1,5 @@
-import ./layout { Source }
+import ./amounts { Factor, Volume }
+import ./layout { Layout, Recipe, Source, follow_arrows }
 import ./wells { Well, parse_well }
 
 pub fn well(name: Str) -> Well { parse_well(name) else panic("{name} isn't a well") }
@@ -6,4 +7,14 @@ pub fn well(name: Str) -> Well { parse_well(name) else panic("{name} isn't a wel
 // Returns the well with this name, or else a starting solution.
 pub fn source(name: Str) -> Source {
   if parse_well(name) is some(found) { :well(found) } else { :solution(name) }
+}
+
+// Each row has a well, its source, its factor and its final volume.
+pub fn layout_of(rows: [(Str, Str, Factor, Volume)]) -> Layout {
+  var recipes = Map<Well, Recipe>()
+  for (name, from, factor, final_volume) in rows {
+    recipes[well(name)] = Recipe { source: source(from), factor, final_volume }
+  }
+
+  follow_arrows(recipes)
 }
