@@ -1,0 +1,33 @@
+import ./helpers { layout_of }
+
+const roomy = Limits { capacity: 1000, minimum: 1 }
+
+fn steps(plan: Plan) -> List<Text> {
+  plan.transfers.map(step => "{step.from.name()} {step.to.name()} {step.volume}")
+}
+
+test "the diluent goes first, and then the samples, from the start of each series" {
+  layout = layout_of([("A1", "A2", 2, 100), ("A2", "A3", 2, 100), ("A3", "dye", 1, 100)])
+  expect steps(make_plan(layout, roomy, "water"))
+    == ["water A2 75", "water A1 50", "dye A3 175", "A3 A2 75", "A2 A1 50"]
+}
+
+test "a total counts only what's taken from a starting solution" {
+  layout = layout_of([
+    ("A1", "dye", 2, 100),
+    ("A2", "A1", 2, 100),
+    ("B1", "dye", 1, 10),
+    ("B2", "water", 1, 7),
+  ])
+
+  expect make_plan(layout, roomy, "water").totals
+    == Map.of_pairs<Text, Total>([("water", 132), ("dye", 85)])
+}
+
+test "a total may be more than any one volume" {
+  most = Int.max_value()
+  layout = layout_of([("A1", "dye", 1, most), ("A2", "dye", 1, most)])
+  plan = make_plan(layout, Limits { capacity: most, minimum: 1 }, "water")
+  expect plan.totals.get("dye") == i128(most) * 2
+  expect not plan.totals.has("water")
+}
