@@ -1,0 +1,78 @@
+// How much of a starting solution each well ends up with.
+import ./amounts { Volume }
+import ./doses { Dose }
+import ./wells { Well }
+
+const least_digits = 100_000_000_000_000_000
+
+type Digits = Int where least_digits <= it < 10 * least_digits
+
+// A positive number: 18 digits with a point after the first, times ten to the exponent. A float
+// would reach zero partway through a long series, and then pass for a well with no sample.
+pub type Concentration { digits: Digits, exponent: Int }
+
+// A starting solution, or a dilution of one.
+pub data Sample { solution: Text, concentration: Concentration, unit: Text }
+
+pub const undiluted = Concentration { digits: least_digits, exponent: 0 }
+
+// Reads a number such as "100", "0.25" or "2e6".
+pub fn parse_concentration(text: Str) -> Concentration? {
+  lower = text.lower_ascii()
+  (number, power) = lower.cut('e')
+  (whole, rest) = number.cut('.')
+  fraction = rest else ""
+  var digits = try "{whole}{fraction}".parse_digits(10)
+  if not 0 < digits < 10 * least_digits { return none }
+  var exponent = Int(try i32.of(try (power else "0").to_int())) - fraction.size + 17
+  while digits < least_digits {
+    digits *= 10
+    exponent -= 1
+  }
+
+  Concentration { digits, exponent }
+}
+
+fn Concentration.diluted(self, sample: Volume, mixture: Volume) -> Concentration {
+  require 0 < sample <= mixture
+
+  var scaled = i128(@digits) * sample, exponent = @exponent
+  while scaled < i128(least_digits) * mixture {
+    scaled *= 10
+    exponent -= 1
+  }
+
+  Concentration { digits: Digits(scaled / mixture), exponent }
+}
+
+// Writes six significant digits, with an exponent if the number is very large or very small.
+pub fn Concentration.text(self) -> Text {
+  rounded = "{(@digits + 500_000_000_000) / 1_000_000_000_000}"
+  digits = rounded[..6]
+  exponent = @exponent + rounded.size - 6  // Rounding may carry into a seventh digit.
+  text = match exponent {
+    0..=5 => "{digits[..exponent + 1]}.{digits[exponent + 1..]}0"
+    -4..=-1 => "0.{"0".repeat(-exponent - 1)}{digits}"
+    else => "{digits[..1]}.{digits[1..]}e{exponent}"
+  }
+
+  text.without_trailing_zeros()
+}
+
+// Returns what's in each well that has more than diluent. It goes by the volumes that are really
+// transferred, and not by the factors that were asked for.
+pub fn samples_in_wells(measured: [Dose], solutions: Map<Text, Sample>) -> Map<Well, Sample> {
+  var samples = Map<Well, Sample>()
+  for dose in measured {
+    found = match dose.source {
+      :solution(name) => solutions.get(name)
+      :well(source) => samples.get(source)
+    }
+
+    sample = found else continue
+    concentration = sample.concentration.diluted(dose.sample, dose.sample + dose.diluent)
+    samples[dose.well] = Sample { ..sample, concentration }
+  }
+
+  samples
+}

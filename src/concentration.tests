@@ -1,0 +1,59 @@
+import ./helpers
+
+fn number(text: Str) -> Concentration {
+  parse_concentration(text) else panic("{text} isn't a concentration")
+}
+
+test "a concentration is written with six significant digits" {
+  (typed, shown) = each(
+    ("100", "100"),
+    ("0.250", "0.25"),
+    (".5", "0.5"),
+    ("1.2345649", "1.23456"),
+    ("1.234565", "1.23457"),
+    ("9.999995", "10"),
+    ("123450", "123450"),
+    ("999999.5", "1e6"),
+    ("2.5E+10", "2.5e10"),
+    ("0.0001", "0.0001"),
+    ("0.0000999", "9.99e-5"),
+    ("10e-401", "1e-400"),
+  )
+
+  expect number(typed).text() == shown
+}
+
+test "a concentration is a positive number" {
+  expect parse_concentration(each("", ".", "0", "0.0", "-1", "1e", "e1", "1.2.3", "5uM")) is none
+}
+
+test "a long series never reaches zero" {
+  var concentration = number("3")
+  for _ in 0..1535 { concentration = concentration.diluted(10, 100) }
+  expect concentration.text() == "3e-1535"
+}
+
+test "a dilution agrees with floating point" (sample: Volume, diluent: Volume) {
+  mixture = sample.checked_add(diluent) else return
+  if sample == 0 { return }
+  shown = number("7").diluted(sample, mixture).text().to_float() else panic("it's a number")
+  expect (shown / (7.0 * F64(sample) / F64(mixture)) - 1.0).abs() <= 0.000005
+}
+
+fn dose(well: Str, source: Str, sample: Volume, diluent: Volume) -> Dose {
+  Dose { well: helpers.well(well), source: helpers.source(source), sample, diluent }
+}
+
+test "a sample is carried along a series, and a blank stays blank" {
+  dye = Sample { solution: "dye", concentration: number("100"), unit: "uM" }
+  measured = [
+    dose("A1", "dye", 50, 50),
+    dose("A2", "A1", 33, 67),
+    dose("B1", "water", 100, 0),
+    dose("B2", "B1", 50, 50),
+  ]
+
+  samples = samples_in_wells(measured, Map.of([dye], sample => (sample.solution, sample)))
+  expect samples.map((well, sample) => "{well.name()} {sample.concentration.text()} {sample.unit}")
+    == ["A1 50 uM", "A2 16.5 uM"]
+}
