@@ -1,0 +1,58 @@
+// The words that a grid's cells hold.
+import ./amounts { Factor, Volume, parse_factor, parse_volume }
+import ./mistake { Place }
+import ./wells { Direction }
+
+pub const empty_cell = "."
+
+// A cell of a samples grid. An arrow with no factor takes the one that `dilution` sets.
+pub type Entry = solution(name: Text, factor: Factor) | arrow(Direction, factor: Factor?)
+
+// Reads a word such as "dye", "dye/10", ">" or "v2.5".
+pub fn read_entry(word: Str, place: Place) -> Entry {
+  if split_arrow(word) is some((direction, rest)) {
+    return :arrow(direction, if rest.is_empty() { none } else { read_factor(rest, place) })
+  }
+
+  (name, factor) = word.cut('/')
+  :solution(name, if factor is some(text) { read_factor(text, place) } else { 1 })
+}
+
+pub fn read_factor(word: Str, place: Place) -> Factor {
+  parse_factor(word) else fail place.mistake(
+    "'{word}' isn't a dilution factor: expected 1 or more, with at most 6 decimal places"
+  )
+}
+
+pub fn read_volume(word: Str, place: Place) -> Volume {
+  parse_volume(word) else fail place.mistake(
+    "'{word}' isn't a volume: expected a number of microliters, with at most 3 decimal places"
+  )
+}
+
+// Refuses a name that a cell couldn't refer to, or that the plan couldn't print.
+pub fn read_name(word: Str, place: Place) -> Text {
+  if split_arrow(word) is not none or word == empty_cell or word.has('/') {
+    fail place.mistake("'{word}' can't be a name, since it means something else in a grid")
+  }
+
+  if word.char_list().any(char => char.is_unsafe_to_print()) {
+    fail place.mistake("a name can't have a control character")
+  }
+
+  word
+}
+
+// Returns the arrow that a word begins with, and the rest of the word.
+fn split_arrow(word: Str) -> (Direction, Str)? {
+  first = try word.char_list().first()
+  rest = word[first.utf8_size()..]
+  match first {
+    '>' | '→' => (:right, rest)
+    '<' | '←' => (:left, rest)
+    '^' | '↑' => (:up, rest)
+    '↓' => (:down, rest)
+    'v' if rest.is_empty() or rest[0].is_digit() => (:down, rest)  // "virus" is a name.
+    else => none
+  }
+}
