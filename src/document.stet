@@ -1,0 +1,145 @@
+// Reads the text of the maps into settings and grids, which aren't yet checked against each other.
+import unicode
+import ./amounts { Factor, Volume }
+import ./cells { read_factor, read_name, read_volume }
+import ./concentration { Sample, parse_concentration, undiluted }
+import ./doses { Minimum }
+import ./mistake { Place }
+import ./wells { Ordinal, Plate, parse_ordinal, parse_row }
+
+pub data Document {
+  plate: Plate? = none,
+  capacity: Volume? = none,
+  minimum: Minimum? = none,
+  dilution: Factor? = none,
+  diluent: Text? = none,
+  solutions: Map<Text, Sample> = Map(),
+  names: Map<Text, Place> = Map(),  // Where the diluent and each solution were named.
+  grids: List<Grid> = [],
+}
+
+pub type GridKind = samples | volumes
+
+// `place` is the line of column numbers.
+pub data Grid { kind: GridKind, place: Place, columns: List<Ordinal>, rows: List<Row> = [] }
+
+pub data Row { place: Place, label: Ordinal, cells: List<Text> }
+
+table Setting | usage: Str {
+  plate       | "plate ROWSxCOLUMNS"
+  capacity    | "capacity MICROLITERS"
+  minimum     | "minimum MICROLITERS"
+  dilution    | "dilution FACTOR"
+  diluent     | "diluent NAME"
+  solution    | "solution NAME [CONCENTRATION UNIT]"
+}
+
+// What a line is, if it doesn't begin with a keyword.
+type Expecting = nothing | columns(GridKind) | row
+
+// Adds one file's settings and grids.
+pub fn Document.add_file(edit self, file: Str, text: Str) {
+  var expecting = Expecting.nothing
+  for index, line in text.trim_prefix("\u{feff}").lines() {
+    place = Place { file, line: index + 1 }
+    words = words_before_comment(line)
+    first = words.first() else continue
+    if Setting.from_name(first) is some(setting) {
+      @add_setting(setting, words[1..], place)
+      expecting = :nothing
+    } else if GridKind.from_name(first) is some(kind) {
+      if words.size > 1 { fail place.mistake("'{first}' goes on a line of its own") }
+      expecting = :columns(kind)
+    } else {
+      match expecting {
+        :nothing => fail place.mistake("'{first}' isn't a setting, 'samples' or 'volumes'")
+        :columns(kind) => @grids.push(Grid { kind, place, columns: read_columns(words, place) })
+        :row => @grids[@grids.size - 1].add_row(first, words[1..], place)
+      }
+
+      expecting = :row
+    }
+  }
+}
+
+fn words_before_comment(line: Str) -> List<Str> {
+  var words = unicode.split_where(line, char => char.is_space())
+  words.retain(word => not word.is_empty())
+  if words.find_where(word => word.starts_with("#")) is some(comment) { words.truncate(comment) }
+  words
+}
+
+fn Document.add_setting(edit self, setting: Setting, values: [Str], place: Place) {
+  if @is_set(setting) { fail place.mistake("'{setting.name}' is already set") }
+  match (setting, values) {
+    (:plate, [size]) => @plate = parse_plate(size)
+      else fail place.mistake("'{size}' isn't a plate's rows and columns, such as 8x12")
+    (:capacity, [volume]) => @capacity = read_volume(volume, place)
+    (:minimum, [volume]) => @minimum = Minimum.of(read_volume(volume, place))
+      else fail place.mistake("the minimum has to be more than 0")
+    (:dilution, [factor]) => @dilution = read_factor(factor, place)
+    (:diluent, [name]) => @diluent = @add_name(name, place)
+    (:solution, [name]) =>
+      @add_solution(Sample { solution: name, concentration: undiluted, unit: "x" }, place)
+    (:solution, [name, number, unit]) => {
+      concentration = parse_concentration(number)
+        else fail place.mistake("'{number}' isn't a concentration, such as 100, 0.5 or 2e6")
+      @add_solution(Sample { solution: name, concentration, unit }, place)
+    }
+    else => fail place.mistake("expected '{setting.usage}'")
+  }
+}
+
+fn Document.is_set(self, setting: Setting) -> Bool {
+  match setting {
+    :plate => @plate is not none
+    :capacity => @capacity is not none
+    :minimum => @minimum is not none
+    :dilution => @dilution is not none
+    :diluent => @diluent is not none
+    :solution => false  // There may be many.
+  }
+}
+
+fn Document.add_solution(edit self, sample: Sample, place: Place) {
+  name = @add_name(sample.solution, place)
+  @solutions[name] = sample
+}
+
+fn Document.add_name(edit self, word: Str, place: Place) -> Text {
+  name = read_name(word, place)
+  if @names.get(name) is some(earlier) {
+    fail place.mistake("'{name}' was already named at {earlier.text()}")
+  }
+
+  @names[name] = place
+  name
+}
+
+fn parse_plate(size: Str) -> Plate? {
+  (rows, columns) = size.cut('x')
+  Plate { rows: try parse_ordinal(rows), columns: try parse_ordinal(try columns) }
+}
+
+fn read_columns(words: [Str], place: Place) -> List<Ordinal> {
+  words.map(
+    word => parse_ordinal(word) else fail place.mistake(
+      "'{word}' isn't a column number, and a grid begins with a line of those"
+    )
+  )
+}
+
+fn Grid.add_row(edit self, word: Str, cells: [Str], place: Place) {
+  label = parse_row(word)
+    else fail place.mistake("'{word}' isn't a row's letter, a setting, 'samples' or 'volumes'")
+
+  // A gap can't stand for an empty well, since the cells after it would slip into other columns.
+  if cells.size != @columns.size {
+    fail place.mistake(
+      "row {word} has {cells.size.with_noun("cell", "cells")}, and the grid has "
+        + "{@columns.size.with_noun("column", "columns")} (write . for an empty well)"
+    )
+  }
+
+  @rows.push(Row { place, label, cells: cells.map(cell => Text(cell)) })
+}

@@ -1,0 +1,68 @@
+fn read(text: Str) -> Document {
+  var document = Document {}
+  document.add_file("map", text)
+  document
+}
+
+fn mistake_in(text: Str) -> Text {
+  _ = read(text) catch mistake { return mistake.text() }
+  "no mistake"
+}
+
+test "settings are read" {
+  document = read("""
+    plate 8x12
+    capacity 200
+    minimum 0.5
+    dilution 2.5
+    diluent water
+    solution dye 100 µM
+    solution serum
+    """)
+
+  expect document.plate == Plate { rows: 8, columns: 12 }
+  expect document.capacity == 200_000 and document.minimum == 500
+  expect document.dilution == 2.5 and document.diluent == "water"
+  expect document.solutions.map((name, it) => "{name} {it.concentration.text()} {it.unit}")
+    == ["dye 100 µM", "serum 1 x"]
+}
+
+test "a grid is read through comments, blank lines and a word processor's spacing" {
+  [grid] = read("\u{feff}samples # first\r\n\t2\t05\r\n\r\n# aside\r\nC\u{a0}lot#1 . #end").grids
+    else panic("there's one grid")
+  expect grid.kind == :samples and grid.columns == [2, 5]
+  expect grid.rows
+    == [Row { place: Place { file: "map", line: 5 }, label: 3, cells: ["lot#1", "."] }]
+}
+
+test "a mistake in a setting says where it is" {
+  expect mistake_in("\nplates 8x12") == "map:2: 'plates' isn't a setting, 'samples' or 'volumes'"
+  expect mistake_in("plate 96") == "map:1: '96' isn't a plate's rows and columns, such as 8x12"
+  expect mistake_in("capacity 2 mL") == "map:1: expected 'capacity MICROLITERS'"
+  expect mistake_in("minimum 0") == "map:1: the minimum has to be more than 0"
+  expect mistake_in("solution a 5") == "map:1: expected 'solution NAME [CONCENTRATION UNIT]'"
+  expect mistake_in("solution a 0 M") == "map:1: '0' isn't a concentration, such as 100, 0.5 or 2e6"
+  expect mistake_in("diluent a\nsolution a") == "map:2: 'a' was already named at map:1"
+}
+
+test "nothing is set twice" {
+  line = each("plate 1x1", "capacity 1", "minimum 1", "dilution 1", "diluent a")
+  expect mistake_in("{line}\n{line}") == "map:2: '{line.cut(' ').0}' is already set"
+}
+
+test "a mistake in a grid says where it is" {
+  expect mistake_in("samples 1 2") == "map:1: 'samples' goes on a line of its own"
+  expect mistake_in("samples\nA dye")
+    == "map:2: 'A' isn't a column number, and a grid begins with a line of those"
+  expect mistake_in("samples\n1\nvolume")
+    == "map:3: 'volume' isn't a row's letter, a setting, 'samples' or 'volumes'"
+  expect mistake_in("samples\n1 2\nA dye")
+    == "map:3: row A has 1 cell, and the grid has 2 columns (write . for an empty well)"
+  expect mistake_in("samples\n1\nA dye dye")
+    == "map:3: row A has 2 cells, and the grid has 1 column (write . for an empty well)"
+}
+
+test "a setting ends a grid" {
+  expect mistake_in("samples\n1\nminimum 1\nA dye")
+    == "map:4: 'A' isn't a setting, 'samples' or 'volumes'"
+}
