@@ -1,0 +1,65 @@
+const settings = "plate 2x3\ncapacity 200\nminimum 1\ndiluent water\nsolution dye\n"
+
+// Returns each well's recipe, or else the mistake. In `maps`, a semicolon ends a line.
+fn combined(maps: Str, setup: Str = settings) -> Text {
+  var read = Document {}
+  read.add_file("map", maps.replace(";", "\n"))
+  read.add_file("setup", setup)
+  experiment = combine(read) catch error { return error.text() }
+  experiment.layout.recipes
+    .map(((well, recipe)) => {
+      factor = recipe.factor.text().without_trailing_zeros()
+      "{well.name()}={recipe.source.name()}/{factor}:{recipe.final_volume}"
+    })
+    .join(" ")
+}
+
+test "grids are matched by their labels, and not by their shapes" {
+  expect combined("samples; 1 2; A dye >4; B . v5; volumes; 2 1; B 3 .; A 2 1")
+    == "A1=dye/1:1000 A2=A1/4:2000 B2=A2/5:3000"
+}
+
+test "an arrow may come from a well in another grid" {
+  expect combined("samples; 1 2; A <3 .; volumes; 1 2; A 1 2; samples; 2; A dye/2")
+    == "A2=dye/2:2000 A1=A2/3:1000"
+}
+
+test "only an arrow with no factor takes the dilution setting" {
+  expect combined("samples; 1 2 3; A dye > >10; volumes; 1 2 3; A 1 1 1; dilution 3")
+    == "A1=dye/1:1000 A2=A1/3:1000 A3=A2/10:1000"
+}
+
+test "the grids have to agree with each other and with the plate" {
+  expect combined("") == "no well has a sample"
+  expect combined("samples; 1; A dye") == "map:3: A1 has a sample but no volume"
+  expect combined("samples; 1; A dye; volumes; 1 2; A 1 1")
+    == "map:6: A2 has a volume but no sample"
+  expect combined("samples; 1; A dye; samples; 1; A dye") == "map:6: A1 was already given at map:3"
+  expect combined("volumes; 1; A 1; A 2") == "map:4: A1 was already given at map:3"
+  expect combined("samples; 4; A dye") == "map:2: the plate's last column is 3"
+  expect combined("samples; 3; C dye") == "map:3: the plate's last row is B"
+}
+
+test "each well has to lead back to a solution" {
+  (row, message) = each(
+    ("dye Dye .", "A2 has 'Dye', which no 'solution' line names"),
+    ("dye water/2 .", "A2 dilutes 'water', which is the diluent"),
+    ("dye ^2 .", "the arrow in A2 comes from B2, which has no sample"),
+    ("dye v2 .", "the arrow in A2 comes from off the plate"),
+    ("<2 >2 .", "the arrow in A1 is in a circle of arrows, with no solution to start from"),
+    ("dye > .", "the arrow in A2 needs a factor, as in '>2', or a 'dilution' line"),
+  )
+
+  expect combined("samples; 1 2 3; A {row}; volumes; 1 2; A 1 1") == "map:3: {message}"
+}
+
+test "a solution can't be named after a well on the plate" {
+  expect combined("solution b03") == "map:1: 'b03' can't be a name, since it's a well on this plate"
+  expect combined("solution S1; samples; 1; A S1; volumes; 1; A 1") == "A1=S1/1:1000"
+}
+
+test "the instrument's settings have no defaults" {
+  keyword = each("plate", "capacity", "minimum", "diluent")
+  expect combined("", setup: settings.replace(keyword, "#"))
+    .starts_with("a setting is missing: add a line such as '{keyword} ")
+}
