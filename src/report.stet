@@ -1,0 +1,72 @@
+// Writes a plan, or the reason why there's none, for a person to read.
+import unicode
+import ./amounts { Volume, microliters }
+import ./concentration { Sample, samples_in_wells }
+import ./doses { Limits, Refusal }
+import ./overlay { Experiment }
+import ./plan { Plan }
+import ./wells { Well }
+
+pub fn plan_text(plan: Plan, experiment: Experiment) -> Text {
+  [
+    "Transfers\n{transfer_table(plan)}",
+    "Wells\n{well_table(plan, experiment)}",
+    "Starting solutions\n{total_table(plan)}",
+  ].join("\n")
+}
+
+fn transfer_table(plan: Plan) -> Text {
+  var rows: List<List<Text>> = [["step", "from", "to", "uL"]]
+  for index, transfer in plan.transfers {
+    rows.push([
+      "{index + 1}",
+      transfer.from.name(),
+      transfer.to.name(),
+      microliters(transfer.volume),
+    ])
+  }
+
+  unicode.format_table(rows, [:right, :left, :left, :right])
+}
+
+fn well_table(plan: Plan, experiment: Experiment) -> Text {
+  samples = samples_in_wells(plan.doses, experiment.solutions)
+  final_volumes = Map.of(experiment.layout.recipes, ((well, recipe)) => (well, recipe.final_volume))
+  var rows: List<List<Text>> = [["well", "holds", "concentration", "in uL", "out uL", "final uL"]]
+  for dose in plan.doses.sorted_by(dose => dose.well) {
+    var row: List<Text> = [dose.well.name()]
+    if samples.get(dose.well) is some(sample) {
+      row.append([sample.solution, "{sample.concentration.text()} {sample.unit}"])
+    } else {
+      row.append([experiment.diluent, "-"])
+    }
+
+    filled = dose.sample + dose.diluent
+    left = final_volumes.get(dose.well) else panic("each dose comes from a recipe")
+    rows.push(row + [microliters(filled), microliters(filled - left), microliters(left)])
+  }
+
+  unicode.format_table(rows, [:left, :left, :right, :right, :right, :right])
+}
+
+fn total_table(plan: Plan) -> Text {
+  var rows: List<List<Text>> = [["solution", "uL"]]
+  for name, total in plan.totals { rows.push([name, microliters(total)]) }
+  unicode.format_table(rows, [:left, :right])
+}
+
+pub fn refusal_text(refusal: Refusal, experiment: Experiment) -> Text {
+  limits = experiment.limits
+  match refusal {
+    :overflow(well, needed) => "{well.name()} has to be filled to {microliters(needed)} uL, "
+      + "and a well holds {microliters(limits.capacity)} uL"
+    :too_little_sample(dose) => too_little(dose.well, dose.sample, dose.source.name(), limits)
+    :too_little_diluent(dose) => too_little(dose.well, dose.diluent, experiment.diluent, limits)
+  }
+}
+
+fn too_little(well: Well, volume: Volume, source: Str, limits: Limits) -> Text {
+  amount = if volume == 0 { "less than 0.001" } else { microliters(volume) }
+  "{well.name()} needs {amount} uL from {source}, "
+    + "and the smallest transfer is {microliters(limits.minimum)} uL"
+}
