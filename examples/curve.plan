@@ -2,12 +2,12 @@ Transfers
 step  from    to      uL
    1  buffer  A2      75
    2  buffer  A3      50
-   3  buffer  B1      60
-   4  buffer  B2  33.333
-   5  dye     A1     175
-   6  A1      A2      75
-   7  A2      A3      50
-   8  buffer  A4     100
+   3  buffer  A4     100
+   4  buffer  B1      60
+   5  buffer  B2  33.333
+   6  dye     A1     175
+   7  A1      A2      75
+   8  A2      A3      50
    9  serum   B1   6.667
   10  B1      B2  16.667
 

@@ -14,20 +14,21 @@ pub fn make_plan(layout: Layout, limits: Limits, diluent: Str) -> Plan {
   Plan { doses: measured, transfers, totals: solution_totals(transfers) }
 }
 
-// All the diluent goes in first, so that one clean tip can dispense it.
+// All the diluent goes in first, so that one clean tip can dispense it. That includes a blank's,
+// whose sample is the diluent itself.
 fn schedule(measured: [Dose], diluent: Str) -> List<Transfer> {
-  var transfers = List<Transfer>()
+  bottle = Source.solution(diluent)
+  var first = List<Transfer>(), later = List<Transfer>()
   for dose in measured {
     if dose.diluent > 0 {
-      transfers.push(Transfer { from: :solution(diluent), to: dose.well, volume: dose.diluent })
+      first.push(Transfer { from: bottle, to: dose.well, volume: dose.diluent })
     }
+
+    sample = Transfer { from: dose.source, to: dose.well, volume: dose.sample }
+    if dose.source == bottle { first.push(sample) } else { later.push(sample) }
   }
 
-  for dose in measured {
-    transfers.push(Transfer { from: dose.source, to: dose.well, volume: dose.sample })
-  }
-
-  transfers
+  first + later
 }
 
 // Lists the solutions in the order in which they're first used.

@@ -12,6 +12,11 @@ test "the diluent goes first, and then the samples, from the start of each serie
     == ["water A2 75", "water A1 50", "dye A3 175", "A3 A2 75", "A2 A1 50"]
 }
 
+test "a blank is filled before the tip touches a sample" {
+  layout = layout_of([("A1", "dye", 2, 100), ("A2", "water", 1, 100)])
+  expect steps(make_plan(layout, roomy, "water")) == ["water A1 50", "water A2 100", "dye A1 50"]
+}
+
 test "a total counts only what's taken from a starting solution" {
   layout = layout_of([
     ("A1", "dye", 2, 100),
