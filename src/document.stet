@@ -21,9 +21,12 @@ pub data Document {
 pub type GridKind = samples | volumes
 
 // `place` is the line of column numbers.
-pub data Grid { kind: GridKind, place: Place, columns: List<Ordinal>, rows: List<Row> = [] }
+pub data Grid { kind: GridKind, place: Place, columns: List<Span>, rows: List<Row> = [] }
 
-pub data Row { place: Place, label: Ordinal, cells: List<Text> }
+pub data Row { place: Place, label: Span, cells: List<Text> }
+
+// The rows or columns that one label covers, such as "3", "1-12" or "A-H".
+pub data Span { first: Ordinal, last: Ordinal } where first <= last
 
 table Setting | usage: Str {
   plate       | "plate ROWSxCOLUMNS"
@@ -121,17 +124,25 @@ fn parse_plate(size: Str) -> Plate? {
   Plate { rows: try parse_ordinal(rows), columns: try parse_ordinal(try columns) }
 }
 
-fn read_columns(words: [Str], place: Place) -> List<Ordinal> {
+fn parse_span(label: Str, parse_end: fn(Str) -> Ordinal?) -> Span? {
+  (start, end) = label.cut('-')
+  first = try parse_end(start)
+  last = try parse_end(end else start)
+  if first <= last { Span { first, last } } else { none }
+}
+
+fn read_columns(words: [Str], place: Place) -> List<Span> {
   words.map(
-    word => parse_ordinal(word) else fail place.mistake(
-      "'{word}' isn't a column number, and a grid begins with a line of those"
+    word => parse_span(word, parse_ordinal) else fail place.mistake(
+      "'{word}' isn't a column such as 3 or 1-12, and a grid begins with a line of those"
     )
   )
 }
 
 fn Grid.add_row(edit self, word: Str, cells: [Str], place: Place) {
-  label = parse_row(word)
-    else fail place.mistake("'{word}' isn't a row's letter, a setting, 'samples' or 'volumes'")
+  label = parse_span(word, parse_row) else fail place.mistake(
+    "'{word}' isn't a row such as C or A-H, a setting, 'samples' or 'volumes'"
+  )
 
   // A gap can't stand for an empty well, since the cells after it would slip into other columns.
   if cells.size != @columns.size {

@@ -4,6 +4,8 @@ fn read(text: Str) -> Document {
   document
 }
 
+fn span(first: Ordinal, last: Ordinal) -> Span { Span { first, last } }
+
 fn mistake_in(text: Str) -> Text {
   _ = read(text) catch mistake { return mistake.text() }
   "no mistake"
@@ -30,9 +32,9 @@ test "settings are read" {
 test "a grid is read through comments, blank lines and a word processor's spacing" {
   [grid] = read("\u{feff}samples # first\r\n\t2\t05\r\n\r\n# aside\r\nC\u{a0}lot#1 . #end").grids
     else panic("there's one grid")
-  expect grid.kind == :samples and grid.columns == [2, 5]
+  expect grid.kind == :samples and grid.columns == [span(2, 2), span(5, 5)]
   expect grid.rows
-    == [Row { place: Place { file: "map", line: 5 }, label: 3, cells: ["lot#1", "."] }]
+    == [Row { place: Place { file: "map", line: 5 }, label: span(3, 3), cells: ["lot#1", "."] }]
 }
 
 test "a mistake in a setting says where it is" {
@@ -53,13 +55,19 @@ test "nothing is set twice" {
 test "a mistake in a grid says where it is" {
   expect mistake_in("samples 1 2") == "map:1: 'samples' goes on a line of its own"
   expect mistake_in("samples\nA dye")
-    == "map:2: 'A' isn't a column number, and a grid begins with a line of those"
+    == "map:2: 'A' isn't a column such as 3 or 1-12, and a grid begins with a line of those"
   expect mistake_in("samples\n1\nvolume")
-    == "map:3: 'volume' isn't a row's letter, a setting, 'samples' or 'volumes'"
+    == "map:3: 'volume' isn't a row such as C or A-H, a setting, 'samples' or 'volumes'"
   expect mistake_in("samples\n1 2\nA dye")
     == "map:3: row A has 1 cell, and the grid has 2 columns (write . for an empty well)"
   expect mistake_in("samples\n1\nA dye dye")
     == "map:3: row A has 2 cells, and the grid has 1 column (write . for an empty well)"
+}
+
+test "a range has two ends, in order" {
+  columns = each("2-1", "1-", "-1", "1-2-3", "0-1")
+  expect mistake_in("samples\n{columns}").starts_with("map:2: '{columns}' isn't a column")
+  expect mistake_in("samples\n1\nB-A dye").starts_with("map:3: 'B-A' isn't a row")
 }
 
 test "a setting ends a grid" {

@@ -2,7 +2,7 @@
 import ./amounts { Factor }
 import ./cells { empty_cell, read_entry, read_volume }
 import ./concentration { Sample }
-import ./document { Document, Grid, GridKind }
+import ./document { Document, Grid, GridKind, Span }
 import ./doses { Limits }
 import ./layout { Layout, Recipe, Source, follow_arrows }
 import ./mistake { Mistake, Place }
@@ -65,12 +65,7 @@ fn merge_grids(grids: [Grid], kind: GridKind, plate: Plate) -> Map<Well, Cell> {
     for row in grid.rows {
       for at, word in row.cells {
         if word == empty_cell { continue }
-        well = Well { row: row.label, column: grid.columns[at] }
-        if merged.get(well) is some(earlier) {
-          fail row.place.mistake("{well.name()} was already given at {earlier.place.text()}")
-        }
-
-        merged[well] = Cell { word, place: row.place }
+        add_block(edit merged, row.label, grid.columns[at], Cell { word, place: row.place })
       }
     }
   }
@@ -78,12 +73,26 @@ fn merge_grids(grids: [Grid], kind: GridKind, plate: Plate) -> Map<Well, Cell> {
   merged
 }
 
+// Copies a cell to each well that its labels cover.
+fn add_block(edit merged: Map<Well, Cell>, rows: Span, columns: Span, cell: Cell) {
+  for row in rows.first..=rows.last {
+    for column in columns.first..=columns.last {
+      well = Well { row, column }
+      if merged.get(well) is some(earlier) {
+        fail cell.place.mistake("{well.name()} was already given at {earlier.place.text()}")
+      }
+
+      merged[well] = cell
+    }
+  }
+}
+
 fn check_on_plate(grid: Grid, plate: Plate) {
-  if grid.columns.any(column => column > plate.columns) {
+  if grid.columns.any(column => column.last > plate.columns) {
     fail grid.place.mistake("the plate's last column is {plate.columns}")
   }
 
-  if grid.rows.first_where(row => row.label > plate.rows) is some(row) {
+  if grid.rows.first_where(row => row.label.last > plate.rows) is some(row) {
     fail row.place.mistake("the plate's last row is {row_name(plate.rows)}")
   }
 }

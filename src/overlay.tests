@@ -29,6 +29,19 @@ test "only an arrow with no factor takes the dilution setting" {
     == "A1=dye/1:1000 A2=A1/3:1000 A3=A2/10:1000"
 }
 
+test "a range stands for each of its rows or columns" {
+  expect combined("samples; 1 2-3; A-B dye >2; volumes; 1-3; A 1; B 2")
+    == combined("samples; 1 2 3; A dye >2 >2; B dye >2 >2; volumes; 1 2 3; A 1 1 1; B 2 2 2")
+  expect combined("samples; 2-3; A-B dye; volumes; 2-3; A-B 1")
+    == "A2=dye/1:1000 A3=dye/1:1000 B2=dye/1:1000 B3=dye/1:1000"
+}
+
+test "a range can't overlap another, or run off the plate" {
+  expect combined("volumes; 1-2 2-3; A 1 1") == "map:3: A2 was already given at map:3"
+  expect combined("volumes; 1-999999999999; A 1") == "map:2: the plate's last column is 3"
+  expect combined("volumes; 1; A-C 1") == "map:3: the plate's last row is B"
+}
+
 test "the grids have to agree with each other and with the plate" {
   expect combined("") == "no well has a sample"
   expect combined("samples; 1; A dye") == "map:3: A1 has a sample but no volume"
