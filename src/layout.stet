@@ -6,8 +6,20 @@ pub type Source = solution(Text) | well(Well)
 
 pub data Recipe { source: Source, factor: Factor, final_volume: Volume }
 
-// Each well appears once, and after the well that it's diluted from.
 pub type Layout { pub readonly recipes: List<(Well, Recipe)> }
+  claim is_in_order(@recipes)
+
+// Each well appears once, and after the well that it's diluted from.
+pub spec fn is_in_order(recipes: [(Well, Recipe)]) -> Bool {
+  every at, (well, recipe) in recipes {
+    not lists(recipes[..at], well)
+      and if recipe.source is :well(source) { lists(recipes[..at], source) }
+  }
+}
+
+pub spec fn lists(recipes: [(Well, Recipe)], well: Well) -> Bool {
+  any entry in recipes { entry.0 == well }
+}
 
 pub type ArrowError = from_empty_well(well: Well, source: Well) | circular(well: Well)
 
@@ -20,9 +32,33 @@ pub fn Source.name(self) -> Text {
 
 // Puts the wells in reading order, except that a well's source is moved ahead of it.
 pub fn follow_arrows(recipes: Map<Well, Recipe>) -> Layout {
+  // No well is lost, added or changed.
+  claim if succeeds {
+    every well, _ in recipes { lists(result.recipes, well) }
+  }
+
+  claim if succeeds {
+    every (well, recipe) in result.recipes { recipes.get(well) == recipe }
+  }
+
   var ordered = List<(Well, Recipe)>(), placed = Set<Well>()
-  for start in recipes.keys().sorted() {
-    for _, well in reverse unplaced_chain(recipes, placed, start) {
+  starts = recipes.keys().sorted()
+  for done, start in starts {
+    invariant is_in_order(ordered)
+    invariant every well: Well { placed.has(well) == lists(ordered, well) }
+    invariant every (well, recipe) in ordered { recipes.get(well) == recipe }
+    invariant every well in starts[..done] { placed.has(well) }
+
+    chain = unplaced_chain(recipes, placed, start)
+    spec before = placed
+    for at, well in reverse chain {
+      invariant is_in_order(ordered)
+      invariant every other: Well { placed.has(other) == lists(ordered, other) }
+      invariant every (other, recipe) in ordered { recipes.get(other) == recipe }
+      invariant every other: Well {
+        placed.has(other) == (before.has(other) or chain[at..].has(other))
+      }
+
       ordered.push((well, recipes.get(well) else panic("a chain has only wells with recipes")))
       placed.add(well)
     }
@@ -34,8 +70,29 @@ pub fn follow_arrows(recipes: Map<Well, Recipe>) -> Layout {
 // Returns `start`, its source, that well's source and so on, as far as a starting solution or a
 // well that's already placed.
 fn unplaced_chain(recipes: Map<Well, Recipe>, placed: Set<Well>, start: Well) -> List<Well> {
+  claim if succeeds { placed.has(start) or result.has(start) }
+  claim if succeeds {
+    every at, well in result { not placed.has(well) and not result[at + 1..].has(well) }
+  }
+
+  claim if succeeds {
+    every at, well in result {
+      if recipes.get(well) is some(recipe) and recipe.source is :well(source) {
+        if at + 1 < result.size { source == result[at + 1] } else { placed.has(source) }
+      }
+    }
+  }
+
   var chain = List<Well>(), seen = Set<Well>(), well = start
   while not placed.has(well) {
+    invariant if chain.is_empty() { well == start } else { chain[0] == start }
+    invariant every other: Well { seen.has(other) == chain.has(other) }
+    invariant every at, other in chain { not placed.has(other) and not chain[at + 1..].has(other) }
+    invariant every at, other in chain {
+      recipes.get(other) is some(recipe)
+        and recipe.source == :well(if at + 1 < chain.size { chain[at + 1] } else { well })
+    }
+
     if not seen.add(well) { fail ArrowError.circular(well) }
     chain.push(well)
     recipe = recipes.get(well) else panic("a chain has only wells with recipes")
