@@ -22,7 +22,15 @@ pub fn microliters(volume: Total) -> Text {
   "{volume / 1000}.{Int(volume % 1000).zero_pad(3)}".without_trailing_zeros()
 }
 
-// Returns how much of a mixture is sample, to the nearest nanoliter. A tie rounds up.
+// Whether `sample` is the mixture divided by the factor, to the nearest nanoliter. A tie rounds up.
+pub spec fn is_nearest(sample: Int, mixture: Int, factor: Factor) -> Bool {
+  -factor.units < 2 * (sample * factor.units - mixture * 1_000_000) <= factor.units
+}
+
+// Returns how much of a mixture is sample.
 pub fn sample_in(mixture: Volume, factor: Factor) -> Volume {
+  claim is_nearest(result, mixture, factor)
+  claim result <= mixture and if factor == 1 { result == mixture }
+
   mixture.mul_div(1_000_000, factor.units, :half_up) else panic("a part fits if the whole does")
 }

@@ -1,6 +1,6 @@
 // Works backward from the final volumes to what has to go into each well.
-import ./amounts { Total, Volume, sample_in }
-import ./layout { Layout, Recipe, Source }
+import ./amounts { Total, Volume, is_nearest, sample_in }
+import ./layout { Layout, Recipe, Source, is_in_order }
 import ./wells { Well }
 
 // What a well can hold, and the smallest transfer that the instrument can make.
@@ -16,12 +16,50 @@ pub type Refusal =
   | too_little_sample(Dose)
   | too_little_diluent(Dose)
 
+pub spec fn drawn_from(doses: [Dose], well: Well) -> Int {
+  doses.sum(dose => if dose.source == :well(well) { dose.sample } else { 0 })
+}
+
+// Whether a dose makes its recipe within the limits, if `drawn` is later taken from the well.
+pub spec fn makes(dose: Dose, well: Well, recipe: Recipe, drawn: Int, limits: Limits) -> Bool {
+  mixture = dose.sample + dose.diluent
+  dose.well == well
+    and dose.source == recipe.source
+    and mixture - drawn == recipe.final_volume
+    and is_nearest(dose.sample, mixture, recipe.factor)
+    and mixture <= limits.capacity
+    and dose.sample >= limits.minimum
+    and if recipe.factor == 1 { dose.diluent == 0 } else { dose.diluent >= limits.minimum }
+}
+
+pub spec fn makes_all(doses: [Dose], recipes: [(Well, Recipe)], limits: Limits) -> Bool {
+  doses.size == recipes.size and every at, (well, recipe) in recipes {
+    makes(doses[at], well, recipe, drawn_from(doses[at + 1..], well), limits)
+  }
+}
+
 // Returns a dose for each well, in the layout's order.
 pub fn measure(layout: Layout, limits: Limits) -> List<Dose> {
+  claim if succeeds { makes_all(result, layout.recipes, limits) }
+
+  // It only refuses a layout that no doses could make.
+  claim if fails {
+    every other: List<Dose> { not makes_all(other, layout.recipes, limits) }
+  }
+
   var doses = List<Dose>(), drawn = Map<Well, Total>()
 
   // A well comes after its source, so in reverse all that's drawn from it is known by its turn.
-  for _, (well, recipe) in reverse layout.recipes {
+  for at, (well, recipe) in reverse layout.recipes {
+    invariant makes_all(doses.reversed(), layout.recipes[at..], limits)
+    invariant every other: Well {
+      (drawn.get(other) else 0) == drawn_from(doses.reversed(), other)
+    }
+
+    invariant every other: List<Dose> {
+      if makes_all(other, layout.recipes, limits) { other[at..] == doses.reversed() }
+    }
+
     needed = recipe.final_volume + (drawn.get(well) else 0)
     dose = measure_well(well, recipe, needed, limits)
     if recipe.source is :well(source) { drawn.get_or_insert(source, 0) += dose.sample }
@@ -33,6 +71,12 @@ pub fn measure(layout: Layout, limits: Limits) -> List<Dose> {
 
 // Splits the volume that a well needs, before anything is drawn from it, into sample and diluent.
 fn measure_well(well: Well, recipe: Recipe, needed: Total, limits: Limits) -> Dose {
+  spec drawn = needed - recipe.final_volume
+  claim if succeeds { makes(result, well, recipe, drawn, limits) }
+  claim every other: Dose {
+    if makes(other, well, recipe, drawn, limits) { succeeds and result == other }
+  }
+
   if needed > limits.capacity { fail Refusal.overflow(well, needed) }
   mixture = Volume(needed)
   sample = sample_in(mixture, recipe.factor)
