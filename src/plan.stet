@@ -1,22 +1,94 @@
 // The ordered transfers that fill a plate, and what they take from each starting solution.
 import ./amounts { Total, Volume }
-import ./doses { Dose, Limits, measure }
-import ./layout { Layout, Source }
+import ./doses { Dose, Limits, drawn_from, makes_all, measure }
+import ./layout { Layout, Source, is_in_order, lists }
 import ./wells { Well }
 
 pub data Transfer { from: Source, to: Well, volume: Volume }
 
 pub data Plan { doses: List<Dose>, transfers: List<Transfer>, totals: Map<Text, Total> }
 
+spec fn incoming(transfers: [Transfer], well: Well) -> Int {
+  transfers.sum(transfer => if transfer.to == well { transfer.volume } else { 0 })
+}
+
+spec fn outgoing(transfers: [Transfer], source: Source) -> Int {
+  transfers.sum(transfer => if transfer.from == source { transfer.volume } else { 0 })
+}
+
+// What a well holds after these transfers.
+spec fn level(transfers: [Transfer], well: Well) -> Int {
+  incoming(transfers, well) - outgoing(transfers, :well(well))
+}
+
+spec fn dosed(measured: [Dose], well: Well) -> Int {
+  measured.sum(dose => if dose.well == well { dose.sample + dose.diluent } else { 0 })
+}
+
 pub fn make_plan(layout: Layout, limits: Limits, diluent: Str) -> Plan {
+  // Each well ends with exactly its final volume.
+  claim if succeeds {
+    every (well, recipe) in layout.recipes { level(result.transfers, well) == recipe.final_volume }
+  }
+
+  // No transfer is below the minimum.
+  claim if succeeds {
+    every transfer in result.transfers { transfer.volume >= limits.minimum }
+  }
+
+  // Each total is what the transfers take from that solution.
+  claim if succeeds {
+    every name: Text {
+      (result.totals.get(name) else 0) == outgoing(result.transfers, :solution(name))
+    }
+  }
+
+  // It only refuses a layout that no doses could make.
+  claim if fails {
+    every other: List<Dose> { not makes_all(other, layout.recipes, limits) }
+  }
+
   measured = measure(layout, limits)
   transfers = schedule(measured, diluent)
+  prove every at, (well, recipe) in layout.recipes {
+    level(transfers, well) == recipe.final_volume
+  } by {
+    each_well_is_dosed_once(measured, at)
+  }
+
   Plan { doses: measured, transfers, totals: solution_totals(transfers) }
+}
+
+// No well has two doses, or is drawn from before its dose.
+spec fn is_sequenced(measured: [Dose]) -> Bool {
+  every i in 0..measured.size {
+    every j in 0..measured.size {
+      (i == j or measured[i].well != measured[j].well)
+        and (i < j or measured[j].source != :well(measured[i].well))
+    }
+  }
+}
+
+proof fn each_well_is_dosed_once(measured: [Dose], at: Int) {
+  require is_sequenced(measured), 0 <= at < measured.size
+
+  spec dose = measured[at]
+  claim dosed(measured, dose.well) == dose.sample + dose.diluent
+  claim drawn_from(measured, dose.well) == drawn_from(measured[at + 1..], dose.well)
 }
 
 // All the diluent goes in first, so that one clean tip can dispense it. That includes a blank's,
 // whose sample is the diluent itself.
 fn schedule(measured: [Dose], diluent: Str) -> List<Transfer> {
+  claim every well: Well { incoming(result, well) == dosed(measured, well) }
+  claim every well: Well { outgoing(result, :well(well)) == drawn_from(measured, well) }
+  claim every transfer in result {
+    any dose in measured {
+      transfer.to == dose.well
+        and (transfer.volume == dose.sample or transfer.volume == dose.diluent > 0)
+    }
+  }
+
   bottle = Source.solution(diluent)
   var first = List<Transfer>(), later = List<Transfer>()
   for dose in measured {
@@ -33,6 +105,10 @@ fn schedule(measured: [Dose], diluent: Str) -> List<Transfer> {
 
 // Lists the solutions in the order in which they're first used.
 fn solution_totals(transfers: [Transfer]) -> Map<Text, Total> {
+  claim every name: Text {
+    (result.get(name) else 0) == outgoing(transfers, :solution(name))
+  }
+
   var totals = Map<Text, Total>()
   for transfer in transfers {
     if transfer.from is :solution(name) { totals.get_or_insert(name, 0) += transfer.volume }
