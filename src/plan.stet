@@ -1,7 +1,7 @@
 // The ordered transfers that fill a plate, and what they take from each starting solution.
 import ./amounts { Total, Volume }
 import ./doses { Dose, Limits, drawn_from, makes_all, measure }
-import ./layout { Layout, Source, is_in_order, lists }
+import ./layout { Layout, Recipe, Source, is_in_order, lists }
 import ./wells { Well }
 
 pub data Transfer { from: Source, to: Well, volume: Volume }
@@ -21,6 +21,12 @@ spec fn level(transfers: [Transfer], well: Well) -> Int {
   incoming(transfers, well) - outgoing(transfers, :well(well))
 }
 
+spec fn fills_before_drawing(transfers: [Transfer]) -> Bool {
+  every step, draw in transfers {
+    every fill in transfers[step..] { draw.from != :well(fill.to) }
+  }
+}
+
 spec fn dosed(measured: [Dose], well: Well) -> Int {
   measured.sum(dose => if dose.well == well { dose.sample + dose.diluent } else { 0 })
 }
@@ -29,6 +35,18 @@ pub fn make_plan(layout: Layout, limits: Limits, diluent: Str) -> Plan {
   // Each well ends with exactly its final volume.
   claim if succeeds {
     every (well, recipe) in layout.recipes { level(result.transfers, well) == recipe.final_volume }
+  }
+
+  // Nothing goes into a well once it has been drawn from.
+  claim if succeeds { fills_before_drawing(result.transfers) }
+
+  // At no step does any well, on the map or not, overflow or give more than it holds.
+  claim if succeeds {
+    every well: Well {
+      every step in 0..=result.transfers.size {
+        0 <= level(result.transfers[..step], well) <= limits.capacity
+      }
+    }
   }
 
   // No transfer is below the minimum.
@@ -56,6 +74,18 @@ pub fn make_plan(layout: Layout, limits: Limits, diluent: Str) -> Plan {
     each_well_is_dosed_once(measured, at)
   }
 
+  prove every well: Well {
+    level(transfers, well) >= 0 and incoming(transfers, well) <= limits.capacity
+  } by {
+    totals_fit(measured, layout.recipes, limits, well)
+  }
+
+  prove every well: Well {
+    every step in 0..=transfers.size { 0 <= level(transfers[..step], well) <= limits.capacity }
+  } by {
+    level_stays_in_range(transfers, well, step)
+  }
+
   Plan { doses: measured, transfers, totals: solution_totals(transfers) }
 }
 
@@ -77,9 +107,29 @@ proof fn each_well_is_dosed_once(measured: [Dose], at: Int) {
   claim drawn_from(measured, dose.well) == drawn_from(measured[at + 1..], dose.well)
 }
 
+proof fn totals_fit(measured: [Dose], recipes: [(Well, Recipe)], limits: Limits, well: Well) {
+  require is_in_order(recipes), makes_all(measured, recipes, limits)
+  claim drawn_from(measured, well) <= dosed(measured, well) <= limits.capacity
+
+  if recipes.find_where(entry => entry.0 == well) is some(at) {
+    each_well_is_dosed_once(measured, at)
+  }
+}
+
+// A well only rises and then only falls, so its level stays between nothing and all that it's
+// given.
+proof fn level_stays_in_range(transfers: [Transfer], well: Well, step: Int) {
+  require fills_before_drawing(transfers), level(transfers, well) >= 0, 0 <= step <= transfers.size
+  claim 0 <= level(transfers[..step], well) <= incoming(transfers, well)
+
+  prove outgoing(transfers[..step], :well(well)) == 0 or incoming(transfers[step..], well) == 0
+}
+
 // All the diluent goes in first, so that one clean tip can dispense it. That includes a blank's,
 // whose sample is the diluent itself.
 fn schedule(measured: [Dose], diluent: Str) -> List<Transfer> {
+  proved require is_sequenced(measured)
+  claim fills_before_drawing(result)
   claim every well: Well { incoming(result, well) == dosed(measured, well) }
   claim every well: Well { outgoing(result, :well(well)) == drawn_from(measured, well) }
   claim every transfer in result {
@@ -91,7 +141,17 @@ fn schedule(measured: [Dose], diluent: Str) -> List<Transfer> {
 
   bottle = Source.solution(diluent)
   var first = List<Transfer>(), later = List<Transfer>()
-  for dose in measured {
+  for at, dose in measured {
+    invariant every well: Well {
+      incoming(first, well) + incoming(later, well) == dosed(measured[..at], well)
+    }
+
+    invariant every well: Well {
+      outgoing(later, :well(well)) == drawn_from(measured[..at], well)
+    }
+
+    invariant every transfer in first { transfer.from == bottle }
+
     if dose.diluent > 0 {
       first.push(Transfer { from: bottle, to: dose.well, volume: dose.diluent })
     }
