@@ -1,5 +1,5 @@
 // The ordered transfers that fill a plate, and what they take from each starting solution.
-import ./amounts { Total, Volume }
+import ./amounts { Total, Volume, is_nearest }
 import ./doses { Dose, Limits, drawn_from, makes_all, measure }
 import ./layout { Layout, Recipe, Source, is_in_order, lists }
 import ./wells { Well }
@@ -16,6 +16,14 @@ spec fn outgoing(transfers: [Transfer], source: Source) -> Int {
   transfers.sum(transfer => if transfer.from == source { transfer.volume } else { 0 })
 }
 
+spec fn moved(transfers: [Transfer], from: Source, to: Well) -> Int {
+  transfers.sum(transfer => if transfer.from == from and transfer.to == to {
+    transfer.volume
+  } else {
+    0
+  })
+}
+
 // What a well holds after these transfers.
 spec fn level(transfers: [Transfer], well: Well) -> Int {
   incoming(transfers, well) - outgoing(transfers, :well(well))
@@ -25,6 +33,23 @@ spec fn fills_before_drawing(transfers: [Transfer]) -> Bool {
   every step, draw in transfers {
     every fill in transfers[step..] { draw.from != :well(fill.to) }
   }
+}
+
+spec fn is_diluted(transfers: [Transfer], well: Well, recipe: Recipe, diluent: Str) -> Bool {
+  mixture = incoming(transfers, well)
+  sample = moved(transfers, recipe.source, well)
+  if recipe.source == :solution(diluent) { return sample == mixture }
+  is_nearest(sample, mixture, recipe.factor)
+    and sample + moved(transfers, :solution(diluent), well) == mixture
+}
+
+spec fn dosed_from(measured: [Dose], source: Source, well: Well, bottle: Source) -> Int {
+  measured.sum(dose => if dose.well == well { part_from(dose, source, bottle) } else { 0 })
+}
+
+spec fn part_from(dose: Dose, source: Source, bottle: Source) -> Int {
+  (if source == dose.source { dose.sample } else { 0 })
+    + (if source == bottle { dose.diluent } else { 0 })
 }
 
 spec fn dosed(measured: [Dose], well: Well) -> Int {
@@ -47,6 +72,11 @@ pub fn make_plan(layout: Layout, limits: Limits, diluent: Str) -> Plan {
         0 <= level(result.transfers[..step], well) <= limits.capacity
       }
     }
+  }
+
+  // Each well gets the share of its source that its factor asks for, and the rest is diluent.
+  claim if succeeds {
+    every (well, recipe) in layout.recipes { is_diluted(result.transfers, well, recipe, diluent) }
   }
 
   // No transfer is below the minimum.
@@ -86,6 +116,14 @@ pub fn make_plan(layout: Layout, limits: Limits, diluent: Str) -> Plan {
     level_stays_in_range(transfers, well, step)
   }
 
+  prove every at, (well, recipe) in layout.recipes {
+    is_diluted(transfers, well, recipe, diluent)
+  } by {
+    each_well_is_dosed_once(measured, at)
+    only_one_dose_counts(measured, at, recipe.source, :solution(diluent))
+    only_one_dose_counts(measured, at, :solution(diluent), :solution(diluent))
+  }
+
   Plan { doses: measured, transfers, totals: solution_totals(transfers) }
 }
 
@@ -105,6 +143,12 @@ proof fn each_well_is_dosed_once(measured: [Dose], at: Int) {
   spec dose = measured[at]
   claim dosed(measured, dose.well) == dose.sample + dose.diluent
   claim drawn_from(measured, dose.well) == drawn_from(measured[at + 1..], dose.well)
+}
+
+proof fn only_one_dose_counts(measured: [Dose], at: Int, source: Source, bottle: Source) {
+  require is_sequenced(measured), 0 <= at < measured.size
+  claim dosed_from(measured, source, measured[at].well, bottle)
+    == part_from(measured[at], source, bottle)
 }
 
 proof fn totals_fit(measured: [Dose], recipes: [(Well, Recipe)], limits: Limits, well: Well) {
@@ -130,6 +174,12 @@ proof fn level_stays_in_range(transfers: [Transfer], well: Well, step: Int) {
 fn schedule(measured: [Dose], diluent: Str) -> List<Transfer> {
   proved require is_sequenced(measured)
   claim fills_before_drawing(result)
+  claim every source: Source {
+    every well: Well {
+      moved(result, source, well) == dosed_from(measured, source, well, :solution(diluent))
+    }
+  }
+
   claim every well: Well { incoming(result, well) == dosed(measured, well) }
   claim every well: Well { outgoing(result, :well(well)) == drawn_from(measured, well) }
   claim every transfer in result {
@@ -148,6 +198,13 @@ fn schedule(measured: [Dose], diluent: Str) -> List<Transfer> {
 
     invariant every well: Well {
       outgoing(later, :well(well)) == drawn_from(measured[..at], well)
+    }
+
+    invariant every source: Source {
+      every well: Well {
+        moved(first, source, well) + moved(later, source, well)
+          == dosed_from(measured[..at], source, well, bottle)
+      }
     }
 
     invariant every transfer in first { transfer.from == bottle }
