@@ -40,6 +40,9 @@ fn report_error(exit_code: u8, message: Str) -> u8 {
 }
 
 fn main() -> u8 {
+  // Nothing that could be run on an instrument is printed unless the whole plan was accepted.
+  claim before io.with_stdout(_) { make_plan returned _ }
+
   options = cli.read<Options>("platemap") catch e { return cli.report(e) }
   experiment = read_experiment(options.files) catch e {
     return match e {
