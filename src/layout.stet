@@ -45,7 +45,6 @@ pub fn follow_arrows(recipes: Map<Well, Recipe>) -> Layout {
   starts = recipes.keys().sorted()
   for done, start in starts {
     invariant is_in_order(ordered)
-    invariant every well: Well { placed.has(well) == lists(ordered, well) }
     invariant every (well, recipe) in ordered { recipes.get(well) == recipe }
     invariant every well in starts[..done] { placed.has(well) }
 
@@ -54,7 +53,6 @@ pub fn follow_arrows(recipes: Map<Well, Recipe>) -> Layout {
     for at, well in reverse chain {
       invariant is_in_order(ordered)
       invariant every other: Well { placed.has(other) == lists(ordered, other) }
-      invariant every (other, recipe) in ordered { recipes.get(other) == recipe }
       invariant every other: Well {
         placed.has(other) == (before.has(other) or chain[at..].has(other))
       }

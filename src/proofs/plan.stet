@@ -55,5 +55,6 @@ proof fn level_stays_in_range(transfers: [Transfer], well: Well, step: Int) {
   require fills_before_drawing(transfers), level(transfers, well) >= 0, 0 <= step <= transfers.size
   claim 0 <= level(transfers[..step], well) <= incoming(transfers, well)
 
+  // At each step, either nothing has been drawn yet or nothing more will go in.
   prove outgoing(transfers[..step], :well(well)) == 0 or incoming(transfers[step..], well) == 0
 }
