@@ -20,3 +20,19 @@ SPEC.md is a short brief. These are the choices that the owner is most likely to
    I'm told is the one that the transfers make.
 6. The total of each starting solution is exactly what the transfers take from it.
 7. A plan that works is never refused, and one that's refused gives me no transfers to run.
+
+## Other rules that a user would notice
+- All the diluent is dispensed first. Samples follow in reading order, except that a well's source
+  is moved ahead of it. Totals are listed in the order of first use.
+- A well may be filled exactly to its capacity, and a transfer may be exactly the minimum.
+- The minimum applies to diluent too, even if its volume would round to nothing.
+- A well is filled once. It's never refilled between draws to avoid an overflow.
+- A final volume may be 0 if the well feeds another. If it feeds none, it's below the minimum.
+- A factor is 1 or more, with up to six decimal places. The diluent can't be given one above 1.
+- Concentrations are shown to six significant digits, in their solution's unit.
+- A name is one word. It can't be `.`, contain `/` or a control character, begin with an arrow
+  (`v` counts if it's alone or before a digit), or be the name of a well on the plate in either case.
+- A grid ends at the next setting, the next grid or the end of its file.
+- Maps in which no well has a sample are a mistake.
+- Only one mistake or refusal is reported in a run. A refusal names the last well, in the order of
+  filling, that can't be made, since the earlier wells' volumes depend on it.
