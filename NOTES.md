@@ -10,6 +10,8 @@ SPEC.md is a short brief. These are the choices that the owner is most likely to
 - **May a well hold two samples?** I assumed not. A well has one source, topped up with the plate's
   one diluent, and two grids that describe the same well are a mistake.
 - **Should the totals include dead volume?** They don't. They're exactly what the transfers take.
+- **Is there a largest plate?** None was given, so only memory limits it, at about 1 KB for each
+  well in use. A range has to fit the plate, but one that covers billions of wells exhausts memory.
 
 ## Rules that must always hold
 1. Every well ends with exactly the volume that I asked for: what goes in, less what comes out.
