@@ -97,13 +97,60 @@ fn needs(cells: Map<Int, Cell>, at: Int) -> (Int, Int) {
   (total, (20 * total + tenths(cell)) / (2 * tenths(cell)))
 }
 
-fn is_possible(cells: Map<Int, Cell>, instrument: Instrument) -> Bool {
-  cells.all((at, cell) => {
+fn source_name(cell: Cell, at: Int) -> Text {
+  match cell.content {
+    :dye => "dye"
+    :blank => "water"
+    else => well_name(at + cell.content.offset)
+  }
+}
+
+// Returns the well, after all the wells that lead to it.
+fn series_to(cells: Map<Int, Cell>, at: Int) -> List<Int> {
+  offset = cells[at].content.offset
+  if offset == 0 { [at] } else { series_to(cells, at + offset) + [at] }
+}
+
+fn fill_order(cells: Map<Int, Cell>) -> List<Int> {
+  Set.of(cells.keys().sorted().flat_map(at => series_to(cells, at))).keys()
+}
+
+// Returns each transfer's source, well and volume, in order.
+fn expected_transfers(cells: Map<Int, Cell>) -> List<(Text, Text, Int)> {
+  var transfers = List<(Text, Text, Int)>()
+  for at in fill_order(cells) {
     (total, sample) = needs(cells, at)
-    total <= instrument.capacity
-      and sample >= instrument.minimum
-      and (tenths(cell) == 10 or total - sample >= instrument.minimum)
-  })
+    if total > sample { transfers.push(("water", well_name(at), total - sample)) }
+    transfers.push((source_name(cells[at], at), well_name(at), sample))
+  }
+
+  transfers.sorted_by(((from, _, _)) => from != "water")
+}
+
+fn microliters(volume: Int) -> Text { "{F64(volume) / 1000.0}" }
+
+// Returns the reason why a well can't be made, if there is one.
+fn problem(cells: Map<Int, Cell>, at: Int, instrument: Instrument) -> Text? {
+  (total, sample) = needs(cells, at)
+  if total > instrument.capacity {
+    return "has to be filled to {microliters(total)} uL, "
+      + "and a well holds {microliters(instrument.capacity)} uL"
+  }
+
+  var parts: List<(Text, Int)> = [(source_name(cells[at], at), sample)]
+  if tenths(cells[at]) > 10 { parts.push(("water", total - sample)) }
+  (from, volume) = try parts.first_where(((_, size)) => size < instrument.minimum)
+  "needs {if volume == 0 { "less than 0.001" } else { microliters(volume) }} uL from {from}, "
+    + "and the smallest transfer is {microliters(instrument.minimum)} uL"
+}
+
+fn expected_refusal(cells: Map<Int, Cell>, instrument: Instrument) -> Text? {
+  for at in fill_order(cells).reversed() {
+    reason = problem(cells, at, instrument) else continue
+    return "platemap: refused: {well_name(at)} {reason}\n"
+  }
+
+  none
 }
 
 // Returns the words of each row of a printed table, without its two lines of headings.
@@ -148,30 +195,21 @@ fn carry_out(output: Str, instrument: Instrument) -> Map<Text, Vessel> {
 
 fn check_plan(output: Str, cells: Map<Int, Cell>, instrument: Instrument) {
   vessels = carry_out(output, instrument)
-  transfers = table_rows(output, 0)
+  transfers = table_rows(output, 0).map(row => (row[1], row[2], nanoliters(row[3])))
+  expect transfers == expected_transfers(cells)
+
   wells = table_rows(output, 1)
   expect vessels.size == cells.size + 2 and wells.size == cells.size
   for index, at in cells.keys().sorted() {
     cell = cells.get(at) else panic("it's a key")
     vessel = vessels.get(well_name(at)) else panic("{well_name(at)} was never filled")
     expect vessel.received - vessel.given == cell.amount.nanoliters
-
-    source: Text = match cell.content {
-      :dye => "dye"
-      :blank => "water"
-      else => well_name(at + cell.content.offset)
-    }
-
-    expect transfers.any(row => {
-      row[1] == source and row[2] == well_name(at) and nanoliters(row[3]) == needs(cells, at).1
-    })
-
     check_well_row(wells[index], well_name(at), vessel)
   }
 
-  used = ["water", "dye"].map(name => (Text(name), vessels.get(name)?.given else 0))
+  used = Set.of(transfers.map(((from, _, _)) => from)).filter(from => from is "water" | "dye")
   expect table_rows(output, 2).map(row => (row[0], nanoliters(row[1])))
-    == used.filter(((_, total)) => total > 0)
+    == used.map(name => (name, vessels[name].given))
 }
 
 fn check_well_row(row: [Text], name: Str, vessel: Vessel) {
@@ -195,11 +233,11 @@ test "a printed plan makes the plate, and only an impossible one is refused" (
   cells = draw_map(start, first, more)
   scenarios.run(main.main, autostart: false, () => {
     ran = run_command("", input: typed(cells, instrument))
-    if is_possible(cells, instrument) {
+    if expected_refusal(cells, instrument) is some(reason) {
+      expect ran == CommandResult { exit_code: 1, stderr: reason }
+    } else {
       expect ran == CommandResult { stdout: ran.stdout }
       check_plan(ran.stdout, cells, instrument)
-    } else {
-      expect ran == CommandResult { exit_code: 1, stderr: ran.stderr }
     }
   })
 }
