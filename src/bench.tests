@@ -1,8 +1,8 @@
 // Types random maps, runs the command, and carries out what it printed on a simulated plate. The
 // model here is written from the spec, and calls nothing of the program's but main.
-import server/scenarios { CommandResult, run_command }
+import server/scenarios { CommandResult, run_command, write_file }
 import ./main
-import ./random_maps { Cell, Choice, Drawing, Instrument, Setup, Spot, Stock, draw }
+import ./random_maps { Block, Drawing, Instrument, Setup, Spot, Stock, draw }
 
 // Returns a well's factor, in tenths.
 fn tenths(map: Drawing, spot: Spot) -> Int {
@@ -160,7 +160,11 @@ fn check_well_row(row: [Text], name: Str, vessel: Vessel) {
 
 // Runs the command on a map, and checks its plan or its refusal.
 fn check_command(map: Drawing) {
-  ran = run_command("", input: map.typed())
+  files = map.typed()
+  write_file("one", files[0])
+  write_file("two", files[1])
+  ran = run_command("one two")
+  expect run_command("", input: files[1] + files[0]) == ran
   if expected_refusal(map) is some(reason) {
     expect ran == CommandResult { exit_code: 1, stderr: reason }
   } else {
@@ -182,8 +186,8 @@ fn made_easier(map: Drawing) -> Drawing {
 
 test "a printed plan makes the plate, and only an impossible one is refused" (
   setup: Setup,
-  first: (Choice, Cell),
-  more: List<(Choice, Cell)>,
+  first: Block,
+  more: List<Block>,
 ) with scenarios {
   map = draw(setup, first, more)
   scenarios.run(main.main, autostart: false, () => {

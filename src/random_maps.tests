@@ -53,14 +53,35 @@ pub table Amount | word: Str | nanoliters: Int {
 
 pub type Content = stock(Stock) | arrow(Arrow) | drawn_arrow(Arrow)
 
-pub data Cell { content: Content, dilution: Dilution?, amount: Amount }
+// There are two grids of each kind, and two files.
+pub type OneOfTwo = u8 where it < 2
 
-// `dilution` is for the arrows that have no factor.
-pub data Setup { area: Area, instrument: Instrument, dilution: Dilution }
+pub data Cell {
+  content: Content,
+  dilution: Dilution?,
+  amount: Amount,
+  sample_grid: OneOfTwo,
+  volume_grid: OneOfTwo,
+}
+
+// How a grid is typed. If it's backward, its last row and its last column come first.
+pub data Style { file: OneOfTwo, has_ranges: Bool, is_backward: Bool }
+
+pub data Setup {
+  area: Area,
+  instrument: Instrument,
+  dilution: Dilution,  // This is for the arrows that have no factor.
+  grid_styles: [Style; 4],
+  settings_files: [OneOfTwo; 3],
+}
 
 pub data Drawing { setup: Setup, cells: Map<Spot, Cell> }
 
+// A rectangle of equal cells. `choice` picks one of the places where it fits.
+pub data Block { cell: Cell, choice: Choice, extra_rows: Extra, extra_columns: Extra }
+
 pub type Choice = u8 where it < height * width
+pub type Extra = u8 where it < 3
 
 fn spots() -> List<Spot> {
   List.filled_by(height * width, at => (at / width, at % width))
@@ -74,21 +95,41 @@ pub fn Cell.source(self, spot: Spot) -> Spot? {
   }
 }
 
-// Adds each cell to one of the wells where it makes sense. The first one starts a series.
-pub fn draw(setup: Setup, first: (Choice, Cell), more: [(Choice, Cell)]) -> Drawing {
+// Adds each block where it makes sense. The first one starts a series.
+pub fn draw(setup: Setup, first: Block, more: [Block]) -> Drawing {
   var drawing = Drawing { setup, cells: Map() }
-  drawing.add(first.0, Cell { ..first.1, content: :stock(:dye) })
-  for (choice, cell) in more { drawing.add(choice, cell) }
+  drawing.add(Block { ..first, cell: Cell { ..first.cell, content: :stock(:dye) } })
+  for block in more { drawing.add(block) }
   drawing
 }
 
-fn Drawing.add(edit self, choice: Choice, cell: Cell) {
-  free = spots().filter(spot => @fits(cell, spot))
-  if free.size > 0 { @cells[free[Int(choice) % free.size]] = cell }
+// A block that fits nowhere is tried as a single cell.
+fn Drawing.add(edit self, block: Block) {
+  for tried in [block, Block { ..block, extra_rows: 0, extra_columns: 0 }] {
+    corners = spots().filter(corner => @fits(tried.cell, tried.spots_from(corner)))
+    if corners.is_empty() { continue }
+    for spot in tried.spots_from(corners[Int(tried.choice) % corners.size]) {
+      @cells[spot] = tried.cell
+    }
+
+    return
+  }
 }
 
-fn Drawing.fits(self, cell: Cell, spot: Spot) -> Bool {
-  not @cells.has(spot) and if cell.source(spot) is some(source) { @cells.has(source) } else { true }
+fn Block.spots_from(self, corner: Spot) -> List<Spot> {
+  var covered = List<Spot>()
+  for row in 0..=Int(@extra_rows) {
+    for column in 0..=Int(@extra_columns) { covered.push((corner.0 + row, corner.1 + column)) }
+  }
+
+  covered
+}
+
+fn Drawing.fits(self, cell: Cell, covered: [Spot]) -> Bool {
+  covered.all(spot => spot.0 < height and spot.1 < width and not @cells.has(spot))
+    and covered
+      .filter_map(spot => cell.source(spot))
+      .all(from => @cells.has(from) or covered.has(from))
 }
 
 fn Drawing.row_name(self, row: Int) -> Text { @setup.area.rows.words().list()[row] }
@@ -107,18 +148,62 @@ fn Cell.sample_word(self) -> Text {
   }
 }
 
-fn Drawing.grid(self, word: fn(Cell) -> Text) -> Text {
-  var text = List.filled_by(width, column => @column_name(column)).join(" ")
-  for spot in spots() {
-    if spot.1 == 0 { text.add("\n{@row_name(spot.0)}") }
-    text.add(if @cells.get(spot) is some(cell) { " {word(cell)}" } else { " ." })
+// Returns the first and the last of the rows or columns that each label covers.
+fn Style.labels(self, count: Int, words: fn(Int) -> List<Text>) -> List<(Int, Int)> {
+  var labels = List<(Int, Int)>()
+  for at in 0..count {
+    if @has_ranges and at > 0 and words(at) == words(at - 1) {
+      labels[labels.size - 1].1 = at
+    } else {
+      labels.push((at, at))
+    }
+  }
+
+  if @is_backward { labels.reversed() } else { labels }
+}
+
+fn label(first: Str, last: Str) -> Text {
+  if first == last { first } else { "{first}-{last}" }
+}
+
+fn Drawing.grid(self, style: Style, word: fn(Cell) -> Text) -> Text {
+  words = Map.of(spots(), spot => (spot, @cells.get(spot).map(cell => word(cell)) else "."))
+  rows = style.labels(height, row => List.filled_by(width, column => words[(row, column)]))
+  columns = style.labels(width, column => List.filled_by(height, row => words[(row, column)]))
+  var text = columns.map(((a, b)) => label(@column_name(a), @column_name(b))).join(" ")
+  for (first, last) in rows {
+    text.add("\n{label(@row_name(first), @row_name(last))}")
+    for (column, _) in columns { text.add(" {words[(first, column)]}") }
   }
 
   text
 }
 
-pub fn Drawing.typed(self) -> Text {
-  "plate {@setup.area.plate}\n{@setup.instrument.settings}\ndilution {@setup.dilution.word}\n"
-    + Stock.all.map(stock => "{stock.setting}\n").join("")
-    + "samples\n{@grid(cell => cell.sample_word())}\nvolumes\n{@grid(cell => cell.amount.word)}\n"
+// Returns the text of the two files.
+pub fn Drawing.typed(self) -> List<Text> {
+  var files: List<Text> = ["", ""]
+  for at, style in @setup.grid_styles {
+    (kind, grid) = if at < 2 {
+      (
+        "samples",
+        @grid(style, cell => if cell.sample_grid == at { cell.sample_word() } else { "." }),
+      )
+    } else {
+      (
+        "volumes",
+        @grid(style, cell => if cell.volume_grid == at - 2 { cell.amount.word } else { "." }),
+      )
+    }
+
+    files[style.file].add("{kind}\n{grid}\n")
+  }
+
+  settings = [
+    "plate {@setup.area.plate}\n{@setup.instrument.settings}",
+    "dilution {@setup.dilution.word}",
+    Stock.all.map(stock => stock.setting).join("\n"),
+  ]
+
+  for at, file in @setup.settings_files { files[file].add("{settings[at]}\n") }
+  files
 }
