@@ -43,7 +43,8 @@ type Expecting = nothing | columns(GridKind) | row
 // Adds one file's settings and grids.
 pub fn Document.add_file(edit self, file: Str, text: Str) {
   var expecting = Expecting.nothing
-  for index, line in text.trim_prefix("\u{feff}").lines() {
+  content = text.trim_prefix("\u{feff}").replace("\r\n", "\n")
+  for index, line in unicode.split_where(content, char => ends_line(char)) {
     place = Place { file, line: index + 1 }
     words = words_before_comment(line)
     first = words.first() else continue
@@ -63,6 +64,11 @@ pub fn Document.add_file(edit self, file: Str, text: Str) {
       expecting = :row
     }
   }
+}
+
+// A comment runs to the end of its line, so a line ending that's missed here would hide wells.
+fn ends_line(char: Char) -> Bool {
+  char is '\n' | '\r' | '\u{b}' | '\u{85}' | '\u{2028}' | '\u{2029}'
 }
 
 fn words_before_comment(line: Str) -> List<Str> {

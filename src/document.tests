@@ -37,6 +37,13 @@ test "a grid is read through comments, blank lines and a word processor's spacin
     == [Row { place: Place { file: "map", line: 5 }, label: span(3, 3), cells: ["lot#1", "."] }]
 }
 
+test "a comment doesn't hide the lines after it, however they end" {
+  ending = each("\r", "\r\n", "\u{b}", "\u{85}", "\u{2028}", "\u{2029}")
+  text = "# row C\nsamples\n1\nC dye\n"
+  expect read(text).grids.size == 1
+  expect read(text.replace("\n", ending)).grids == read(text).grids
+}
+
 test "a mistake in a setting says where it is" {
   expect mistake_in("\nplates 8x12") == "map:2: 'plates' isn't a setting, 'samples' or 'volumes'"
   expect mistake_in("plate 96") == "map:1: '96' isn't a plate's rows and columns, such as 8x12"
