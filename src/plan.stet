@@ -37,6 +37,14 @@ spec fn fills_before_drawing(transfers: [Transfer]) -> Bool {
   }
 }
 
+spec fn has_diluent_first(transfers: [Transfer], diluent: Str) -> Bool {
+  every step, transfer in transfers {
+    if transfer.from == :solution(diluent) {
+      every earlier in transfers[..step] { earlier.from == :solution(diluent) }
+    }
+  }
+}
+
 // A blank's sample is the diluent itself, so that's all it gets.
 spec fn is_diluted(transfers: [Transfer], well: Well, recipe: Recipe, diluent: Str) -> Bool {
   mixture = incoming(transfers, well)
@@ -68,6 +76,20 @@ pub fn make_plan(layout: Layout, limits: Limits, diluent: Str) -> Plan {
   claim if succeeds {
     every (well, recipe) in layout.recipes { is_diluted(result.transfers, well, recipe, diluent) }
   }
+
+  // Nothing goes into a well that isn't on the map, or comes from anywhere but that well's source
+  // and the diluent.
+  claim if succeeds {
+    every transfer in result.transfers {
+      any (well, recipe) in layout.recipes {
+        transfer.to == well
+          and (transfer.from == recipe.source or transfer.from == :solution(diluent))
+      }
+    }
+  }
+
+  // All the diluent is dispensed before any sample.
+  claim if succeeds { has_diluent_first(result.transfers, diluent) }
 
   // No transfer is below the minimum.
   claim if succeeds {
@@ -122,6 +144,7 @@ pub fn make_plan(layout: Layout, limits: Limits, diluent: Str) -> Plan {
 fn schedule(measured: [Dose], diluent: Str) -> List<Transfer> {
   proved require is_sequenced(measured)
   claim fills_before_drawing(result)
+  claim has_diluent_first(result, diluent)
   claim every source: Source {
     every well: Well {
       moved(result, source, well) == dosed_from(measured, source, well, :solution(diluent))
@@ -131,10 +154,7 @@ fn schedule(measured: [Dose], diluent: Str) -> List<Transfer> {
   claim every well: Well { incoming(result, well) == dosed(measured, well) }
   claim every well: Well { outgoing(result, :well(well)) == drawn_from(measured, well) }
   claim every transfer in result {
-    any dose in measured {
-      transfer.to == dose.well
-        and (transfer.volume == dose.sample or transfer.volume == dose.diluent > 0)
-    }
+    any dose in measured { is_part_of(transfer, dose, :solution(diluent)) }
   }
 
   bottle = Source.solution(diluent)
@@ -156,6 +176,7 @@ fn schedule(measured: [Dose], diluent: Str) -> List<Transfer> {
     }
 
     invariant every transfer in first { transfer.from == bottle }
+    invariant every transfer in later { transfer.from != bottle }
 
     if dose.diluent > 0 {
       first.push(Transfer { from: bottle, to: dose.well, volume: dose.diluent })

@@ -11,6 +11,13 @@ spec fn part_from(dose: Dose, source: Source, bottle: Source) -> Int {
     + (if source == bottle { dose.diluent } else { 0 })
 }
 
+// Whether a transfer is a dose's sample or its diluent.
+spec fn is_part_of(transfer: Transfer, dose: Dose, bottle: Source) -> Bool {
+  is_sample = transfer.from == dose.source and transfer.volume == dose.sample
+  is_diluent = transfer.from == bottle and transfer.volume == dose.diluent > 0
+  transfer.to == dose.well and (is_sample or is_diluent)
+}
+
 // All that the doses put into a well.
 spec fn dosed(measured: [Dose], well: Well) -> Int {
   measured.sum(dose => if dose.well == well { dose.sample + dose.diluent } else { 0 })
