@@ -10,11 +10,11 @@ pub data Transfer { from: Source, to: Well, volume: Volume }
 
 pub data Plan { doses: List<Dose>, transfers: List<Transfer>, totals: Map<Text, Total> }
 
-spec fn incoming(transfers: [Transfer], well: Well) -> Int {
+pub spec fn incoming(transfers: [Transfer], well: Well) -> Int {
   transfers.sum(transfer => if transfer.to == well { transfer.volume } else { 0 })
 }
 
-spec fn outgoing(transfers: [Transfer], source: Source) -> Int {
+pub spec fn outgoing(transfers: [Transfer], source: Source) -> Int {
   transfers.sum(transfer => if transfer.from == source { transfer.volume } else { 0 })
 }
 

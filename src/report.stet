@@ -2,6 +2,7 @@
 import unicode
 import ./amounts { Volume, microliters }
 import ./concentration { Sample, samples_in_wells }
+import ./contents { Flow, flows_in_wells }
 import ./doses { Limits, Refusal }
 import ./overlay { Experiment }
 import ./plan { Plan }
@@ -31,19 +32,18 @@ fn transfer_table(plan: Plan) -> Text {
 
 fn well_table(plan: Plan, experiment: Experiment) -> Text {
   samples = samples_in_wells(plan.doses, experiment.solutions)
-  final_volumes = Map.of(experiment.layout.recipes, ((well, recipe)) => (well, recipe.final_volume))
+  flows = flows_in_wells(plan.transfers)
   var rows: List<List<Text>> = [["well", "holds", "concentration", "in uL", "out uL", "final uL"]]
-  for dose in plan.doses.sorted_by(dose => dose.well) {
-    var row: List<Text> = [dose.well.name()]
-    if samples.get(dose.well) is some(sample) {
+  for well in flows.keys().sorted() {
+    var row: List<Text> = [well.name()]
+    if samples.get(well) is some(sample) {
       row.append([sample.solution, "{sample.concentration.text()} {sample.unit}"])
     } else {
       row.append([experiment.diluent, "-"])
     }
 
-    filled = dose.sample + dose.diluent
-    left = final_volumes.get(dose.well) else panic("each dose comes from a recipe")
-    rows.push(row + [microliters(filled), microliters(filled - left), microliters(left)])
+    Flow { received, given } = flows[well]
+    rows.push(row + [microliters(received), microliters(given), microliters(received - given)])
   }
 
   unicode.format_table(rows, [:left, :left, :right, :right, :right, :right])
