@@ -4,6 +4,7 @@ import ./doses { Dose }
 import ./wells { Well }
 
 const least_digits = 100_000_000_000_000_000
+const sixth_digit = least_digits / 100_000
 
 type Digits = Int where least_digits <= it < 10 * least_digits
 
@@ -33,11 +34,31 @@ pub fn parse_concentration(text: Str) -> Concentration? {
   Concentration { digits, exponent }
 }
 
+// Whether it's `source` times `sample` over `mixture`, cut off after its 18 digits.
+pub spec fn Concentration.is_dilution_of(
+  self,
+  source: Concentration,
+  sample: Int,
+  mixture: Int,
+) -> Bool {
+  shift = source.exponent - @exponent
+  shift >= 0
+    and @digits * mixture <= source.digits * sample * Int(10).power(shift) < (@digits + 1) * mixture
+}
+
 fn Concentration.diluted(self, sample: Volume, mixture: Volume) -> Concentration {
   require 0 < sample <= mixture
+  claim result.is_dilution_of(self, sample, mixture)
+
+  // Diluting never makes a sample stronger, and moving it without diluent doesn't change it.
+  claim (result.exponent, result.digits) <= (@exponent, @digits)
+  claim if sample == mixture { result == self }
 
   var scaled = i128(@digits) * sample, exponent = @exponent
   while scaled < i128(least_digits) * mixture {
+    invariant exponent <= @exponent
+    invariant scaled == @digits * sample * Int(10).power(@exponent - exponent)
+
     scaled *= 10
     exponent -= 1
   }
@@ -45,11 +66,26 @@ fn Concentration.diluted(self, sample: Volume, mixture: Volume) -> Concentration
   Concentration { digits: Digits(scaled / mixture), exponent }
 }
 
+// Returns the nearest concentration that has only six significant digits. A tie rounds up.
+fn Concentration.rounded(self) -> Concentration {
+  claim result.digits % sixth_digit == 0
+  claim @exponent <= result.exponent <= @exponent + 1
+  claim -sixth_digit
+    < 2 * (result.digits * Int(10).power(result.exponent - @exponent) - @digits)
+    <= sixth_digit
+
+  digits = (@digits + sixth_digit / 2) / sixth_digit * sixth_digit
+  if digits == 10 * least_digits {
+    return Concentration { digits: least_digits, exponent: @exponent + 1 }
+  }
+
+  Concentration { digits, exponent: @exponent }
+}
+
 // Writes six significant digits, with an exponent if the number is very large or very small.
 pub fn Concentration.text(self) -> Text {
-  rounded = "{(@digits + 500_000_000_000) / 1_000_000_000_000}"
-  digits = rounded[..6]
-  exponent = @exponent + rounded.size - 6  // Rounding may carry into a seventh digit.
+  shown = @rounded()
+  (digits, exponent) = ("{shown.digits / sixth_digit}", shown.exponent)
   text = match exponent {
     0..=5 => "{digits[..exponent + 1]}.{digits[exponent + 1..]}0"
     -4..=-1 => "0.{"0".repeat(-exponent - 1)}{digits}"
