@@ -1,7 +1,5 @@
-// How much of a starting solution each well ends up with.
+// How strong a sample is, and what diluting does to that.
 import ./amounts { Volume }
-import ./doses { Dose }
-import ./wells { Well }
 
 const least_digits = 100_000_000_000_000_000
 const sixth_digit = least_digits / 100_000
@@ -46,7 +44,7 @@ pub spec fn Concentration.is_dilution_of(
     and @digits * mixture <= source.digits * sample * Int(10).power(shift) < (@digits + 1) * mixture
 }
 
-fn Concentration.diluted(self, sample: Volume, mixture: Volume) -> Concentration {
+pub fn Concentration.diluted(self, sample: Volume, mixture: Volume) -> Concentration {
   require 0 < sample <= mixture
   claim result.is_dilution_of(self, sample, mixture)
 
@@ -93,22 +91,4 @@ pub fn Concentration.text(self) -> Text {
   }
 
   text.without_trailing_zeros()
-}
-
-// Returns what's in each well that has more than diluent. It goes by the volumes that are really
-// transferred, and not by the factors that were asked for.
-pub fn samples_in_wells(measured: [Dose], solutions: Map<Text, Sample>) -> Map<Well, Sample> {
-  var samples = Map<Well, Sample>()
-  for dose in measured {
-    found = match dose.source {
-      :solution(name) => solutions.get(name)
-      :well(source) => samples.get(source)
-    }
-
-    sample = found else continue
-    concentration = sample.concentration.diluted(dose.sample, dose.sample + dose.diluent)
-    samples[dose.well] = Sample { ..sample, concentration }
-  }
-
-  samples
 }

@@ -1,5 +1,3 @@
-import ./helpers
-
 fn number(text: Str) -> Concentration {
   parse_concentration(text) else panic("{text} isn't a concentration")
 }
@@ -38,22 +36,4 @@ test "a dilution agrees with floating point" (sample: Volume, diluent: Volume) {
   if sample == 0 { return }
   shown = number("7").diluted(sample, mixture).text().to_float() else panic("it's a number")
   expect (shown / (7.0 * F64(sample) / F64(mixture)) - 1.0).abs() <= 0.000005
-}
-
-fn dose(well: Str, source: Str, sample: Volume, diluent: Volume) -> Dose {
-  Dose { well: helpers.well(well), source: helpers.source(source), sample, diluent }
-}
-
-test "a sample is carried along a series, and a blank stays blank" {
-  dye = Sample { solution: "dye", concentration: number("100"), unit: "uM" }
-  measured = [
-    dose("A1", "dye", 50, 50),
-    dose("A2", "A1", 33, 67),
-    dose("B1", "water", 100, 0),
-    dose("B2", "B1", 50, 50),
-  ]
-
-  samples = samples_in_wells(measured, Map.of([dye], sample => (sample.solution, sample)))
-  expect samples.map((well, sample) => "{well.name()} {sample.concentration.text()} {sample.unit}")
-    == ["A1 50 uM", "A2 16.5 uM"]
 }

@@ -1,4 +1,7 @@
-import ./helpers
+import ./concentration { parse_concentration }
+import ./doses { Limits }
+import ./helpers { layout_of }
+import ./plan { make_plan }
 
 fn transfer(from: Str, to: Str, volume: Volume) -> Transfer {
   Transfer { from: helpers.source(from), to: helpers.well(to), volume }
@@ -14,4 +17,21 @@ test "what goes out of a well is what the transfers take from it" {
 
   expect flows.map((well, flow) => "{well.name()} +{flow.received} -{flow.given}")
     == ["A1 +100 -35", "A2 +30 -0", "B1 +5 -0"]
+}
+
+test "a sample is carried along a series, and a blank stays blank" {
+  concentration = parse_concentration("100") else panic("it's a number")
+  solutions =
+    Map.of_pairs<Text, Sample>([("dye", Sample { solution: "dye", concentration, unit: "uM" })])
+  layout = layout_of([
+    ("A1", "dye", 2, 67),
+    ("A2", "A1", 3, 100),
+    ("B1", "water", 1, 50),
+    ("B2", "B1", 2, 100),
+  ])
+
+  plan = make_plan(layout, Limits { capacity: 100, minimum: 1 }, "water")
+  samples = samples_in_wells(plan, flows_in_wells(plan.transfers), solutions)
+  expect samples.map((well, sample) => "{well.name()} {sample.concentration.text()} {sample.unit}")
+    == ["A1 50 uM", "A2 16.5 uM"]
 }

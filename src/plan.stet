@@ -8,7 +8,17 @@ import ./wells { Well }
 
 pub data Transfer { from: Source, to: Well, volume: Volume }
 
-pub data Plan { doses: List<Dose>, transfers: List<Transfer>, totals: Map<Text, Total> }
+pub type Plan {
+  pub readonly diluent: Text,
+  pub readonly transfers: List<Transfer>,
+  pub readonly totals: Map<Text, Total>,
+}
+  // Nothing goes into a well once it has been drawn from.
+  claim fills_before_drawing(@transfers)
+
+  // A well gets one sample at most, after all of its diluent.
+  claim has_diluent_first(@transfers, @diluent)
+  claim has_one_sample_per_well(@transfers, @diluent)
 
 pub spec fn incoming(transfers: [Transfer], well: Well) -> Int {
   transfers.sum(transfer => if transfer.to == well { transfer.volume } else { 0 })
@@ -45,6 +55,14 @@ spec fn has_diluent_first(transfers: [Transfer], diluent: Str) -> Bool {
   }
 }
 
+spec fn has_one_sample_per_well(transfers: [Transfer], diluent: Str) -> Bool {
+  every step, transfer in transfers {
+    every earlier in transfers[..step] {
+      earlier.to != transfer.to or earlier.from == :solution(diluent)
+    }
+  }
+}
+
 // A blank's sample is the diluent itself, so that's all it gets.
 spec fn is_diluted(transfers: [Transfer], well: Well, recipe: Recipe, diluent: Str) -> Bool {
   mixture = incoming(transfers, well)
@@ -55,13 +73,12 @@ spec fn is_diluted(transfers: [Transfer], well: Well, recipe: Recipe, diluent: S
 }
 
 pub fn make_plan(layout: Layout, limits: Limits, diluent: Str) -> Plan {
+  claim if succeeds { result.diluent == diluent }
+
   // Each well ends with exactly its final volume.
   claim if succeeds {
     every (well, recipe) in layout.recipes { level(result.transfers, well) == recipe.final_volume }
   }
-
-  // Nothing goes into a well once it has been drawn from.
-  claim if succeeds { fills_before_drawing(result.transfers) }
 
   // At no step does any well, on the map or not, overflow or give more than it holds.
   claim if succeeds {
@@ -87,9 +104,6 @@ pub fn make_plan(layout: Layout, limits: Limits, diluent: Str) -> Plan {
       }
     }
   }
-
-  // All the diluent is dispensed before any sample.
-  claim if succeeds { has_diluent_first(result.transfers, diluent) }
 
   // No transfer is below the minimum.
   claim if succeeds {
@@ -136,7 +150,7 @@ pub fn make_plan(layout: Layout, limits: Limits, diluent: Str) -> Plan {
     only_one_dose_counts(measured, at, :solution(diluent), :solution(diluent))
   }
 
-  Plan { doses: measured, transfers, totals: solution_totals(transfers) }
+  Plan { diluent, transfers, totals: solution_totals(transfers) }
 }
 
 // All the diluent goes in first, so that one clean tip can dispense it. That includes a blank's,
@@ -144,7 +158,7 @@ pub fn make_plan(layout: Layout, limits: Limits, diluent: Str) -> Plan {
 fn schedule(measured: [Dose], diluent: Str) -> List<Transfer> {
   proved require is_sequenced(measured)
   claim fills_before_drawing(result)
-  claim has_diluent_first(result, diluent)
+  claim has_diluent_first(result, diluent) and has_one_sample_per_well(result, diluent)
   claim every source: Source {
     every well: Well {
       moved(result, source, well) == dosed_from(measured, source, well, :solution(diluent))
@@ -177,6 +191,11 @@ fn schedule(measured: [Dose], diluent: Str) -> List<Transfer> {
 
     invariant every transfer in first { transfer.from == bottle }
     invariant every transfer in later { transfer.from != bottle }
+    invariant every transfer in later {
+      any earlier in measured[..at] { earlier.well == transfer.to }
+    }
+
+    invariant has_one_sample_per_well(later, diluent)
 
     if dose.diluent > 0 {
       first.push(Transfer { from: bottle, to: dose.well, volume: dose.diluent })

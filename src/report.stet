@@ -1,8 +1,7 @@
 // Writes a plan, or the reason why there's none, for a person to read.
 import unicode
 import ./amounts { Volume, microliters }
-import ./concentration { Sample, samples_in_wells }
-import ./contents { Flow, flows_in_wells }
+import ./contents { Flow, flows_in_wells, samples_in_wells }
 import ./doses { Limits, Refusal }
 import ./overlay { Experiment }
 import ./plan { Plan }
@@ -31,15 +30,15 @@ fn transfer_table(plan: Plan) -> Text {
 }
 
 fn well_table(plan: Plan, experiment: Experiment) -> Text {
-  samples = samples_in_wells(plan.doses, experiment.solutions)
   flows = flows_in_wells(plan.transfers)
+  samples = samples_in_wells(plan, flows, experiment.solutions)
   var rows: List<List<Text>> = [["well", "holds", "concentration", "in uL", "out uL", "final uL"]]
   for well in flows.keys().sorted() {
     var row: List<Text> = [well.name()]
     if samples.get(well) is some(sample) {
       row.append([sample.solution, "{sample.concentration.text()} {sample.unit}"])
     } else {
-      row.append([experiment.diluent, "-"])
+      row.append([plan.diluent, "-"])
     }
 
     Flow { received, given } = flows[well]
