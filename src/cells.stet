@@ -8,8 +8,38 @@ pub const empty_cell = "."
 // A cell of a samples grid. An arrow with no factor takes the one that `dilution` sets.
 pub type Entry = solution(name: Text, factor: Factor) | arrow(Direction, factor: Factor?)
 
+// What follows the arrow that a word begins with, if that points in this direction.
+spec fn after_arrow(word: Str, direction: Direction) -> [u8]? {
+  match direction {
+    :right => word.strip_prefix(">") else word.strip_prefix("→")
+    :left => word.strip_prefix("<") else word.strip_prefix("←")
+    :up => word.strip_prefix("^") else word.strip_prefix("↑")
+    :down if word == "v" or word.size > 1 and word[0] == 'v' and word[1] is '0'..='9' => word[1..]
+    :down => word.strip_prefix("↓")
+  }
+}
+
+// Whether a word is a way to write this entry.
+pub spec fn spells(word: Str, entry: Entry) -> Bool {
+  match entry {
+    :arrow(direction, factor) => after_arrow(word, direction) is some(rest)
+      and if factor is some(own) { parse_factor(rest) == own } else { rest.size == 0 }
+    :solution(name, factor) => (every direction: Direction { after_arrow(word, direction) is none })
+      and if word.find('/') is some(slash) {
+        name == word[..slash] and parse_factor(word[slash + 1..]) == factor
+      } else {
+        name == word and factor == 1
+      }
+  }
+}
+
 // Reads a word such as "dye", "dye/10", ">" or "v2.5".
 pub fn read_entry(word: Str, place: Place) -> Entry {
+  claim if succeeds { spells(word, result) }
+  claim if fails {
+    every entry: Entry { not spells(word, entry) }
+  }
+
   if split_arrow(word) is some((direction, rest)) {
     return :arrow(direction, if rest.is_empty() { none } else { read_factor(rest, place) })
   }
@@ -45,6 +75,11 @@ pub fn read_name(word: Str, place: Place) -> Text {
 
 // Returns the arrow that a word begins with, and the rest of the word.
 fn split_arrow(word: Str) -> (Direction, Str)? {
+  claim every direction: Direction {
+    after_arrow(word, direction)
+      == if result is some((found, rest)) and found == direction { some(rest.bytes) } else { none }
+  }
+
   first = try word.char_list().first()
   rest = word[first.utf8_size()..]
   match first {

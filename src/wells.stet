@@ -14,9 +14,23 @@ pub type Direction = right | left | down | up
 
 pub fn Plate.has(self, well: Well) -> Bool { well.row <= @rows and well.column <= @columns }
 
+// Whether liquid that moves one well in this direction gets from `source` to `well`.
+pub spec fn leads_to(source: Well, direction: Direction, well: Well) -> Bool {
+  (down, right) = (well.row - source.row, well.column - source.column)
+  match direction {
+    :right => down == 0 and right == 1
+    :left => down == 0 and right == -1
+    :down => down == 1 and right == 0
+    :up => down == -1 and right == 0
+  }
+}
+
 // Returns the well that an arrow in `well` comes from, or none if that's off the plate.
 pub fn Plate.behind(self, well: Well, arrow: Direction) -> Well? {
   require @has(well)
+  claim every source: Well {
+    (result == source) == (@has(source) and leads_to(source, arrow, well))
+  }
 
   match arrow {
     :right if well.column > 1 => Well { ..well, column: well.column - 1 }
