@@ -2,7 +2,7 @@
 import ./amounts { Factor }
 import ./cells { empty_cell, read_entry, read_volume }
 import ./concentration { Sample }
-import ./document { Document, Grid, GridKind, Span }
+import ./document { Document, Grid, GridKind, Row, Span }
 import ./doses { Limits }
 import ./layout { Layout, Recipe, Source, follow_arrows }
 import ./mistake { Mistake, Place }
@@ -11,6 +11,56 @@ import ./wells { Plate, Well, parse_well, row_name }
 pub data Experiment { layout: Layout, limits: Limits, diluent: Text, solutions: Map<Text, Sample> }
 
 data Cell { word: Text, place: Place }
+
+spec fn covers(label: Span, position: Int) -> Bool { label.first <= position <= label.last }
+
+// Whether the cell at this position in a row has the word, and its labels cover the well.
+spec fn cell_has(grid: Grid, row: Row, at: Int, well: Well, word: Str) -> Bool {
+  row.cells.get(at) == word
+    and word != "."
+    and covers(row.label, well.row)
+    and grid.columns.get(at) is some(label)
+    and covers(label, well.column)
+}
+
+spec fn row_has(grid: Grid, row: Row, well: Well, word: Str) -> Bool {
+  any at in 0..row.cells.size { cell_has(grid, row, at, well, word) }
+}
+
+// Whether this word was typed for the well, in any grid of that kind.
+spec fn is_typed(grids: [Grid], kind: GridKind, well: Well, word: Str) -> Bool {
+  any grid in grids {
+    grid.kind == kind and any row in grid.rows { row_has(grid, row, well, word) }
+  }
+}
+
+// Whether these cells are all that was typed in the grids of one kind, and nothing else.
+spec fn is_merge_of(cells: Map<Well, Cell>, grids: [Grid], kind: GridKind) -> Bool {
+  every well: Well {
+    every word: Text {
+      has_word(cells, well, word) == is_typed(grids, kind, well, word)
+    }
+  }
+}
+
+spec fn has_word(cells: Map<Well, Cell>, well: Well, word: Str) -> Bool {
+  cells.get(well) is some(cell) and cell.word == word
+}
+
+// A well that's covered was empty and now has the cell, and any other is as it was.
+spec fn is_updated(
+  now: Map<Well, Cell>,
+  was: Map<Well, Cell>,
+  well: Well,
+  cell: Cell,
+  is_covered: Bool,
+) -> Bool {
+  if is_covered {
+    not was.has(well) and now.get(well) == cell
+  } else {
+    now.get(well) == was.get(well)
+  }
+}
 
 pub fn combine(maps: Document) -> Experiment {
   plate = maps.plate else fail missing("plate 8x12")
@@ -58,25 +108,82 @@ fn check_names(names: Map<Text, Place>, plate: Plate) {
 
 // Collects the cells that aren't empty from all the grids of one kind.
 fn merge_grids(grids: [Grid], kind: GridKind, plate: Plate) -> Map<Well, Cell> {
+  claim if succeeds { is_merge_of(result, grids, kind) }
+
   var merged = Map<Well, Cell>()
-  for grid in grids {
+  for done, grid in grids {
+    invariant is_merge_of(merged, grids[..done], kind)
+
     if grid.kind != kind { continue }
     check_on_plate(grid, plate)
-    for row in grid.rows {
-      for at, word in row.cells {
-        if word == empty_cell { continue }
-        add_block(edit merged, row.label, grid.columns[at], Cell { word, place: row.place })
+    for at, row in grid.rows {
+      invariant every well: Well {
+        every word: Text {
+          has_word(merged, well, word)
+            == (is_typed(grids[..done], kind, well, word)
+              or any earlier in grid.rows[..at] { row_has(grid, earlier, well, word) })
+        }
       }
+
+      add_row(edit merged, grid, row)
     }
   }
 
   merged
 }
 
+fn add_row(edit merged: Map<Well, Cell>, grid: Grid, row: Row) {
+  claim if succeeds {
+    every well: Well {
+      every word: Text {
+        has_word(merged, well, word)
+          == (has_word(old merged, well, word) or row_has(grid, row, well, word))
+      }
+    }
+  }
+
+  for at, word in row.cells {
+    invariant every well: Well {
+      every typed: Text {
+        has_word(merged, well, typed)
+          == (has_word(old merged, well, typed)
+            or any earlier in 0..at { cell_has(grid, row, earlier, well, typed) })
+      }
+    }
+
+    if word == empty_cell { continue }
+    add_block(edit merged, row.label, grid.columns[at], Cell { word, place: row.place })
+  }
+}
+
 // Copies a cell to each well that its labels cover.
 fn add_block(edit merged: Map<Well, Cell>, rows: Span, columns: Span, cell: Cell) {
+  claim if succeeds {
+    every well: Well {
+      is_updated(
+        merged,
+        old merged,
+        well,
+        cell,
+        covers(rows, well.row) and covers(columns, well.column),
+      )
+    }
+  }
+
   for row in rows.first..=rows.last {
+    invariant every well: Well {
+      is_done = rows.first <= well.row < row and covers(columns, well.column)
+      is_updated(merged, old merged, well, cell, is_done)
+    }
+
     for column in columns.first..=columns.last {
+      invariant every well: Well {
+        is_done = rows.first <= well.row
+          and covers(columns, well.column)
+          and (well.row, well.column) < (row, column)
+        is_updated(merged, old merged, well, cell, is_done)
+      }
+
       well = Well { row, column }
       if merged.get(well) is some(earlier) {
         fail cell.place.mistake("{well.name()} was already given at {earlier.place.text()}")
