@@ -1,12 +1,12 @@
 // Lays the grids over each other, and checks them against the settings.
-import ./amounts { Factor }
-import ./cells { empty_cell, read_entry, read_volume }
+import ./amounts { Factor, parse_volume }
+import ./cells { empty_cell, read_entry, read_volume, spells }
 import ./concentration { Sample }
 import ./document { Document, Grid, GridKind, Row, Span }
 import ./doses { Limits }
-import ./layout { Layout, Recipe, Source, follow_arrows }
+import ./layout { Layout, Recipe, Source, follow_arrows, lists }
 import ./mistake { Mistake, Place }
-import ./wells { Plate, Well, parse_well, row_name }
+import ./wells { Direction, Plate, Well, leads_to, parse_well, row_name }
 
 pub data Experiment { layout: Layout, limits: Limits, diluent: Text, solutions: Map<Text, Sample> }
 
@@ -62,7 +62,64 @@ spec fn is_updated(
   }
 }
 
+// Whether a word in this well asks for that source and factor. `dilution` is the setting.
+spec fn asks_for(word: Str, well: Well, source: Source, factor: Factor, dilution: Factor?) -> Bool {
+  match source {
+    :solution(name) => spells(word, :solution(name, factor))
+    :well(neighbor) => any direction: Direction {
+      leads_to(neighbor, direction, well)
+        and (spells(word, :arrow(direction, factor))
+          or spells(word, :arrow(direction, none)) and dilution == factor)
+    }
+  }
+}
+
+// Whether a well has a sample and a volume in the maps, and the recipe is what they say.
+spec fn is_recipe_for(recipe: Recipe, well: Well, maps: Document) -> Bool {
+  has_sample = any word: Text {
+    is_typed(maps.grids, :samples, well, word)
+      and asks_for(word, well, recipe.source, recipe.factor, maps.dilution)
+  }
+
+  has_volume = any word: Text {
+    is_typed(maps.grids, :volumes, well, word) and parse_volume(word) == recipe.final_volume
+  }
+
+  has_sample and has_volume
+}
+
 pub fn combine(maps: Document) -> Experiment {
+  // Each well's recipe has the source, the factor and the final volume that were typed for it.
+  claim if succeeds {
+    every (well, recipe) in result.layout.recipes { is_recipe_for(recipe, well, maps) }
+  }
+
+  // No cell is ignored: its well is in the layout, and has nothing else in a grid of that kind.
+  claim every kind: GridKind {
+    every well: Well {
+      every word: Text {
+        if succeeds and is_typed(maps.grids, kind, well, word) {
+          lists(result.layout.recipes, well) and every other: Text {
+            if is_typed(maps.grids, kind, well, other) { other == word }
+          }
+        }
+      }
+    }
+  }
+
+  // Every well is on the plate.
+  claim if succeeds {
+    maps.plate is some(size) and every (well, _) in result.layout.recipes { size.has(well) }
+  }
+
+  // The instrument and the solutions are the ones that the settings give.
+  claim if succeeds {
+    maps.capacity == result.limits.capacity
+      and maps.minimum == result.limits.minimum
+      and maps.diluent == result.diluent
+      and identical(maps.solutions, result.solutions)
+  }
+
   plate = maps.plate else fail missing("plate 8x12")
   capacity = maps.capacity else fail missing("capacity 200")
   minimum = maps.minimum else fail missing("minimum 0.5")
@@ -75,6 +132,12 @@ pub fn combine(maps: Document) -> Experiment {
 
   var recipes = Map<Well, Recipe>()
   for well, cell in samples {
+    invariant every other: Well {
+      recipes.has(other) == (samples.has(other) and not _rest.has(other))
+    }
+
+    invariant every other, recipe in recipes { is_recipe_for(recipe, other, maps) }
+
     (source, factor) = resolve(cell, well, plate, maps)
     volume = volumes.get(well) else panic("each sample has a volume")
     recipes[well] = Recipe { source, factor, final_volume: read_volume(volume.word, volume.place) }
@@ -109,14 +172,19 @@ fn check_names(names: Map<Text, Place>, plate: Plate) {
 // Collects the cells that aren't empty from all the grids of one kind.
 fn merge_grids(grids: [Grid], kind: GridKind, plate: Plate) -> Map<Well, Cell> {
   claim if succeeds { is_merge_of(result, grids, kind) }
+  claim if succeeds {
+    every well, _ in result { plate.has(well) }
+  }
 
   var merged = Map<Well, Cell>()
   for done, grid in grids {
     invariant is_merge_of(merged, grids[..done], kind)
+    invariant every well, _ in merged { plate.has(well) }
 
     if grid.kind != kind { continue }
     check_on_plate(grid, plate)
     for at, row in grid.rows {
+      invariant every well, _ in merged { plate.has(well) }
       invariant every well: Well {
         every word: Text {
           has_word(merged, well, word)
@@ -205,6 +273,10 @@ fn check_on_plate(grid: Grid, plate: Plate) {
 }
 
 fn check_same_wells(samples: Map<Well, Cell>, volumes: Map<Well, Cell>) {
+  claim if succeeds {
+    every well: Well { samples.has(well) == volumes.has(well) }
+  }
+
   if samples.is_empty() {
     fail Mistake { place: none, message: "no well has a sample" }
   }
@@ -224,6 +296,8 @@ fn check_same_wells(samples: Map<Well, Cell>, volumes: Map<Well, Cell>) {
 
 // Works out what a cell of a samples grid is made from, and by what factor.
 fn resolve(cell: Cell, well: Well, plate: Plate, maps: Document) -> (Source, Factor) {
+  claim if succeeds { asks_for(cell.word, well, result.0, result.1, maps.dilution) }
+
   match read_entry(cell.word, cell.place) {
     :solution(name, factor) => {
       if not maps.names.has(name) {
