@@ -20,14 +20,19 @@ pub spec fn drawn_from(doses: [Dose], well: Well) -> Int {
   doses.sum(dose => if dose.source == :well(well) { dose.sample } else { 0 })
 }
 
-// Whether a dose makes its recipe within the limits, if `drawn` is later taken from the well.
-pub spec fn makes(dose: Dose, well: Well, recipe: Recipe, drawn: Int, limits: Limits) -> Bool {
+// Whether a dose is what its recipe asks for, if `drawn` is later taken from the well.
+spec fn follows(dose: Dose, well: Well, recipe: Recipe, drawn: Int) -> Bool {
   mixture = dose.sample + dose.diluent
   dose.well == well
     and dose.source == recipe.source
     and mixture - drawn == recipe.final_volume
     and is_nearest(dose.sample, mixture, recipe.factor)
-    and mixture <= limits.capacity
+}
+
+// Whether it also keeps within the limits.
+pub spec fn makes(dose: Dose, well: Well, recipe: Recipe, drawn: Int, limits: Limits) -> Bool {
+  follows(dose, well, recipe, drawn)
+    and dose.sample + dose.diluent <= limits.capacity
     and dose.sample >= limits.minimum
     and if recipe.factor == 1 { dose.diluent == 0 } else { dose.diluent >= limits.minimum }
 }
@@ -35,6 +40,37 @@ pub spec fn makes(dose: Dose, well: Well, recipe: Recipe, drawn: Int, limits: Li
 pub spec fn makes_all(doses: [Dose], recipes: [(Well, Recipe)], limits: Limits) -> Bool {
   doses.size == recipes.size and every at, (well, recipe) in recipes {
     makes(doses[at], well, recipe, drawn_from(doses[at + 1..], well), limits)
+  }
+}
+
+// Whether a refusal is true of this well, numbers and all, if `drawn` is later taken from it.
+spec fn is_reason(
+  refusal: Refusal,
+  well: Well,
+  recipe: Recipe,
+  drawn: Int,
+  limits: Limits,
+) -> Bool {
+  match refusal {
+    :overflow(named, needed) =>
+      named == well and needed == recipe.final_volume + drawn > limits.capacity
+    :too_little_sample(dose) => follows(dose, well, recipe, drawn) and dose.sample < limits.minimum
+    :too_little_diluent(dose) =>
+      follows(dose, well, recipe, drawn) and recipe.factor > 1 and dose.diluent < limits.minimum
+  }
+}
+
+// Whether a refusal is true of one well, and all the wells that are filled after it can be made.
+pub spec fn names_last_problem(
+  refusal: Refusal,
+  recipes: [(Well, Recipe)],
+  limits: Limits,
+) -> Bool {
+  any at, (well, recipe) in recipes {
+    any later: List<Dose> {
+      makes_all(later, recipes[at + 1..], limits)
+        and is_reason(refusal, well, recipe, drawn_from(later, well), limits)
+    }
   }
 }
 
@@ -46,6 +82,8 @@ pub fn measure(layout: Layout, limits: Limits) -> List<Dose> {
   claim if fails {
     every other: List<Dose> { not makes_all(other, layout.recipes, limits) }
   }
+
+  claim if fails refusal { names_last_problem(refusal, layout.recipes, limits) }
 
   var doses = List<Dose>(), drawn = Map<Well, Total>()
 
@@ -73,6 +111,7 @@ pub fn measure(layout: Layout, limits: Limits) -> List<Dose> {
 fn measure_well(well: Well, recipe: Recipe, needed: Total, limits: Limits) -> Dose {
   spec drawn = needed - recipe.final_volume
   claim if succeeds { makes(result, well, recipe, drawn, limits) }
+  claim if fails refusal { is_reason(refusal, well, recipe, drawn, limits) }
   claim every other: Dose {
     if makes(other, well, recipe, drawn, limits) { succeeds and result == other }
   }

@@ -2,7 +2,7 @@
 part proofs/plan
 
 import ./amounts { Total, Volume, is_nearest }
-import ./doses { Dose, Limits, drawn_from, makes_all, measure }
+import ./doses { Dose, Limits, drawn_from, makes_all, measure, names_last_problem }
 import ./layout { Layout, Recipe, Source, is_in_order }
 import ./wells { Well }
 
@@ -121,6 +121,9 @@ pub fn make_plan(layout: Layout, limits: Limits, diluent: Str) -> Plan {
   claim if fails {
     every other: List<Dose> { not makes_all(other, layout.recipes, limits) }
   }
+
+  // A refusal names the last well that can't be made, and the volume that it really needs.
+  claim if fails refusal { names_last_problem(refusal, layout.recipes, limits) }
 
   measured = measure(layout, limits)
   transfers = schedule(measured, diluent)
