@@ -23,6 +23,24 @@ pub spec fn lists(recipes: [(Well, Recipe)], well: Well) -> Bool {
 
 pub type ArrowError = from_empty_well(well: Well, source: Well) | circular(well: Well)
 
+spec fn draws_from(recipes: Map<Well, Recipe>, well: Well, source: Well) -> Bool {
+  recipes.get(well) is some(recipe) and recipe.source == :well(source)
+}
+
+// Whether each of these wells draws from one of them, so that none leads back to a solution.
+spec fn is_closed(recipes: Map<Well, Recipe>, wells: [Well]) -> Bool {
+  every well in wells {
+    any source in wells { draws_from(recipes, well, source) }
+  }
+}
+
+spec fn is_true_of(error: ArrowError, recipes: Map<Well, Recipe>) -> Bool {
+  match error {
+    :from_empty_well(well, source) => draws_from(recipes, well, source) and not recipes.has(source)
+    :circular(well) => any wells: List<Well> { wells.has(well) and is_closed(recipes, wells) }
+  }
+}
+
 pub fn Source.name(self) -> Text {
   match self {
     :solution(name) => name
@@ -40,6 +58,9 @@ pub fn follow_arrows(recipes: Map<Well, Recipe>) -> Layout {
   claim if succeeds {
     every (well, recipe) in result.recipes { recipes.get(well) == recipe }
   }
+
+  // It only fails at a well that really has no solution to start from.
+  claim if fails error { is_true_of(error, recipes) }
 
   var ordered = List<(Well, Recipe)>(), placed = Set<Well>()
   starts = recipes.keys().sorted()
@@ -80,6 +101,8 @@ fn unplaced_chain(recipes: Map<Well, Recipe>, placed: Set<Well>, start: Well) ->
       }
     }
   }
+
+  claim if fails error { is_true_of(error, recipes) }
 
   var chain = List<Well>(), seen = Set<Well>(), well = start
   while not placed.has(well) {

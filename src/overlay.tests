@@ -66,6 +66,46 @@ test "each well has to lead back to a solution" {
   expect combined("samples; 1 2 3; A {row}; volumes; 1 2; A 1 1") == "map:3: {message}"
 }
 
+// The wells A1, A2, B1 and B2 are 0 to 3. A series that hasn't ended in four steps is a circle.
+fn leads_to_dye(words: [Str], start: Int) -> Bool {
+  var at = start
+  for _ in words {
+    at = match (words[at], at) {
+      ("dye", _) => return true
+      (">", 1 | 3) => at - 1
+      ("<", 0 | 2) => at + 1
+      ("v", 2 | 3) => at - 2
+      ("^", 0 | 1) => at + 2
+      else => return false
+    }
+  }
+
+  false
+}
+
+test "any map of four wells is accepted just if they all lead back to a solution" {
+  cells: [Str] = [".", "dye", ">", "<", "v", "^"]
+  words = [each(cells), each(cells), each(cells), each(cells)]
+  volumes = words.map(word => if word == "." { "." } else { "1" })
+  outcome = combined(
+    "samples; 1 2; A {words[..2].join(" ")}; B {words[2..].join(" ")}; "
+      + "volumes; 1 2; A {volumes[..2].join(" ")}; B {volumes[2..].join(" ")}; dilution 2",
+    setup: settings.replace("2x3", "2x2"),
+  )
+
+  used = [0, 1, 2, 3].filter(at => words[at] != ".")
+  if used.is_empty() {
+    expect outcome == "no well has a sample"
+  } else if used.all(at => leads_to_dye(words, at)) {
+    expect outcome.count("=") == used.size
+  } else {
+    stranded = used.filter(at => not leads_to_dye(words, at))
+    expect stranded.any(at => {
+      outcome.starts_with("map:{3 + at / 2}: the arrow in {["A1", "A2", "B1", "B2"][at]} ")
+    })
+  }
+}
+
 test "a solution can't be named after a well on the plate" {
   expect combined("solution b03") == "map:1: 'b03' can't be a name, since it's a well on this plate"
   expect combined("solution S1; samples; 1; A S1; volumes; 1; A 1") == "A1=S1/1:1000"
