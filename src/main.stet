@@ -95,6 +95,11 @@ fn main() -> u8 {
     or result == 0
     or result == exit_output_lost and io.with_stdout failed
 
+  // It only blames its input if that couldn't be read or has a mistake.
+  claim make_plan called or cli.read<Options> failed or read_maps failed or combine failed
+  claim (result == exit_bad_input) == (read_maps failed or combine failed)
+    or cli.read<Options> failed
+
   // A refusal exits with 1, and prints nothing.
   claim (result == exit_refused) == (make_plan failed)
   claim if result == exit_refused { io.printed() == [] }
