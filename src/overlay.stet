@@ -88,6 +88,12 @@ spec fn is_recipe_for(recipe: Recipe, well: Well, maps: Document) -> Bool {
   has_sample and has_volume
 }
 
+spec fn is_stocked(source: Source, factor: Factor, maps: Document) -> Bool {
+  if source is :solution(name) {
+    if name == maps.diluent { factor == 1 } else { maps.solutions.has(name) }
+  }
+}
+
 pub fn combine(maps: Document) -> Experiment {
   // Each well's recipe has the source, the factor and the final volume that were typed for it.
   claim if succeeds {
@@ -110,6 +116,11 @@ pub fn combine(maps: Document) -> Experiment {
   // Every well is on the plate.
   claim if succeeds {
     maps.plate is some(size) and every (well, _) in result.layout.recipes { size.has(well) }
+  }
+
+  // A well starts from a solution that has a concentration, or from the diluent, undiluted.
+  claim if succeeds {
+    every (_, recipe) in result.layout.recipes { is_stocked(recipe.source, recipe.factor, maps) }
   }
 
   // The instrument and the solutions are the ones that the settings give.
@@ -137,6 +148,7 @@ pub fn combine(maps: Document) -> Experiment {
     }
 
     invariant every other, recipe in recipes { is_recipe_for(recipe, other, maps) }
+    invariant every _, recipe in recipes { is_stocked(recipe.source, recipe.factor, maps) }
 
     (source, factor) = resolve(cell, well, plate, maps)
     volume = volumes.get(well) else panic("each sample has a volume")
@@ -297,10 +309,11 @@ fn check_same_wells(samples: Map<Well, Cell>, volumes: Map<Well, Cell>) {
 // Works out what a cell of a samples grid is made from, and by what factor.
 fn resolve(cell: Cell, well: Well, plate: Plate, maps: Document) -> (Source, Factor) {
   claim if succeeds { asks_for(cell.word, well, result.0, result.1, maps.dilution) }
+  claim if succeeds { is_stocked(result.0, result.1, maps) }
 
   match read_entry(cell.word, cell.place) {
     :solution(name, factor) => {
-      if not maps.names.has(name) {
+      if name != maps.diluent and not maps.solutions.has(name) {
         fail cell.place.mistake("{well.name()} has '{name}', which no 'solution' line names")
       }
 
