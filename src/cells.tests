@@ -30,6 +30,11 @@ test "a name can't look like another cell" {
   expect read_name(each("v", "v2", ">a", "↓", ".", "a/b", "a\u{1b}"), here) fails Mistake { .. }
 }
 
+// The printed tables leave out a mark of direction, so this would pass for the well A1.
+test "a name can't have a character that's lost in print" {
+  expect read_name("A{each("\u{200e}", "\u{202e}", "\u{0}")}1", here) fails Mistake { .. }
+}
+
 test "a cell can refer to any name" (word: Text) {
   name = read_name(word, here) catch _ { return }
   expect read_entry(name, here) == :solution(word, 1)

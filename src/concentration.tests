@@ -25,6 +25,19 @@ test "a concentration is a positive number" {
   expect parse_concentration(each("", ".", "0", "0.0", "-1", "1e", "e1", "1.2.3", "5uM")) is none
 }
 
+test "a concentration has at most 18 digits" {
+  expect number("999999999999999999").text() == "1e18"
+  expect parse_concentration(each("1000000000000000000", "1.000000000000000001")) is none
+}
+
+test "a concentration is the number that was typed" (whole: u16, fraction: u16, power: i8) {
+  if whole == 0 and fraction == 0 { return }
+  typed = "{whole}.{Int(fraction).zero_pad(5)}e{power}"
+  (some(shown), some(exact)) =
+    (number(typed).text().to_float(), typed.to_float()) else panic("they're numbers")
+  expect (shown / exact - 1.0).abs() <= 0.000005
+}
+
 test "a long series never reaches zero" {
   var concentration = number("3")
   for _ in 0..1535 { concentration = concentration.diluted(10, 100) }

@@ -59,8 +59,15 @@ test "nothing is set twice" {
   expect mistake_in("{line}\n{line}") == "map:2: '{line.cut(' ').0}' is already set"
 }
 
+test "no name is given twice, to a solution or to the diluent" {
+  name = each("a", "b", "c")
+  expect mistake_in("solution a\nsolution b 5 uM\nsolution c\n{each("solution", "diluent")} {name}")
+    .starts_with("map:4: '{name}' was already named at map:")
+}
+
 test "a mistake in a grid says where it is" {
-  expect mistake_in("samples 1 2") == "map:1: 'samples' goes on a line of its own"
+  expect mistake_in(each("samples 1", "samples 1 2"))
+    == "map:1: 'samples' goes on a line of its own"
   expect mistake_in("samples\nA dye")
     == "map:2: 'A' isn't a column such as 3 or 1-12, and a grid begins with a line of those"
   expect mistake_in("samples\n1\nvolume")

@@ -51,6 +51,14 @@ test "a refused plan prints the reason and no transfers" with scenarios {
   })
 }
 
+test "a refusal calls the diluent by its name" with scenarios {
+  with_tool(() => {
+    write_file("more", "samples\n1\nC dye/1.005\nvolumes\n1\nC 100\n")
+    expect run_command("instrument curve more")
+      == failed(1, "refused: C1 needs 0.498 uL from buffer, and the smallest transfer is 1 uL")
+  })
+}
+
 test "input that's wrong or can't be read exits with 2" with scenarios {
   with_tool(() => {
     expect run_pair("dye >2", "100 .") == failed(2, "pair:5: A2 has a sample but no volume")

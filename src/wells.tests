@@ -9,6 +9,12 @@ test "other words aren't wells" {
   expect parse_well(each("", "A", "1", "A0", "a1", "A1x", "É1", "AAAAAAAAAAAAAAAAAAAA1")) is none
 }
 
+test "a plate ends at its last row and its last column" {
+  plate = Plate { rows: 2, columns: 3 }
+  expect plate.has(Well { row: 2, column: 3 })
+  expect not plate.has(each(Well { row: 3, column: 1 }, Well { row: 1, column: 4 }))
+}
+
 test "an arrow points the way that the liquid moves" {
   plate = Plate { rows: 3, columns: 3 }
   middle = Well { row: 2, column: 2 }
