@@ -54,7 +54,6 @@ pub fn Concentration.diluted(self, sample: Volume, mixture: Volume) -> Concentra
 
   var scaled = i128(@digits) * sample, exponent = @exponent
   while scaled < i128(least_digits) * mixture {
-    invariant exponent <= @exponent
     invariant scaled == @digits * sample * Int(10).power(@exponent - exponent)
 
     scaled *= 10

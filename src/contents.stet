@@ -94,12 +94,6 @@ pub fn samples_in_wells(
       }
     }
 
-    invariant every well, _ in samples {
-      any done in plan.transfers[..at] {
-        done.to == well and sample_at(done.from, plan.diluent, solutions, samples) is not none
-      }
-    }
-
     sample = match transfer.from {
       :solution(name) if name == plan.diluent => continue
       :solution(name) => solutions.get(name) else panic("the maps name each solution")

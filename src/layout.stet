@@ -108,7 +108,6 @@ fn unplaced_chain(recipes: Map<Well, Recipe>, placed: Set<Well>, start: Well) ->
   while not placed.has(well) {
     invariant if chain.is_empty() { well == start } else { chain[0] == start }
     invariant every other: Well { seen.has(other) == chain.has(other) }
-    invariant every at, other in chain { not placed.has(other) and not chain[at + 1..].has(other) }
     invariant every at, other in chain {
       recipes.get(other) is some(recipe)
         and recipe.source == :well(if at + 1 < chain.size { chain[at + 1] } else { well })

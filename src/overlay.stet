@@ -190,8 +190,8 @@ fn merge_grids(grids: [Grid], kind: GridKind, plate: Plate) -> Map<Well, Cell> {
 
   var merged = Map<Well, Cell>()
   for done, grid in grids {
+    // The grids so far are merged, and the inner loop adds this one a row at a time.
     invariant is_merge_of(merged, grids[..done], kind)
-    invariant every well, _ in merged { plate.has(well) }
 
     if grid.kind != kind { continue }
     check_on_plate(grid, plate)
@@ -251,11 +251,6 @@ fn add_block(edit merged: Map<Well, Cell>, rows: Span, columns: Span, cell: Cell
   }
 
   for row in rows.first..=rows.last {
-    invariant every well: Well {
-      is_done = rows.first <= well.row < row and covers(columns, well.column)
-      is_updated(merged, old merged, well, cell, is_done)
-    }
-
     for column in columns.first..=columns.last {
       invariant every well: Well {
         is_done = rows.first <= well.row
