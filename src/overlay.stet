@@ -1,4 +1,6 @@
 // Lays the grids over each other, and checks them against the settings.
+part proofs/overlay
+
 import ./amounts { Factor, parse_volume }
 import ./cells { empty_cell, read_entry, read_volume, spells }
 import ./concentration { Sample }
@@ -31,34 +33,6 @@ spec fn row_has(grid: Grid, row: Row, well: Well, word: Str) -> Bool {
 spec fn is_typed(grids: [Grid], kind: GridKind, well: Well, word: Str) -> Bool {
   any grid in grids {
     grid.kind == kind and any row in grid.rows { row_has(grid, row, well, word) }
-  }
-}
-
-// Whether these cells are all that was typed in the grids of one kind, and nothing else.
-spec fn is_merge_of(cells: Map<Well, Cell>, grids: [Grid], kind: GridKind) -> Bool {
-  every well: Well {
-    every word: Text {
-      has_word(cells, well, word) == is_typed(grids, kind, well, word)
-    }
-  }
-}
-
-spec fn has_word(cells: Map<Well, Cell>, well: Well, word: Str) -> Bool {
-  cells.get(well) is some(cell) and cell.word == word
-}
-
-// A well that's covered was empty and now has the cell, and any other is as it was.
-spec fn is_updated(
-  now: Map<Well, Cell>,
-  was: Map<Well, Cell>,
-  well: Well,
-  cell: Cell,
-  is_covered: Bool,
-) -> Bool {
-  if is_covered {
-    not was.has(well) and now.get(well) == cell
-  } else {
-    now.get(well) == was.get(well)
   }
 }
 
@@ -240,13 +214,8 @@ fn add_row(edit merged: Map<Well, Cell>, grid: Grid, row: Row) {
 fn add_block(edit merged: Map<Well, Cell>, rows: Span, columns: Span, cell: Cell) {
   claim if succeeds {
     every well: Well {
-      is_updated(
-        merged,
-        old merged,
-        well,
-        cell,
-        covers(rows, well.row) and covers(columns, well.column),
-      )
+      is_covered = covers(rows, well.row) and covers(columns, well.column)
+      is_updated(merged, old merged, well, cell, is_covered)
     }
   }
 
