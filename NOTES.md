@@ -24,8 +24,8 @@ SPEC.md is a short brief. These are the choices that the owner is most likely to
 7. A plan that works is never refused, and one that's refused gives me no transfers to run.
 
 ## Other rules that a user would notice
-- All the diluent is dispensed first. Samples follow in reading order, except that a well's source
-  is moved ahead of it. Totals are listed in the order of first use.
+- All the diluent is dispensed first. Samples follow. Both go in reading order, except that a
+  well's source is moved ahead of it. Totals are listed in the order of first use.
 - A well may be filled exactly to its capacity, and a transfer may be exactly the minimum.
 - The minimum applies to diluent too, even if its volume would round to nothing.
 - A well is filled once. It's never refilled between draws to avoid an overflow.

@@ -120,23 +120,62 @@ A-H  100
 ```
 
 ## What's proved
-Once the maps have been read into a source, a factor and a final volume for each well, these hold
-for the list of transfers, on any plate:
+The proofs begin once each file's lines have been sorted into settings and grids of words, and end
+at the numbers that go into the three tables. They hold for any plate, in any run that finishes.
 
+**The maps.** If they're accepted:
+- Each well has the source, the factor and the final volume that were typed for it, in any grid and
+  under any range. An arrow draws from the neighbor behind it, and takes `dilution` only if it has
+  no factor of its own.
+- No cell is ignored or overruled by another, and no well is added or is off the plate.
+- Each series starts from the diluent or a declared solution.
+- The capacity, the minimum, the diluent and the solutions are the ones in the settings.
+
+**The transfers.**
 - What goes into each well, less what comes out, is exactly its final volume.
 - Nothing goes into a well after it has been drawn from, and no well gives more than it holds.
 - No well holds more than its capacity at any step.
 - No transfer is below the minimum.
 - Each well gets its factor's share of its source, to the nearest 0.001 µL with a tie rounded up,
-  and the rest is diluent.
+  in one transfer, and the rest is diluent. All the diluent is dispensed first.
+- Nothing goes into a well that isn't on the map.
 - Each starting solution's total is exactly what the transfers take from it.
+
+**The wells.**
+- A well's volumes in and out are the sums of its transfers.
+- A well that gets a sample holds its source's solution, in the same unit. Its concentration is its
+  source's, times the share of the well that the transfer makes up, cut off after 18 digits at each
+  step of a series. No other well is said to hold a sample.
+- Rounding a concentration to six digits gives the nearest, with a tie rounded up.
+
+**Refusals.**
 - A plan is only refused if no amounts of sample and diluent would meet these rules, with each well
   filled once and every factor above 1 getting some diluent.
+- A refusal is about the last well, in the order of filling, that can't be made, and has the volume
+  that really breaks the limit.
 
-It's also proved that the command only reaches its step of printing once the plan is accepted.
+**The command,** once its command line is accepted:
+- It only prints to standard output after a plan has been accepted. A refusal exits with 1, and
+  prints nothing there.
+- If it exits with 0, it has read all the files that you named, or else standard input, and has
+  printed the report of the plan for those maps and their limits, and nothing else.
 
 ## What's only tested
-Reading and overlaying the maps, finding where each arrow comes from, the concentrations, the
-messages and the printed text are tested. One test types random maps, carries out the printed plans
-on a simulated plate, and compares every number with what it finds there. Another runs a series
-through 250,000 wells.
+- Sorting the text into settings and grids, with their comments, labels, names and line endings.
+- Reading numbers. The proofs read a volume or a factor with the same functions as the code does,
+  and share its test of whether a well is on the plate.
+- That maps with no mistake are accepted, and that those with one get the right message.
+- The order of the wells, apart from each coming after its source, and the order of the totals.
+- Writing the report and the messages: which number goes in which column, "final uL" as "in" less
+  "out", and how numbers and wells' names are spelled.
+
+One test types random maps of up to 20 wells, as several grids in two files, with ranges, three
+solutions, bare arrows and rows after Z. It compares the transfers and their order, or the refusal,
+with a model's. It also carries out each printed plan on a simulated plate, and compares every
+number with what it finds there. Another tries every way to put arrows in four wells, and a script
+runs a series through 250,000.
+
+## What's checked at run time
+It isn't proved that the command never crashes. Arithmetic, indexes and lookups that the compiler
+can't prove safe are checked as it runs, and a failed check ends it with 101. Only memory limits
+the size of a plate.

@@ -95,7 +95,7 @@ fn main() -> u8 {
     or result == 0
     or result == exit_output_lost and io.with_stdout failed
 
-  // It only blames its input if that couldn't be read or has a mistake.
+  // It always tries to plan, unless a step before that fails, which exits with 2.
   claim make_plan called or cli.read<Options> failed or read_maps failed or combine failed
   claim (result == exit_bad_input) == (read_maps failed or combine failed)
     or cli.read<Options> failed
