@@ -137,7 +137,7 @@ at the numbers that go into the three tables. They hold for any plate, in any ru
 - No well holds more than its capacity at any step.
 - No transfer is below the minimum.
 - Each well gets its factor's share of its source, to the nearest 0.001 µL with a tie rounded up,
-  in one transfer, and the rest is diluent. All the diluent is dispensed first.
+  and the rest is diluent. All the diluent is dispensed first, and then at most one sample.
 - Nothing goes into a well that isn't on the map.
 - Each starting solution's total is exactly what the transfers take from it.
 
