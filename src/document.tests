@@ -54,6 +54,12 @@ test "a mistake in a setting says where it is" {
   expect mistake_in("diluent a\nsolution a") == "map:2: 'a' was already named at map:1"
 }
 
+test "a concentration's thousands aren't taken for its unit" {
+  expect mistake_in("solution cells 1 500/mL")
+    == "map:1: '500/mL' can't be a unit, since it begins with a digit "
+      + "(write the number as one word, such as 1500 or 2e6)"
+}
+
 test "nothing is set twice" {
   line = each("plate 1x1", "capacity 1", "minimum 1", "dilution 1", "diluent a")
   expect mistake_in("{line}\n{line}") == "map:2: '{line.cut(' ').0}' is already set"
