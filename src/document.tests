@@ -60,6 +60,18 @@ test "a concentration's thousands aren't taken for its unit" {
       + "(write the number as one word, such as 1500 or 2e6)"
 }
 
+// People group digits with spaces, and may or may not put one before a unit.
+test "a setting's number is read whole or not at all" (digits: u32, position: u8) {
+  number = "{each("1", "0.1")}{digits}"
+  at = number.size - 1 - Int(position) % "{digits}".size
+  grouped = number[..at] + each(" ", "\u{202f}") + number[at..]
+  keyword = each("solution cells", "capacity", "minimum", "dilution")
+  (gap, unit) = each(("", ""), ("", "/mL"), (" ", "/mL"))
+  document = read("{keyword} {grouped}{gap}{unit}") catch _ { return }
+  meant = read("{keyword} {number} {unit}") catch _ { Document {} }
+  expect document == meant
+}
+
 test "nothing is set twice" {
   line = each("plate 1x1", "capacity 1", "minimum 1", "dilution 1", "diluent a")
   expect mistake_in("{line}\n{line}") == "map:2: '{line.cut(' ').0}' is already set"
