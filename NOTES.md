@@ -34,6 +34,8 @@ SPEC.md is a short brief. These are the choices that the owner is most likely to
 - Concentrations are shown to six significant digits, in their solution's unit.
 - A name is one word. It can't be `.`, contain `/` or a control character, begin with an arrow
   (`v` counts if it's alone or before a digit), or be the name of a well on the plate in either case.
+- A unit is one word that doesn't begin with a digit, so that `1 500/mL` is never read as 1. For
+  `2 10^6/mL`, write `2e6 /mL` or `2 x10^6/mL`.
 - A line ends with LF, CR LF or CR, or with a word processor's break: VT, NEL, U+2028 or U+2029.
 - A grid ends at the next setting, the next grid or the end of its file.
 - Maps in which no well has a sample are a mistake.

@@ -73,6 +73,18 @@ pub fn read_name(word: Str, place: Place) -> Text {
   word
 }
 
+// Refuses what may be the rest of the number before it, as in "1 500/mL".
+pub fn read_unit(word: Str, place: Place) -> Text {
+  if word.get(0) is some('0'..='9') {
+    fail place.mistake(
+      "'{word}' can't be a unit, since it begins with a digit "
+        + "(write the number as one word, such as 1500 or 2e6)"
+    )
+  }
+
+  word
+}
+
 // Returns the arrow that a word begins with, and the rest of the word.
 fn split_arrow(word: Str) -> (Direction, Str)? {
   claim every direction: Direction {

@@ -39,3 +39,8 @@ test "a cell can refer to any name" (word: Text) {
   name = read_name(word, here) catch _ { return }
   expect read_entry(name, here) == :solution(word, 1)
 }
+
+test "a unit may have digits after its start" {
+  unit = each("µM", "%", "/100mL", "x10^6/mL")
+  expect read_unit(unit, here) == unit
+}

@@ -4,6 +4,10 @@ fn read(text: Str) -> Document {
   document
 }
 
+fn try_read(text: Str) -> Document? {
+  read(text) catch _ { return none }
+}
+
 fn span(first: Ordinal, last: Ordinal) -> Span { Span { first, last } }
 
 fn mistake_in(text: Str) -> Text {
@@ -67,9 +71,8 @@ test "a setting's number is read whole or not at all" (digits: u32, position: u8
   grouped = number[..at] + each(" ", "\u{202f}") + number[at..]
   keyword = each("solution cells", "capacity", "minimum", "dilution")
   (gap, unit) = each(("", ""), ("", "/mL"), (" ", "/mL"))
-  document = read("{keyword} {grouped}{gap}{unit}") catch _ { return }
-  meant = read("{keyword} {number} {unit}") catch _ { Document {} }
-  expect document == meant
+  document = try_read("{keyword} {grouped}{gap}{unit}")
+  expect document is none or document == try_read("{keyword} {number} {unit}")
 }
 
 test "nothing is set twice" {
