@@ -3,7 +3,7 @@ const settings = "plate 2x3\ncapacity 200\nminimum 1\ndiluent water\nsolution dy
 // Returns each well's recipe, or else the mistake. In `maps`, a semicolon ends a line.
 fn combined(maps: Str, setup: Str = settings) -> Text {
   var read = Document {}
-  read.add_file("map", maps.replace(";", "\n"))
+  read.add_file("map", maps.replace(";", "\n")) catch error { return error.text() }
   read.add_file("setup", setup)
   experiment = combine(read) catch error { return error.text() }
   experiment.layout.recipes
@@ -109,6 +109,19 @@ test "any map of four wells is accepted just if they all lead back to a solution
 test "a solution can't be named after a well on the plate" {
   expect combined("solution b03") == "map:1: 'b03' can't be a name, since it's a well on this plate"
   expect combined("solution S1; samples; 1; A S1; volumes; 1; A 1") == "A1=S1/1:1000"
+}
+
+test "an invisible character doesn't let a solution pass for a well" {
+  expect combined("solution A1\u{200b}; samples; 1 2 3; A dye >2 A1\u{200b}; volumes; 1-3; A 50")
+    == "map:1: a name can't have a control character or an invisible one"
+}
+
+test "a name is the same however its accents are stored" {
+  (joined, apart) = ("s\u{e9}rum", "se\u{301}rum")
+  expect combined("solution {joined}; samples; 1; A {apart}; volumes; 1; A 1")
+    == "A1={joined}/1:1000"
+  expect combined("solution {joined} 1 M; solution {apart} 2 M")
+    == "map:2: '{joined}' was already named at map:1"
 }
 
 test "the instrument's settings have no defaults" {
