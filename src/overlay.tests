@@ -1,3 +1,5 @@
+import unicode
+
 const settings = "plate 2x3\ncapacity 200\nminimum 1\ndiluent water\nsolution dye\n"
 
 // Returns each well's recipe, or else the mistake. In `maps`, a semicolon ends a line.
@@ -122,6 +124,42 @@ test "a name is the same however its accents are stored" {
     == "A1={joined}/1:1000"
   expect combined("solution {joined} 1 M; solution {apart} 2 M")
     == "map:2: '{joined}' was already named at map:1"
+}
+
+// Returns every character that has this Unicode property.
+fn chars_with(property: Str) -> List<Char> {
+  ranges = unicode.property_ranges(property) else panic("{property} isn't a property")
+  var chars = List<Char>()
+  for at in 0..ranges.size by 2 {
+    for code in ranges[at]..=ranges[at + 1] {
+      chars.push(Char.of(u32(code)) else panic("{code} isn't a character"))
+    }
+  }
+
+  chars
+}
+
+// Whether these lines are accepted, beside a map that has no mistake.
+fn can_add(lines: Str) -> Bool {
+  combined("samples; 1; A dye; volumes; 1; A 1; {lines}") == "A1=dye/1:1000"
+}
+
+test "nothing that can't be seen makes a new name, or a unit" {
+  // These would look like a well, another solution, the diluent or nothing.
+  (start, end) = each(("", "A1"), ("A", "1"), ("dye", ""), ("wa", "ter"), ("", ""), ("a 5 ", ""))
+  expect can_add("solution {start}q{end}q")
+  for hidden in chars_with("Default_Ignorable_Code_Point") {
+    expect not can_add("solution {start}{hidden}{end}")
+  }
+}
+
+test "no letter has two forms that make two names" {
+  for letter in chars_with("Letter") {
+    other_form = unicode.nfd("{letter}")
+    if other_form == "{letter}" { continue }
+    expect can_add("solution q{other_form}")
+    expect not can_add("solution q{letter}; solution q{other_form}")
+  }
 }
 
 test "the instrument's settings have no defaults" {
