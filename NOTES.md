@@ -32,8 +32,10 @@ SPEC.md is a short brief. These are the choices that the owner is most likely to
 - A final volume may be 0 if the well feeds another. If it feeds none, it's below the minimum.
 - A factor is 1 or more, with up to six decimal places. The diluent can't be given one above 1.
 - Concentrations are shown to six significant digits, in their solution's unit.
-- A name is one word. It can't be `.`, contain `/` or a control character, begin with an arrow
-  (`v` counts if it's alone or before a digit), or be the name of a well on the plate in either case.
+- A name is one word. It can't be `.`, contain `/`, begin with an arrow (`v` counts if it's alone or
+  before a digit), or be the name of a well on the plate in either case.
+- A name or a unit can't have a control character or an invisible one, such as a zero-width space
+  or joiner. An accented letter is the same whether it's stored as one character or two.
 - A unit is one word that doesn't begin with a digit, so that `1 500/mL` is never read as 1. For
   `2 10^6/mL`, write `2e6 /mL` or `2 x10^6/mL`.
 - A line ends with LF, CR LF or CR, or with a word processor's break: VT, NEL, U+2028 or U+2029.

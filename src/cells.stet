@@ -1,4 +1,5 @@
 // The words that a grid's cells hold.
+import unicode
 import ./amounts { Factor, Volume, parse_factor, parse_volume }
 import ./mistake { Place }
 import ./wells { Direction }
@@ -66,10 +67,7 @@ pub fn read_name(word: Str, place: Place) -> Text {
     fail place.mistake("'{word}' can't be a name, since it means something else in a grid")
   }
 
-  if word.char_list().any(char => char.is_unsafe_to_print()) {
-    fail place.mistake("a name can't have a control character")
-  }
-
+  check_visible(word, "a name", place)
   word
 }
 
@@ -82,7 +80,15 @@ pub fn read_unit(word: Str, place: Place) -> Text {
     )
   }
 
+  check_visible(word, "a unit", place)
   word
+}
+
+// People tell the plan's words apart by sight, so "A1" with a zero-width space would be a well.
+fn check_visible(word: Str, what: Str, place: Place) {
+  if word.char_list().any(char => char.is_unsafe_to_print() or unicode.is_default_ignorable(char)) {
+    fail place.mistake("{what} can't have a control character or an invisible one")
+  }
 }
 
 // Returns the arrow that a word begins with, and the rest of the word.

@@ -43,7 +43,9 @@ type Expecting = nothing | columns(GridKind) | row
 // Adds one file's settings and grids.
 pub fn Document.add_file(edit self, file: Str, text: Str) {
   var expecting = Expecting.nothing
-  content = text.trim_prefix("\u{feff}").replace("\r\n", "\n")
+
+  // In NFC, a name has the same bytes however its accents were stored.
+  content = unicode.nfc(text.trim_prefix("\u{feff}")).replace("\r\n", "\n")
   for index, line in unicode.split_where(content, char => ends_line(char)) {
     place = Place { file, line: index + 1 }
     words = words_before_comment(line)
