@@ -48,6 +48,10 @@ test "a comment doesn't hide the lines after it, however they end" {
   expect read(text.replace("\n", ending)).grids == read(text).grids
 }
 
+test "a comment doesn't hide the row after a page break" {
+  expect read("samples\n1\nA dye # continued\u{c}B dye").grids[0].rows.size == 2
+}
+
 test "a mistake in a setting says where it is" {
   expect mistake_in("\nplates 8x12") == "map:2: 'plates' isn't a setting, 'samples' or 'volumes'"
   expect mistake_in("plate 96") == "map:1: '96' isn't a plate's rows and columns, such as 8x12"
