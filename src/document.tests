@@ -1,3 +1,5 @@
+import ./helpers { chars_with }
+
 fn read(text: Str) -> Document {
   var document = Document {}
   document.add_file("map", text)
@@ -50,6 +52,13 @@ test "a comment doesn't hide the lines after it, however they end" {
 
 test "a comment doesn't hide the row after a page break" {
   expect read("samples\n1\nA dye # continued\u{c}B dye").grids[0].rows.size == 2
+}
+
+test "all white space ends a line, except for tabs and the kinds of space" {
+  blank = each(chars_with("White_Space"))
+  is_gap = blank == '\t' or chars_with("Space_Separator").has(blank)
+  expect read("# note{blank}minimum 1").minimum == if is_gap { none } else { some(1000) }
+  expect try_read("minimum{blank}1")?.minimum == if is_gap { some(1000) } else { none }
 }
 
 test "a mistake in a setting says where it is" {

@@ -1,3 +1,4 @@
+import unicode
 import ./amounts { Factor, Volume }
 import ./layout { Layout, Recipe, Source, follow_arrows }
 import ./wells { Well, parse_well }
@@ -17,4 +18,17 @@ pub fn layout_of(rows: [(Str, Str, Factor, Volume)]) -> Layout {
   }
 
   follow_arrows(recipes)
+}
+
+// Returns every character that has this Unicode property.
+pub fn chars_with(property: Str) -> List<Char> {
+  ranges = unicode.property_ranges(property) else panic("{property} isn't a property")
+  var chars = List<Char>()
+  for at in 0..ranges.size by 2 {
+    for code in ranges[at]..=ranges[at + 1] {
+      chars.push(Char.of(u32(code)) else panic("{code} isn't a character"))
+    }
+  }
+
+  chars
 }

@@ -1,4 +1,5 @@
 import unicode
+import ./helpers { chars_with }
 
 const settings = "plate 2x3\ncapacity 200\nminimum 1\ndiluent water\nsolution dye\n"
 
@@ -124,19 +125,6 @@ test "a name is the same however its accents are stored" {
     == "A1={joined}/1:1000"
   expect combined("solution {joined} 1 M; solution {apart} 2 M")
     == "map:2: '{joined}' was already named at map:1"
-}
-
-// Returns every character that has this Unicode property.
-fn chars_with(property: Str) -> List<Char> {
-  ranges = unicode.property_ranges(property) else panic("{property} isn't a property")
-  var chars = List<Char>()
-  for at in 0..ranges.size by 2 {
-    for code in ranges[at]..=ranges[at + 1] {
-      chars.push(Char.of(u32(code)) else panic("{code} isn't a character"))
-    }
-  }
-
-  chars
 }
 
 // Whether these lines are accepted, beside a map that has no mistake.
