@@ -70,7 +70,7 @@ pub fn Document.add_file(edit self, file: Str, text: Str) {
 
 // A comment runs to the end of its line, so a line ending that's missed here would hide wells.
 fn ends_line(char: Char) -> Bool {
-  char is '\n' | '\r' | '\u{b}' | '\u{85}' | '\u{2028}' | '\u{2029}'
+  char is '\n' | '\r' | '\u{b}' | '\u{c}' | '\u{85}' | '\u{2028}' | '\u{2029}'
 }
 
 fn words_before_comment(line: Str) -> List<Str> {
