@@ -34,6 +34,13 @@ test "the example gives its plan, from files in any order or from standard input
   })
 }
 
+test "files that begin with a byte-order mark can be piped in together" with scenarios {
+  with_tool(() => {
+    expect run_command("", input: concat(["\u{feff}", instrument, "\u{feff}", curve]))
+      == CommandResult { stdout: curve_plan.utf8_lossy() }
+  })
+}
+
 test "a refused plan prints the reason and no transfers" with scenarios {
   with_tool(() => {
     expect run_pair("dye >2", "150 100").exit_code == 0
