@@ -67,12 +67,21 @@ pub data Cell {
 // How a grid is typed. If it's backward, its last row and its last column come first.
 pub data Style { file: OneOfTwo, has_ranges: Bool, is_backward: Bool }
 
+// What an editor puts at the start of a file, and at the end of each line.
+pub table Editor | mark: Str  | ending: Str {
+  plain          | ""         | "\n"
+  marked         | "\u{feff}" | "\n"
+  windows        | "\u{feff}" | "\r\n"
+  old_mac        | ""         | "\r"
+}
+
 pub data Setup {
   area: Area,
   instrument: Instrument,
   dilution: Dilution,  // This is for the arrows that have no factor.
   grid_styles: [Style; 4],
   settings_files: [OneOfTwo; 3],
+  editors: [Editor; 2],
 }
 
 pub data Drawing { setup: Setup, cells: Map<Spot, Cell> }
@@ -205,5 +214,9 @@ pub fn Drawing.typed(self) -> List<Text> {
   ]
 
   for at, file in @setup.settings_files { files[file].add("{settings[at]}\n") }
+  for file, editor in @setup.editors {
+    files[file] = editor.mark + files[file].replace("\n", editor.ending)
+  }
+
   files
 }
