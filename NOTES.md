@@ -39,6 +39,7 @@ SPEC.md is a short brief. These are the choices that the owner is most likely to
 - A unit is one word that doesn't begin with a digit, so that `1 500/mL` is never read as 1. For
   `2 10^6/mL`, write `2e6 /mL` or `2 x10^6/mL`.
 - A line ends with LF, CR LF or CR, or with a word processor's break: VT, FF, NEL, U+2028 or U+2029.
+- Byte-order marks are skipped at the start of any line, so files can be joined and piped in.
 - A grid ends at the next setting, the next grid or the end of its file.
 - Maps in which no well has a sample are a mistake.
 - Only one mistake or refusal is reported in a run. A refusal names the last well, in the order of

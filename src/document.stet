@@ -45,10 +45,10 @@ pub fn Document.add_file(edit self, file: Str, text: Str) {
   var expecting = Expecting.nothing
 
   // In NFC, a name has the same bytes however its accents were stored.
-  content = unicode.nfc(text.trim_prefix("\u{feff}")).replace("\r\n", "\n")
+  content = unicode.nfc(text).replace("\r\n", "\n")
   for index, line in unicode.split_where(content, char => ends_line(char)) {
     place = Place { file, line: index + 1 }
-    words = words_before_comment(line)
+    words = words_before_comment(without_byte_order_marks(line))
     first = words.first() else continue
     if Setting.from_name(first) is some(setting) {
       @add_setting(setting, words[1..], place)
@@ -71,6 +71,11 @@ pub fn Document.add_file(edit self, file: Str, text: Str) {
 // A comment runs to the end of its line, so a line ending that's missed here would hide wells.
 fn ends_line(char: Char) -> Bool {
   char is '\n' | '\r' | '\u{b}' | '\u{c}' | '\u{85}' | '\u{2028}' | '\u{2029}'
+}
+
+// Any line may have been the first of a file, if several were joined.
+fn without_byte_order_marks(line: Str) -> Str {
+  unicode.split_prefix_where(line, char => char == '\u{feff}').1
 }
 
 fn words_before_comment(line: Str) -> List<Str> {
