@@ -82,10 +82,12 @@ test "a setting's number is read whole or not at all" (digits: u32, position: u8
   number = "{each("1", "0.1")}{digits}"
   at = number.size - 1 - Int(position) % "{digits}".size
   grouped = number[..at] + each(" ", "\u{202f}") + number[at..]
-  keyword = each("solution cells", "capacity", "minimum", "dilution")
-  (gap, unit) = each(("", ""), ("", "/mL"), (" ", "/mL"))
-  document = try_read("{keyword} {grouped}{gap}{unit}")
-  expect document is none or document == try_read("{keyword} {number} {unit}")
+  for keyword in ["solution cells", "capacity", "minimum", "dilution"] {
+    for (gap, unit) in [("", ""), ("", "/mL"), (" ", "/mL")] {
+      document = try_read("{keyword} {grouped}{gap}{unit}")
+      expect document is none or document == try_read("{keyword} {number} {unit}")
+    }
+  }
 }
 
 test "nothing is set twice" {
