@@ -72,6 +72,9 @@ serum       6.667
 | 1 | The plan is refused: a well would overflow, or a transfer would be below the minimum. |
 | 2 | A map or the command line has a mistake, or a file can't be read. |
 | 3 | The plan couldn't be written in full. |
+| 101 | The command crashed. |
+| 102 | Memory ran out. |
+| 141 | The plan was piped to a program that stopped reading it. |
 
 ## Writing maps
 Maps are UTF-8 text, and case matters. A word that begins with `#` starts a comment. Volumes are in
@@ -150,7 +153,8 @@ at the numbers that go into the three tables. They hold for any plate, in any ru
 
 **Refusals.**
 - A plan is only refused if no amounts of sample and diluent would meet these rules, with each well
-  filled once and every factor above 1 getting some diluent.
+  filled once, every well getting some of its source, and every factor above 1 getting some diluent.
+  So a well that feeds no other can't have a final volume of 0.
 - A refusal is about the last well, in the order of filling, that can't be made, and has the volume
   that really breaks the limit.
 
@@ -161,7 +165,8 @@ at the numbers that go into the three tables. They hold for any plate, in any ru
   printed the report of the plan for those maps and their limits, and nothing else.
 
 ## What's only tested
-- Sorting the text into settings and grids, with their comments, labels, names and line endings.
+- Sorting the text into settings and grids, with their comments, labels, names, units and line
+  endings.
 - Reading numbers. The proofs read a volume or a factor with the same functions as the code does,
   and share its test of whether a well is on the plate.
 - That maps with no mistake are accepted, and that those with one get the right message.
