@@ -7,11 +7,23 @@ SPEC.md is a short brief. These are the choices that the owner is most likely to
 - **How finely does the instrument measure?** I assumed 0.001 µL. A third of 100 µL can't be
   pipetted exactly, so the sample is rounded and the diluent makes up the rest. Volumes stay exact,
   and the concentration that's reported is the one that the rounded volumes give.
+- **Should a dilution that rounding changes a lot be refused?** It isn't, and the minimum is compared
+  with the rounded volume. With `minimum 0.001`, `dye/1000` in 0.5 µL needs 0.0005 µL and gets 0.001,
+  so it's twice as strong as was asked. Only the Wells table shows that. With `minimum 1`, each step
+  is within about 0.05%. The alternative is to refuse an error above a limit that you choose.
+- **Should a final volume of 0 leave a well empty?** If the well feeds no other, the plan is refused
+  as below the minimum, although it needs no transfer. The alternative is to skip the well.
+- **Should a file have to end with a line break?** It needn't. So a file that's cut short in its last
+  number, from `100` to `10`, gives a plan for 10 µL. Requiring one would catch that, though not a
+  cut between lines, and would turn away some files that are typed by hand.
+- **May names use any alphabet?** They may, so a solution named `А1` with a Cyrillic А looks like the
+  well A1 in the plan. The alternative is to allow only Latin letters.
 - **May a well hold two samples?** I assumed not. A well has one source, topped up with the plate's
   one diluent, and two grids that describe the same well are a mistake.
 - **Should the totals include dead volume?** They don't. They're exactly what the transfers take.
 - **Is there a largest plate?** None was given, so only memory limits it, at about 1 KB for each
-  well in use. A range has to fit the plate, but one that covers billions of wells exhausts memory.
+  well in use. A range has to fit the plate, but on a huge one, a few lines can exhaust memory: four
+  million wells take 3 GB. The alternative is to refuse a plate above a size that you choose.
 
 ## Rules that must always hold
 1. Every well ends with exactly the volume that I asked for: what goes in, less what comes out.
@@ -21,7 +33,8 @@ SPEC.md is a short brief. These are the choices that the owner is most likely to
 5. Each well is diluted from the source and by the factor that I wrote, and the concentration that
    I'm told is the one that the transfers make.
 6. The total of each starting solution is exactly what the transfers take from it.
-7. A plan that works is never refused, and one that's refused gives me no transfers to run.
+7. A plan that works, and puts something in each of its wells, is never refused. One that's refused
+   gives me no transfers to run.
 
 ## Other rules that a user would notice
 - All the diluent is dispensed first. Samples follow. Both go in reading order, except that a
