@@ -3,24 +3,10 @@
 ## Open questions about the spec
 SPEC.md is a short brief. These are the choices that the owner is most likely to want changed.
 
-- **Is there an existing map format?** None was given, so README.md defines one.
-- **How finely does the instrument measure?** I assumed 0.001 µL. A third of 100 µL can't be
-  pipetted exactly, so the sample is rounded and the diluent makes up the rest. Volumes stay exact,
-  and the concentration that's reported is the one that the rounded volumes give.
 - **Should a dilution that rounding changes a lot be refused?** It isn't, and the minimum is compared
   with the rounded volume. With `minimum 0.001`, `dye/1000` in 0.5 µL needs 0.0005 µL and gets 0.001,
   so it's twice as strong as was asked. Only the Wells table shows that. With `minimum 1`, each step
   is within about 0.05%. The alternative is to refuse an error above a limit that you choose.
-- **Should a final volume of 0 leave a well empty?** If the well feeds no other, the plan is refused
-  as below the minimum, although it needs no transfer. The alternative is to skip the well.
-- **Should a file have to end with a line break?** It needn't. So a file that's cut short in its last
-  number, from `100` to `10`, gives a plan for 10 µL. Requiring one would catch that, though not a
-  cut between lines, and would turn away some files that are typed by hand.
-- **May names use any alphabet?** They may, so a solution named `А1` with a Cyrillic А looks like the
-  well A1 in the plan. The alternative is to allow only Latin letters.
-- **May a well hold two samples?** I assumed not. A well has one source, topped up with the plate's
-  one diluent, and two grids that describe the same well are a mistake.
-- **Should the totals include dead volume?** They don't. They're exactly what the transfers take.
 - **Is there a largest plate?** None was given, so only memory limits it, at about 1 KB for each
   well in use. A range has to fit the plate, but on a huge one, a few lines can exhaust memory: four
   million wells take 3 GB. The alternative is to refuse a plate above a size that you choose.
@@ -39,19 +25,24 @@ SPEC.md is a short brief. These are the choices that the owner is most likely to
 ## Other rules that a user would notice
 - All the diluent is dispensed first. Samples follow. Both go in reading order, except that a
   well's source is moved ahead of it. Totals are listed in the order of first use.
+- Totals include no dead volume.
 - A well may be filled exactly to its capacity, and a transfer may be exactly the minimum.
 - The minimum applies to diluent too, even if its volume would round to nothing.
+- A well has one source, topped up with the plate's one diluent. Two cells that give a well a
+  sample, or two that give it a volume, are a mistake.
 - A well is filled once. It's never refilled between draws to avoid an overflow.
 - A final volume may be 0 if the well feeds another. If it feeds none, it's below the minimum.
 - A factor is 1 or more, with up to six decimal places. The diluent can't be given one above 1.
 - Concentrations are shown to six significant digits, in their solution's unit.
 - A name is one word. It can't be `.`, contain `/`, begin with an arrow (`v` counts if it's alone or
   before a digit), or be the name of a well on the plate in either case.
+- A name may use any alphabet, even if it then looks like a well, as `А1` with a Cyrillic А does.
 - A name or a unit can't have a control character or an invisible one, such as a zero-width space
   or joiner. An accented letter is the same whether it's stored as one character or two.
 - A unit is one word that doesn't begin with a digit, so that `1 500/mL` is never read as 1. For
   `2 10^6/mL`, write `2e6 /mL` or `2 x10^6/mL`.
 - A line ends with LF, CR LF or CR, or with a word processor's break: VT, FF, NEL, U+2028 or U+2029.
+- A file needn't end with a line break.
 - Byte-order marks are skipped at the start of any line, so files can be joined and piped in.
 - A grid ends at the next setting, the next grid or the end of its file.
 - Maps in which no well has a sample are a mistake.
