@@ -21,6 +21,12 @@ fn run_pair(samples: Str, volumes: Str) -> CommandResult {
   run_command("instrument pair")
 }
 
+// Runs these grids on a plate of 8x12, with wells of 200 uL. In `grids`, a semicolon ends a line.
+fn run_grids(minimum: Str, grids: Str) -> CommandResult {
+  settings = "plate 8x12\ncapacity 200\nminimum {minimum}\ndiluent buffer\nsolution dye 100 uM\n"
+  run_command("", input: settings + grids.replace(";", "\n"))
+}
+
 fn failed(exit_code: u8, message: Str) -> CommandResult {
   CommandResult { exit_code, stderr: "platemap: {message}\n" }
 }
@@ -63,6 +69,15 @@ test "a refusal calls the diluent by its name" with scenarios {
     write_file("more", "samples\n1\nC dye/1.005\nvolumes\n1\nC 100\n")
     expect run_command("instrument curve more")
       == failed(1, "refused: C1 needs 0.498 uL from buffer, and the smallest transfer is 1 uL")
+  })
+}
+
+test "a well that rounding would make twice as strong is refused" with scenarios {
+  with_tool(() => {
+    expect run_grids("0.001", "samples; 1; A dye/1000; volumes; 1; A 0.5") == failed(
+      1,
+      "refused: A1 would get 0.001 uL from dye, which is more than 1% off its dilution",
+    )
   })
 }
 
