@@ -27,6 +27,11 @@ pub spec fn is_nearest(sample: Int, mixture: Int, factor: Factor) -> Bool {
   -factor.units < 2 * (sample * factor.units - mixture * 1_000_000) <= factor.units
 }
 
+// Whether `sample` is from 99% to 101% of its exact share, which is the mixture over the factor.
+pub spec fn is_close(sample: Int, mixture: Int, factor: Factor) -> Bool {
+  99 * mixture * 1_000_000 <= 100 * sample * factor.units <= 101 * mixture * 1_000_000
+}
+
 // Returns how much of a mixture is sample.
 pub fn sample_in(mixture: Volume, factor: Factor) -> Volume {
   claim is_nearest(result, mixture, factor)

@@ -2,7 +2,7 @@
 // model here is written from the spec, and calls nothing of the program's but main.
 import server/scenarios { CommandResult, run_command, write_file }
 import ./main
-import ./random_maps { Block, Drawing, Instrument, Setup, Spot, Stock, draw }
+import ./random_maps { Block, Drawing, Instrument, Setup, Spot, Stock, draw, microliters }
 
 // Returns a well's factor, in tenths.
 fn tenths(map: Drawing, spot: Spot) -> Int {
@@ -16,7 +16,7 @@ fn tenths(map: Drawing, spot: Spot) -> Int {
 
 // Returns all that has to go into a well, and how much of that is its sample.
 fn needs(map: Drawing, spot: Spot) -> (Int, Int) {
-  var total = map.cells[spot].amount.nanoliters
+  var total = map.final_volume(map.cells[spot])
   for other, next in map.cells {
     if next.source(other) == spot { total += needs(map, other).1 }
   }
@@ -52,8 +52,6 @@ fn expected_transfers(map: Drawing) -> List<(Text, Text, Int)> {
   transfers.sorted_by(((from, _, _)) => from != "water")
 }
 
-fn microliters(volume: Int) -> Text { "{F64(volume) / 1000.0}" }
-
 // Returns the reason why a well can't be made, if there is one.
 fn problem(map: Drawing, spot: Spot) -> Text? {
   instrument = map.setup.instrument
@@ -65,9 +63,18 @@ fn problem(map: Drawing, spot: Spot) -> Text? {
 
   var parts: List<(Text, Int)> = [(source_name(map, spot), sample)]
   if tenths(map, spot) > 10 { parts.push(("water", total - sample)) }
-  (from, volume) = try parts.first_where(((_, size)) => size < instrument.minimum)
-  "needs {if volume == 0 { "less than 0.001" } else { microliters(volume) }} uL from {from}, "
-    + "and the smallest transfer is {microliters(instrument.minimum)} uL"
+  if parts.first_where(((_, size)) => size < instrument.minimum) is some((from, volume)) {
+    return "needs {if volume == 0 { "less than 0.001" } else { microliters(volume) }} uL "
+      + "from {from}, and the smallest transfer is {microliters(instrument.minimum)} uL"
+  }
+
+  // The exact share is 10 * total / tenths, and both sides are multiplied by 100 * tenths.
+  if 100 * (sample * tenths(map, spot) - 10 * total).abs() > 10 * total {
+    return "would get {microliters(sample)} uL from {source_name(map, spot)}, "
+      + "which is more than 1% off its dilution"
+  }
+
+  none
 }
 
 fn expected_refusal(map: Drawing) -> Text? {
@@ -137,7 +144,7 @@ fn check_plan(output: Str, map: Drawing) {
   expect vessels.size == map.cells.size + Stock.all.size and wells.size == map.cells.size
   for index, spot in map.cells.keys().sorted() {
     vessel = vessels.get(map.name(spot)) else panic("{map.name(spot)} was never filled")
-    expect vessel.received - vessel.given == map.cells[spot].amount.nanoliters
+    expect vessel.received - vessel.given == map.final_volume(map.cells[spot])
     check_well_row(wells[index], map.name(spot), vessel)
   }
 

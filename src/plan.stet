@@ -1,7 +1,7 @@
 // The ordered transfers that fill a plate, and what they take from each starting solution.
 part proofs/plan
 
-import ./amounts { Total, Volume, is_nearest }
+import ./amounts { Total, Volume, is_close, is_nearest }
 import ./doses { Dose, Limits, drawn_from, makes_all, measure, names_last_problem }
 import ./layout { Layout, Recipe, Source, is_in_order }
 import ./wells { Well }
@@ -69,6 +69,7 @@ spec fn is_diluted(transfers: [Transfer], well: Well, recipe: Recipe, diluent: S
   sample = moved(transfers, recipe.source, well)
   if recipe.source == :solution(diluent) { return sample == mixture }
   is_nearest(sample, mixture, recipe.factor)
+    and is_close(sample, mixture, recipe.factor)
     and sample + moved(transfers, :solution(diluent), well) == mixture
 }
 
@@ -89,7 +90,8 @@ pub fn make_plan(layout: Layout, limits: Limits, diluent: Str) -> Plan {
     }
   }
 
-  // Each well gets the share of its source that its factor asks for, and the rest is diluent.
+  // Each well gets the share of its source that its factor asks for, to the nearest nanoliter and
+  // within 1%, and the rest is diluent.
   claim if succeeds {
     every (well, recipe) in layout.recipes { is_diluted(result.transfers, well, recipe, diluent) }
   }

@@ -14,10 +14,12 @@ pub table Area | plate: Str | rows: Str       | first_column: Int {
   past_zz      | "704x1000" | "ZY ZZ AAA AAB" | 98
 }
 
-pub table Instrument | settings: Str                  | capacity: Int | minimum: Int {
-  roomy              | "capacity 2000\nminimum 0.001" | 2_000_000     | 1
-  usual              | "capacity 200\nminimum 1"      | 200_000       | 1_000
-  tight              | "capacity 150\nminimum 5"      | 150_000       | 5_000
+// Final volumes are divided by the instrument's scale. On the tiny one, rounding matters.
+pub table Instrument | settings: Str                  | capacity: Int | minimum: Int | scale: Int {
+  roomy              | "capacity 2000\nminimum 0.001" | 2_000_000     | 1            | 1
+  usual              | "capacity 200\nminimum 1"      | 200_000       | 1_000        | 1
+  tight              | "capacity 150\nminimum 5"      | 150_000       | 5_000        | 1
+  tiny               | "capacity 0.2\nminimum 0.002"  | 200           | 2            | 1_000
 }
 
 pub table Stock | setting: Str               | concentration: F64 | unit: Str {
@@ -43,12 +45,12 @@ pub table Dilution | word: Str | tenths: Int {
   tenfold          | "10"      | 100
 }
 
-pub table Amount | word: Str | nanoliters: Int {
-  usual          | "100"     | 100_000
-  half           | "50"      | 50_000
-  odd            | "33.335"  | 33_335
-  little         | "10"      | 10_000
-  nothing        | "0"       | 0
+pub table Amount | nanoliters: Int {
+  usual          | 100_000
+  half           | 50_000
+  odd            | 33_335
+  little         | 10_000
+  nothing        | 0
 }
 
 pub type Content = stock(Stock) | arrow(Arrow) | drawn_arrow(Arrow)
@@ -147,6 +149,12 @@ fn Drawing.column_name(self, column: Int) -> Text { "{@setup.area.first_column +
 
 pub fn Drawing.name(self, spot: Spot) -> Text { @row_name(spot.0) + @column_name(spot.1) }
 
+pub fn Drawing.final_volume(self, cell: Cell) -> Int {
+  cell.amount.nanoliters / @setup.instrument.scale
+}
+
+pub fn microliters(volume: Int) -> Text { "{F64(volume) / 1000.0}" }
+
 fn Cell.sample_word(self) -> Text {
   factor = @dilution?.word else ""
   match @content {
@@ -200,7 +208,11 @@ pub fn Drawing.typed(self) -> List<Text> {
     } else {
       (
         "volumes",
-        @grid(style, cell => if cell.volume_grid == at - 2 { cell.amount.word } else { "." }),
+        @grid(style, cell => if cell.volume_grid == at - 2 {
+          microliters(@final_volume(cell))
+        } else {
+          "."
+        }),
       )
     }
 
