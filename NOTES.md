@@ -3,10 +3,6 @@
 ## Open questions about the spec
 SPEC.md is a short brief. These are the choices that the owner is most likely to want changed.
 
-- **Should a dilution that rounding changes a lot be refused?** It isn't, and the minimum is compared
-  with the rounded volume. With `minimum 0.001`, `dye/1000` in 0.5 µL needs 0.0005 µL and gets 0.001,
-  so it's twice as strong as was asked. Only the Wells table shows that. With `minimum 1`, each step
-  is within about 0.05%. The alternative is to refuse an error above a limit that you choose.
 - **Is there a largest plate?** None was given, so only memory limits it, at about 1 KB for each
   well in use. A range has to fit the plate, but on a huge one, a few lines can exhaust memory: four
   million wells take 3 GB. The alternative is to refuse a plate above a size that you choose.
@@ -19,15 +15,18 @@ SPEC.md is a short brief. These are the choices that the owner is most likely to
 5. Each well is diluted from the source and by the factor that I wrote, and the concentration that
    I'm told is the one that the transfers make.
 6. The total of each starting solution is exactly what the transfers take from it.
-7. A plan that works, and puts something in each of its wells, is never refused. One that's refused
-   gives me no transfers to run.
+7. Each well's sample is within 1% of its exact share: the volume that the well is filled to, before
+   anything is drawn from it, divided by its factor.
+8. A plan that keeps to these rules, and puts something in each of its wells, is never refused. One
+   that's refused gives me no transfers to run.
 
 ## Other rules that a user would notice
 - All the diluent is dispensed first. Samples follow. Both go in reading order, except that a
   well's source is moved ahead of it. Totals are listed in the order of first use.
 - Totals include no dead volume.
 - A well may be filled exactly to its capacity, and a transfer may be exactly the minimum.
-- The minimum applies to diluent too, even if its volume would round to nothing.
+- The minimum is compared with the rounded volume. It applies to diluent too, even if its volume
+  would round to nothing.
 - A well has one source, topped up with the plate's one diluent. Two cells that give a well a
   sample, or two that give it a volume, are a mistake.
 - A well is filled once. It's never refilled between draws to avoid an overflow.
@@ -47,4 +46,6 @@ SPEC.md is a short brief. These are the choices that the owner is most likely to
 - A grid ends at the next setting, the next grid or the end of its file.
 - Maps in which no well has a sample are a mistake.
 - Only one mistake or refusal is reported in a run. A refusal names the last well, in the order of
-  filling, that can't be made, since the earlier wells' volumes depend on it.
+  filling, that can't be made, since the earlier wells' volumes depend on it. If that well has
+  several faults, it gives the first of these: an overflow, too little sample, too little diluent,
+  and a sample that's more than 1% off.

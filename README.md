@@ -69,7 +69,7 @@ serum       6.667
 | Exit code | Meaning |
 |-|-|
 | 0 | The plan was printed. |
-| 1 | The plan is refused: a well would overflow, or a transfer would be below the minimum. |
+| 1 | The plan is refused: a well would overflow, a transfer would be below the minimum, or a sample would be more than 1% off. |
 | 2 | A map or the command line has a mistake, or a file can't be read. |
 | 3 | The plan couldn't be written in full. |
 | 101 | The command crashed. |
@@ -122,6 +122,16 @@ volumes
 A-H  100
 ```
 
+## Rounding
+A well's exact share of its source is the volume that it's filled to, before anything is drawn from
+it, divided by its factor. Its sample is that share to the nearest 0.001 µL, and diluent makes up
+the rest. If the sample would be more than 1% above or below the share, the plan is refused. Exactly
+1% is accepted.
+
+Each well is judged on its own step, and errors aren't added up along a series. So a well that's
+several steps along can be more than 1% from the concentration that its factors ask for. The Wells
+table gives the concentration that the transfers really make.
+
 ## What's proved
 The proofs begin once each file's lines have been sorted into settings and grids of words, and end
 at the numbers that go into the three tables. They hold for any plate, in any run that finishes.
@@ -141,6 +151,7 @@ at the numbers that go into the three tables. They hold for any plate, in any ru
 - No transfer is below the minimum.
 - Each well gets its factor's share of its source, to the nearest 0.001 µL with a tie rounded up,
   and the rest is diluent. All the diluent is dispensed first, and then at most one sample.
+- Each well's sample is within 1% of its exact share.
 - Nothing goes into a well that isn't on the map.
 - Each starting solution's total is exactly what the transfers take from it.
 
@@ -156,7 +167,8 @@ at the numbers that go into the three tables. They hold for any plate, in any ru
   filled once, every well getting some of its source, and every factor above 1 getting some diluent.
   So a well that feeds no other can't have a final volume of 0.
 - A refusal is about the last well, in the order of filling, that can't be made, and has the volume
-  that really breaks the limit.
+  that really breaks the limit. It only blames rounding if that well keeps to the capacity and the
+  minimum.
 
 **The command,** once its command line is accepted:
 - It only prints to standard output after a plan has been accepted. A refusal exits with 1, and

@@ -39,3 +39,13 @@ pub fn sample_in(mixture: Volume, factor: Factor) -> Volume {
 
   mixture.mul_div(1_000_000, factor.units, :half_up) else panic("a part fits if the whole does")
 }
+
+// Whether `sample` differs from its exact share of the mixture by more than 1% of that share.
+pub fn is_off(sample: Volume, mixture: Volume, factor: Factor) -> Bool {
+  claim result == not is_close(sample, mixture, factor)
+
+  // Both are multiplied by the factor's millionths, which makes them whole numbers.
+  share = i128(mixture) * 1_000_000
+  given = i128(sample) * factor.units
+  (given - share).abs() > share / 100
+}

@@ -23,3 +23,10 @@ test "the sample is rounded to the nearest nanoliter" {
   expect sample_in(5, 2) == 3
   expect sample_in(Int.max_value(), 1) == Int.max_value()
 }
+
+test "the largest numbers are judged without overflow" {
+  most = Int.max_value()
+  factor = parse_factor("9223372036854.775807") else panic("it's the largest factor")
+  expect not is_off(most, most, 1) and not is_off(1_000_000, most, factor)
+  expect is_off(most, 0, factor) and is_off(0, most, factor)
+}

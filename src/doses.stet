@@ -1,5 +1,5 @@
 // Works backward from the final volumes to what has to go into each well.
-import ./amounts { Total, Volume, is_nearest, sample_in }
+import ./amounts { Total, Volume, is_close, is_nearest, is_off, sample_in }
 import ./layout { Layout, Recipe, Source, is_in_order }
 import ./wells { Well }
 
@@ -15,6 +15,7 @@ pub type Refusal =
   | overflow(well: Well, needed: Total)
   | too_little_sample(Dose)
   | too_little_diluent(Dose)
+  | off_dilution(Dose)
 
 pub spec fn drawn_from(doses: [Dose], well: Well) -> Int {
   doses.sum(dose => if dose.source == :well(well) { dose.sample } else { 0 })
@@ -29,12 +30,17 @@ spec fn follows(dose: Dose, well: Well, recipe: Recipe, drawn: Int) -> Bool {
     and is_nearest(dose.sample, mixture, recipe.factor)
 }
 
-// Whether it also keeps within the limits.
-pub spec fn makes(dose: Dose, well: Well, recipe: Recipe, drawn: Int, limits: Limits) -> Bool {
-  follows(dose, well, recipe, drawn)
-    and dose.sample + dose.diluent <= limits.capacity
+spec fn is_within_limits(dose: Dose, recipe: Recipe, limits: Limits) -> Bool {
+  dose.sample + dose.diluent <= limits.capacity
     and dose.sample >= limits.minimum
     and if recipe.factor == 1 { dose.diluent == 0 } else { dose.diluent >= limits.minimum }
+}
+
+// Whether a dose follows its recipe, keeps within the limits, and isn't spoiled by rounding.
+pub spec fn makes(dose: Dose, well: Well, recipe: Recipe, drawn: Int, limits: Limits) -> Bool {
+  follows(dose, well, recipe, drawn)
+    and is_within_limits(dose, recipe, limits)
+    and is_close(dose.sample, dose.sample + dose.diluent, recipe.factor)
 }
 
 pub spec fn makes_all(doses: [Dose], recipes: [(Well, Recipe)], limits: Limits) -> Bool {
@@ -57,6 +63,11 @@ spec fn is_reason(
     :too_little_sample(dose) => follows(dose, well, recipe, drawn) and dose.sample < limits.minimum
     :too_little_diluent(dose) =>
       follows(dose, well, recipe, drawn) and recipe.factor > 1 and dose.diluent < limits.minimum
+
+    // Rounding is only blamed if nothing else is wrong with the well.
+    :off_dilution(dose) => follows(dose, well, recipe, drawn)
+      and is_within_limits(dose, recipe, limits)
+      and not is_close(dose.sample, dose.sample + dose.diluent, recipe.factor)
   }
 }
 
@@ -124,5 +135,6 @@ fn measure_well(well: Well, recipe: Recipe, needed: Total, limits: Limits) -> Do
 
   // The factor decides whether diluent is needed, since its volume may have rounded to nothing.
   if recipe.factor > 1 and dose.diluent < limits.minimum { fail Refusal.too_little_diluent(dose) }
+  if is_off(sample, mixture, recipe.factor) { fail Refusal.off_dilution(dose) }
   dose
 }

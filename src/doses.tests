@@ -54,3 +54,22 @@ test "a transfer that rounds to nothing is refused, and not left out" {
   expect split([("A1", "dye", 1000, 100)]) fails :too_little_sample(_)
   expect split([("A1", "dye", 1.001, 100)]) fails :too_little_diluent(_)
 }
+
+test "a sample is judged by what its well holds before it's drawn from" {
+  expect split([("A1", "dye", 100, 150)]) fails :off_dilution(_)
+  expect split([("A1", "dye", 100, 150), ("A2", "A1", 2, 100)]) == [(2, 198), (50, 50)]
+  expect split([("A1", "dye", 100, 100), ("A2", "A1", 2, 100)]) fails :off_dilution(_)
+}
+
+test "errors aren't added up along a series" {
+  // Each step is 1% too weak.
+  expect split([("A1", "dye", 3, 67), ("A2", "A1", 3, 67), ("A3", "A2", 3, 100)])
+    == [(33, 67), (33, 67), (33, 67)]
+}
+
+test "a well that's off its dilution is refused for a limit that it also breaks" {
+  expect split([("A1", "dye", 1.5, 5)], capacity: 5, minimum: 2) fails :off_dilution(_)
+  expect split([("A1", "dye", 1.5, 5)], capacity: 4) fails :overflow(_, _)
+  expect split([("A1", "dye", 1.5, 5)], minimum: 4) fails :too_little_sample(_)
+  expect split([("A1", "dye", 1.5, 5)], minimum: 3) fails :too_little_diluent(_)
+}

@@ -61,6 +61,8 @@ pub fn refusal_text(refusal: Refusal, experiment: Experiment) -> Text {
       + "and a well holds {microliters(limits.capacity)} uL"
     :too_little_sample(dose) => too_little(dose.well, dose.sample, dose.source.name(), limits)
     :too_little_diluent(dose) => too_little(dose.well, dose.diluent, experiment.diluent, limits)
+    :off_dilution(dose) => "{dose.well.name()} would get {microliters(dose.sample)} uL "
+      + "from {dose.source.name()}, which is more than 1% off its dilution"
   }
 }
 
