@@ -148,6 +148,19 @@ test "input that's wrong or can't be read exits with 2" with scenarios {
   })
 }
 
+test "a slip in the plate's size is a mistake, and doesn't use up the memory" {
+  map = "plate 8000x12000\ncapacity 200\nminimum 1\ndiluent buffer\n"
+    + "samples\n1-12000\nA-KUR buffer\nvolumes\n1-12000\nA-KUR 100\n"
+  outcome = tasks.isolated(limits: tasks.Limits { memory: 1 << 26 }, () => {
+    var maps = Document {}
+    maps.add_file("map", map) catch mistake { return mistake.text() }
+    _ = combine(maps) catch mistake { return mistake.text() }
+    "no mistake"
+  })
+
+  expect outcome == "map:1: a plate can have at most 1000000 wells"
+}
+
 test "a grid doesn't run on into the next file" with scenarios {
   with_tool(() => {
     write_file("more", "C 1 1 1 1\n")
