@@ -71,6 +71,22 @@ test "a mistake in a setting says where it is" {
   expect mistake_in("diluent a\nsolution a") == "map:2: 'a' was already named at map:1"
 }
 
+// Sizes that are drawn are seldom near the limit, so each is also tried on both sides of it.
+test "a plate of any shape is read just if it has at most a million wells" (
+  side: Ordinal,
+  drawn: Ordinal,
+) {
+  longest = 1_000_000 / side
+  other = each(drawn, max(longest, 1), longest + 1)
+  (rows, columns) = each((side, other), (other, side))
+  line = "\nplate {rows}x{columns}"
+  if other <= longest {
+    expect read(line).plate == Plate { rows, columns }
+  } else {
+    expect mistake_in(line) == "map:2: a plate can have at most 1000000 wells"
+  }
+}
+
 test "a concentration's thousands aren't taken for its unit" {
   expect mistake_in("solution cells 1 500/mL")
     == "map:1: '500/mL' can't be a unit, since it begins with a digit "

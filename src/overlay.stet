@@ -87,9 +87,11 @@ pub fn combine(maps: Document) -> Experiment {
     }
   }
 
-  // Every well is on the plate.
+  // Every well is on the plate, which has at most a million.
   claim if succeeds {
-    maps.plate is some(size) and every (well, _) in result.layout.recipes { size.has(well) }
+    maps.plate is some(size)
+      and size.rows * size.columns <= 1_000_000
+      and every (well, _) in result.layout.recipes { size.has(well) }
   }
 
   // A well starts from a solution that has a concentration, or from the diluent, undiluted.

@@ -8,7 +8,10 @@ pub data Well { row: Ordinal, column: Ordinal }
 
 pub Well is Ordered
 
-pub data Plate { rows: Ordinal, columns: Ordinal }
+pub const max_wells = 1_000_000
+
+// A range is expanded to each of its wells, and only the plate's size limits how many that is.
+pub data Plate { rows: Ordinal, columns: Ordinal } where i128(rows) * columns <= max_wells
 
 pub type Direction = right | left | down | up
 
