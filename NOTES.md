@@ -1,11 +1,7 @@
 # Notes
 
 ## Open questions about the spec
-SPEC.md is a short brief. These are the choices that the owner is most likely to want changed.
-
-- **Is there a largest plate?** None was given, so only memory limits it, at about 1 KB for each
-  well in use. A range has to fit the plate, but on a huge one, a few lines can exhaust memory: four
-  million wells take 3 GB. The alternative is to refuse a plate above a size that you choose.
+None.
 
 ## Rules that must always hold
 1. Every well ends with exactly the volume that I asked for: what goes in, less what comes out.
@@ -17,8 +13,8 @@ SPEC.md is a short brief. These are the choices that the owner is most likely to
 6. The total of each starting solution is exactly what the transfers take from it.
 7. Each well's sample is within 1% of its exact share: the volume that the well is filled to, before
    anything is drawn from it, divided by its factor.
-8. A plan that keeps to these rules, and puts something in each of its wells, is never refused. One
-   that's refused gives me no transfers to run.
+8. A plan that keeps to these rules, and puts something in each of its wells, is never refused on a
+   plate of up to 1,000,000 wells. One that's refused gives me no transfers to run.
 
 ## Other rules that a user would notice
 - All the diluent is dispensed first. Samples follow. Both go in reading order, except that a

@@ -89,7 +89,8 @@ microliters, with up to three decimal places.
 | `solution dye 100 uM` | A starting solution. Without a concentration and a unit, it's `1 x`. |
 | `dilution 2` | The factor for arrows that have none. |
 
-The first four are required. Only `solution` may be repeated.
+The first four are required. Only `solution` may be repeated. A plate may have at most 1,000,000
+wells, counted as rows times columns, however few are in use.
 
 A grid is a line that says `samples` or `volumes`, a line of column numbers, and then rows that each
 begin with a letter. A row needs a cell for every column. You can have several grids of each kind,
@@ -141,6 +142,7 @@ at the numbers that go into the three tables. They hold for any plate, in any ru
   under any range. An arrow draws from the neighbor behind it, and takes `dilution` only if it has
   no factor of its own.
 - No cell is ignored or overruled by another, and no well is added or is off the plate.
+- The plate has at most 1,000,000 wells.
 - Each series starts from the diluent or a declared solution.
 - The capacity, the minimum, the diluent and the solutions are the ones in the settings.
 
@@ -194,5 +196,4 @@ runs a series through 250,000.
 
 ## What's checked at run time
 It isn't proved that the command never crashes. Arithmetic, indexes and lookups that the compiler
-can't prove safe are checked as it runs, and a failed check ends it with 101. Only memory limits
-the size of a plate.
+can't prove safe are checked as it runs, and a failed check ends it with 101.

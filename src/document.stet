@@ -5,7 +5,7 @@ import ./cells { read_factor, read_name, read_unit, read_volume }
 import ./concentration { Sample, parse_concentration, undiluted }
 import ./doses { Minimum }
 import ./mistake { Place }
-import ./wells { Ordinal, Plate, parse_ordinal, parse_row }
+import ./wells { Ordinal, Plate, max_wells, parse_ordinal, parse_row }
 
 pub data Document {
   plate: Plate? = none,
@@ -88,8 +88,7 @@ fn words_before_comment(line: Str) -> List<Str> {
 fn Document.add_setting(edit self, setting: Setting, values: [Str], place: Place) {
   if @is_set(setting) { fail place.mistake("'{setting.name}' is already set") }
   match (setting, values) {
-    (:plate, [size]) => @plate = parse_plate(size)
-      else fail place.mistake("'{size}' isn't a plate's rows and columns, such as 8x12")
+    (:plate, [size]) => @plate = read_plate(size, place)
     (:capacity, [volume]) => @capacity = read_volume(volume, place)
     (:minimum, [volume]) => @minimum = Minimum.of(read_volume(volume, place))
       else fail place.mistake("the minimum has to be more than 0")
@@ -132,9 +131,19 @@ fn Document.add_name(edit self, word: Str, place: Place) -> Text {
   name
 }
 
-fn parse_plate(size: Str) -> Plate? {
+fn read_plate(size: Str, place: Place) -> Plate {
+  (rows, columns) = parse_size(size)
+    else fail place.mistake("'{size}' isn't a plate's rows and columns, such as 8x12")
+  if i128(rows) * columns > max_wells {
+    fail place.mistake("a plate can have at most {max_wells} wells")
+  }
+
+  Plate { rows, columns }
+}
+
+fn parse_size(size: Str) -> (Ordinal, Ordinal)? {
   (rows, columns) = size.cut('x')
-  Plate { rows: try parse_ordinal(rows), columns: try parse_ordinal(try columns) }
+  (try parse_ordinal(rows), try parse_ordinal(try columns))
 }
 
 fn parse_span(label: Str, parse_end: fn(Str) -> Ordinal?) -> Span? {

@@ -87,6 +87,11 @@ test "a plate of any shape is read just if it has at most a million wells" (
   }
 }
 
+test "a plate is too large even if its wells can't be counted in 64 bits" {
+  size = each("4294967296x4294967296", "9223372036854775807x9223372036854775807")
+  expect mistake_in("plate {size}") == "map:1: a plate can have at most 1000000 wells"
+}
+
 test "a concentration's thousands aren't taken for its unit" {
   expect mistake_in("solution cells 1 500/mL")
     == "map:1: '500/mL' can't be a unit, since it begins with a digit "

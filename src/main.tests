@@ -161,6 +161,36 @@ test "a slip in the plate's size is a mistake, and doesn't use up the memory" {
   expect outcome == "map:1: a plate can have at most 1000000 wells"
 }
 
+test "a plate may have a million wells and no more, however few are in use" with scenarios {
+  with_tool(() => {
+    settings = "capacity 200\nminimum 1\ndiluent buffer\nsolution dye 100 uM\n"
+    last_well = "samples\n1000\nALL dye/4\nvolumes\n1000\nALL 100\n"
+    planned = """
+      Transfers
+      step  from    to       uL
+         1  buffer  ALL1000  75
+         2  dye     ALL1000  25
+
+      Wells
+      well     holds  concentration  in uL  out uL  final uL
+      ALL1000  dye            25 uM    100       0       100
+
+      Starting solutions
+      solution  uL
+      buffer    75
+      dye       25
+
+      """
+
+    expect run_command("", input: "plate 1000x1000\n{settings}{last_well}")
+      == CommandResult { stdout: planned }
+
+    first_well = "samples\n1\nA dye\nvolumes\n1\nA 100\n"
+    expect run_command("", input: "plate 101x9901\n{settings}{first_well}")
+      == failed(2, "stdin:1: a plate can have at most 1000000 wells")
+  })
+}
+
 test "a grid doesn't run on into the next file" with scenarios {
   with_tool(() => {
     write_file("more", "C 1 1 1 1\n")
