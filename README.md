@@ -90,7 +90,8 @@ microliters, with up to three decimal places.
 | `dilution 2` | The factor for arrows that have none. |
 
 The first four are required. Only `solution` may be repeated. A plate may have at most 1,000,000
-wells, counted as rows times columns, however few are in use.
+wells, counted as rows times columns, however few are in use. With short names, a full plate of
+that size takes about 800 MB of memory.
 
 A grid is a line that says `samples` or `volumes`, a line of column numbers, and then rows that each
 begin with a letter. A row needs a cell for every column. You can have several grids of each kind,
@@ -192,7 +193,7 @@ One test types random maps of up to 20 wells, as several grids in two files, wit
 solutions, bare arrows and rows after Z. It compares the transfers and their order, or the refusal,
 with a model's. It also carries out each printed plan on a simulated plate, and compares every
 number with what it finds there. Another tries every way to put arrows in four wells, and a script
-runs a series through 250,000.
+runs a series through 1,000,000.
 
 ## What's checked at run time
 It isn't proved that the command never crashes. Arithmetic, indexes and lookups that the compiler

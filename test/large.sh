@@ -1,9 +1,9 @@
 #!/bin/sh
-# Runs one tenfold series that snakes up through all 250,000 wells of a plate, against reading
-# order, and then carries out the transfers.
+# Runs one tenfold series that snakes up through all 1,000,000 wells of the largest plate, against
+# reading order, and then carries out the transfers.
 set -eu
 
-awk -v side=500 '
+awk -v side=1000 '
   function row_name(row,  name) {
     for (; row > 0; row = int((row - 1) / 26)) name = sprintf("%c", 65 + (row - 1) % 26) name
     return name
@@ -36,10 +36,10 @@ awk '
   END {
     if (failed) exit 1
     for (well in level) { wells++; if (level[well] != 90000) fail(well " has the wrong volume") }
-    if (wells != 250000) fail("only " wells " wells were filled")
+    if (wells != 1000000) fail("only " wells " wells were filled")
   }' plan
 
 # The series ends in A1, and the two totals add up to 90 uL for each well.
-grep -Eq '^A1 +dye +1(\.[0-9]+)?e-249997 uM +90 +0 +90$' plan
+grep -Eq '^A1 +dye +1(\.[0-9]+)?e-999997 uM +90 +0 +90$' plan
 grep -Eq '^dye +100$' plan
-grep -Eq '^water +22499900$' plan
+grep -Eq '^water +89999900$' plan
