@@ -1,7 +1,10 @@
 # Notes
 
 ## Open questions about the spec
-None.
+1. What if a top-up comes to 0 or less only once it has taken up the difference? That takes a
+   largest top-up of at most 0.001 µL for each top-up in the well. For now the plan is refused, as
+   needing "less than 0.001 uL", since limits are checked after that step. One of exactly 0 could be
+   left out instead. Leaving out one below 0 would break rule 1.
 
 ## Rules that must always hold
 1. Every well ends with exactly the volume that I asked for: what goes in, less what comes out.
@@ -13,18 +16,25 @@ None.
 6. The total of each starting solution is exactly what the transfers take from it.
 7. Each well's sample is within 1% of its exact share: the volume that the well is filled to, before
    anything is drawn from it, divided by its factor.
-8. A plan that keeps to these rules, and puts something in each of its wells, is never refused on a
-   plate of up to 1,000,000 wells. One that's refused gives me no transfers to run.
+8. A plan that keeps to these rules, with its top-ups worked out as README.md says, and puts
+   something in each of its wells, is never refused on a plate of up to 1,000,000 wells. One that's
+   refused gives me no transfers to run.
+9. A well holds just the additives that I wrote for it, each within 1% of its share, counting what
+   its arrow carries in.
 
 ## Other rules that a user would notice
-- All the diluent is dispensed first. Samples follow. Both go in reading order, except that a
-  well's source is moved ahead of it. Totals are listed in the order of first use.
+- All the diluent is dispensed first. Top-ups follow, one additive at a time by name, and samples
+  come last. Each goes in reading order, except that a well's source is moved ahead of it. Totals
+  are listed in the order of first use.
+- "By name" means by Unicode code point, so `Gent` comes before `cells`.
 - Totals include no dead volume.
 - A well may be filled exactly to its capacity, and a transfer may be exactly the minimum.
 - The minimum is compared with the rounded volume. It applies to diluent too, even if its volume
-  would round to nothing.
-- A well has one source, topped up with the plate's one diluent. Two cells that give a well a
-  sample, or two that give it a volume, are a mistake.
+  would round to nothing, unless the well's top-ups take its place.
+- A well has one source, any additives, and the plate's one diluent. Two cells that give a well a
+  sample, two that give it a volume, or two that give it the same additive are a mistake. Its
+  different additives may come from one grid, as when a row is repeated.
+- A well that's drawn from a blank has no sample either, so with additives it has only their lines.
 - A well is filled once. It's never refilled between draws to avoid an overflow.
 - A final volume may be 0 if the well feeds another. If it feeds none, it's below the minimum.
 - A factor is 1 or more, with up to six decimal places. The diluent can't be given one above 1.
@@ -43,5 +53,6 @@ None.
 - Maps in which no well has a sample are a mistake.
 - Only one mistake or refusal is reported in a run. A refusal names the last well, in the order of
   filling, that can't be made, since the earlier wells' volumes depend on it. If that well has
-  several faults, it gives the first of these: an overflow, too little sample, too little diluent,
-  and a sample that's more than 1% off.
+  several faults, it gives the first of these, taking additives by name: an overflow, no room for
+  its sample and top-ups, too little sample, too small a top-up, too little diluent, a sample that's
+  more than 1% off, and an additive that's more than 1% off.
