@@ -13,6 +13,8 @@ pub type Concentration { digits: Digits, exponent: Int }
 // A starting solution, or a dilution of one.
 pub data Sample { solution: Text, concentration: Concentration, unit: Text }
 
+pub data Portion { concentration: Concentration, volume: Volume }
+
 pub const undiluted = Concentration { digits: least_digits, exponent: 0 }
 
 // Reads a number such as "100", "0.25" or "2e6".
@@ -61,6 +63,47 @@ pub fn Concentration.diluted(self, sample: Volume, mixture: Volume) -> Concentra
   }
 
   Concentration { digits: Digits(scaled / mixture), exponent }
+}
+
+// The digits of a concentration, if it were written with this exponent, which is no higher.
+spec fn Concentration.digits_at(self, lower: Int) -> Int {
+  @digits * Int(10).power(max(@exponent - lower, 0))
+}
+
+// Whether it's what two portions make in a `mixture`, cut off after its 18 digits.
+pub spec fn Concentration.is_blend_of(self, one: Portion, other: Portion, mixture: Int) -> Bool {
+  lowest = min(@exponent, min(one.concentration.exponent, other.concentration.exponent))
+  dissolved = one.concentration.digits_at(lowest) * one.volume
+    + other.concentration.digits_at(lowest) * other.volume
+  last_digit = Int(10).power(@exponent - lowest)
+  @digits * last_digit * mixture <= dissolved < (@digits + 1) * last_digit * mixture
+}
+
+// Returns the concentration of a mixture that has two portions of one solution. Their sum is only
+// cut off once, or a mixture that's exactly halfway between two printed numbers could round down.
+pub fn blend(strong: Portion, weak: Portion, mixture: Volume) -> Concentration {
+  require weak.concentration.exponent <= strong.concentration.exponent
+  require 0 < i128(strong.volume) + weak.volume <= mixture
+  claim result.is_blend_of(strong, weak, mixture)
+
+  // `minor` has `gap` more decimal places than `major`.
+  var exponent = strong.concentration.exponent, gap = exponent - weak.concentration.exponent
+  var major = i128(strong.concentration.digits) * strong.volume
+  var minor = i128(weak.concentration.digits) * weak.volume
+  while major + without_digits(minor, gap) < i128(least_digits) * mixture {
+    major *= 10
+    exponent -= 1
+    if gap > 0 { gap -= 1 } else { minor *= 10 }
+  }
+
+  Concentration { digits: Digits((major + without_digits(minor, gap)) / mixture), exponent }
+}
+
+// Drops this many digits from the end of a number.
+fn without_digits(number: i128, count: Int) -> i128 {
+  var rest = number
+  for _ in 0..count { rest /= 10 }
+  rest
 }
 
 // Returns the nearest concentration that has only six significant digits. A tie rounds up.

@@ -50,3 +50,28 @@ test "a dilution agrees with floating point" (sample: Volume, diluent: Volume) {
   shown = number("7").diluted(sample, mixture).text().to_float() else panic("it's a number")
   expect (shown / (7.0 * F64(sample) / F64(mixture)) - 1.0).abs() <= 0.000005
 }
+
+fn portion(concentration: Str, volume: Volume) -> Portion {
+  Portion { concentration: number(concentration), volume }
+}
+
+test "a blend has what both portions bring, however far apart their strengths are" {
+  expect blend(portion("2000", 25), portion("1000", 50), 100).text() == "1000"
+  expect blend(portion("2000", 0), portion("3e-40", 50), 100).text() == "1.5e-40"
+  expect blend(portion("2000", 1), portion("3e-40", 50), 100).text() == "20"
+  expect blend(portion("9", 50), portion("9", 50), 100) == number("9")
+}
+
+test "a blend is exact even if its two parts aren't" {
+  // They bring 1 1/3 and 0.666671666..., which add up to a tie.
+  expect blend(portion("4", 1), portion("2.000015", 1), 3).text() == "2.00001"
+}
+
+test "a blend agrees with floating point" (strong: Volume, weak: Volume, gap: u8, more: Volume) {
+  mixture = strong.checked_add(weak)?.checked_add(more) else return
+  if strong + weak == 0 { return }
+  made = blend(portion("7", strong), portion("3e-{gap}", weak), mixture)
+  shown = made.text().to_float() else panic("it's a number")
+  exact = (7.0 * F64(strong) + 3.0 * F64(0.1).powi(Int(gap)) * F64(weak)) / F64(mixture)
+  expect (shown / exact - 1.0).abs() <= 0.000005
+}
