@@ -8,7 +8,7 @@ pub data Limits { capacity: Volume, minimum: Minimum }
 
 pub type Minimum = Volume where it > 0
 
-// What goes into one well: some of its source, and the diluent that tops it up.
+// What goes into one well: some of its source, unless it's a blank, and diluent for the rest.
 pub data Dose { well: Well, source: Source, sample: Volume, diluent: Volume }
 
 pub type Refusal =
@@ -27,20 +27,30 @@ spec fn follows(dose: Dose, well: Well, recipe: Recipe, drawn: Int) -> Bool {
   dose.well == well
     and dose.source == recipe.source
     and mixture - drawn == recipe.final_volume
-    and is_nearest(dose.sample, mixture, recipe.factor)
+    and if recipe.is_blank {
+      dose.sample == 0
+    } else {
+      is_nearest(dose.sample, mixture, recipe.factor)
+    }
 }
+
+spec fn gets_diluent(recipe: Recipe) -> Bool { recipe.is_blank or recipe.factor > 1 }
 
 spec fn is_within_limits(dose: Dose, recipe: Recipe, limits: Limits) -> Bool {
   dose.sample + dose.diluent <= limits.capacity
-    and dose.sample >= limits.minimum
-    and if recipe.factor == 1 { dose.diluent == 0 } else { dose.diluent >= limits.minimum }
+    and (recipe.is_blank or dose.sample >= limits.minimum)
+    and if gets_diluent(recipe) { dose.diluent >= limits.minimum } else { dose.diluent == 0 }
+}
+
+spec fn is_at_dilution(dose: Dose, recipe: Recipe) -> Bool {
+  recipe.is_blank or is_close(dose.sample, dose.sample + dose.diluent, recipe.factor)
 }
 
 // Whether a dose follows its recipe, keeps within the limits, and isn't spoiled by rounding.
 pub spec fn makes(dose: Dose, well: Well, recipe: Recipe, drawn: Int, limits: Limits) -> Bool {
   follows(dose, well, recipe, drawn)
     and is_within_limits(dose, recipe, limits)
-    and is_close(dose.sample, dose.sample + dose.diluent, recipe.factor)
+    and is_at_dilution(dose, recipe)
 }
 
 pub spec fn makes_all(doses: [Dose], recipes: [(Well, Recipe)], limits: Limits) -> Bool {
@@ -60,14 +70,15 @@ spec fn is_reason(
   match refusal {
     :overflow(named, needed) =>
       named == well and needed == recipe.final_volume + drawn > limits.capacity
-    :too_little_sample(dose) => follows(dose, well, recipe, drawn) and dose.sample < limits.minimum
+    :too_little_sample(dose) =>
+      follows(dose, well, recipe, drawn) and not recipe.is_blank and dose.sample < limits.minimum
     :too_little_diluent(dose) =>
-      follows(dose, well, recipe, drawn) and recipe.factor > 1 and dose.diluent < limits.minimum
+      follows(dose, well, recipe, drawn) and gets_diluent(recipe) and dose.diluent < limits.minimum
 
     // Rounding is only blamed if nothing else is wrong with the well.
     :off_dilution(dose) => follows(dose, well, recipe, drawn)
       and is_within_limits(dose, recipe, limits)
-      and not is_close(dose.sample, dose.sample + dose.diluent, recipe.factor)
+      and not is_at_dilution(dose, recipe)
   }
 }
 
@@ -129,12 +140,16 @@ fn measure_well(well: Well, recipe: Recipe, needed: Total, limits: Limits) -> Do
 
   if needed > limits.capacity { fail Refusal.overflow(well, needed) }
   mixture = Volume(needed)
-  sample = sample_in(mixture, recipe.factor)
+  sample = if recipe.is_blank { 0 } else { sample_in(mixture, recipe.factor) }
   dose = Dose { well, source: recipe.source, sample, diluent: mixture - sample }
-  if dose.sample < limits.minimum { fail Refusal.too_little_sample(dose) }
+  if not recipe.is_blank and dose.sample < limits.minimum { fail Refusal.too_little_sample(dose) }
 
   // The factor decides whether diluent is needed, since its volume may have rounded to nothing.
-  if recipe.factor > 1 and dose.diluent < limits.minimum { fail Refusal.too_little_diluent(dose) }
-  if is_off(sample, mixture, recipe.factor) { fail Refusal.off_dilution(dose) }
+  needs_diluent = recipe.is_blank or recipe.factor > 1
+  if needs_diluent and dose.diluent < limits.minimum { fail Refusal.too_little_diluent(dose) }
+  if not recipe.is_blank and is_off(sample, mixture, recipe.factor) {
+    fail Refusal.off_dilution(dose)
+  }
+
   dose
 }

@@ -24,6 +24,11 @@ test "the diluent makes up for a rounded sample" {
   expect split([("A1", "dye", 3, 100)]) == [(33, 67)]
 }
 
+test "a blank is all diluent, which has to reach the minimum" {
+  expect split([("A1", "water", 1, 50), ("A2", "A1", 2, 100)]) == [(0, 100), (50, 50)]
+  expect split([("A1", "water", 1, each<Volume>(0, 9))], minimum: 10) fails :too_little_diluent(_)
+}
+
 test "a well may end empty" {
   expect split([("A1", "dye", 5, 0), ("A2", "A1", 2, 100)]) == [(10, 40), (50, 50)]
 }

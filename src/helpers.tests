@@ -10,11 +10,16 @@ pub fn source(name: Str) -> Source {
   if parse_well(name) is some(found) { :well(found) } else { :solution(name) }
 }
 
-// Each row has a well, its source, its factor and its final volume.
+// Each row has a well, its source, its factor and its final volume. The diluent is water.
 pub fn layout_of(rows: [(Str, Str, Factor, Volume)]) -> Layout {
   var recipes = Map<Well, Recipe>()
   for (name, from, factor, final_volume) in rows {
-    recipes[well(name)] = Recipe { source: source(from), factor, final_volume }
+    recipes[well(name)] = Recipe {
+      source: source(from),
+      factor,
+      final_volume,
+      is_blank: from == "water",
+    }
   }
 
   follow_arrows(recipes)

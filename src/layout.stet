@@ -4,7 +4,8 @@ import ./wells { Well }
 
 pub type Source = solution(Text) | well(Well)
 
-pub data Recipe { source: Source, factor: Factor, final_volume: Volume }
+// A blank's source is the diluent, so it gets no sample.
+pub data Recipe { source: Source, factor: Factor, final_volume: Volume, is_blank: Bool = false }
 
 pub type Layout { pub readonly recipes: List<(Well, Recipe)> }
   claim is_in_order(@recipes)
@@ -19,6 +20,11 @@ pub spec fn is_in_order(recipes: [(Well, Recipe)]) -> Bool {
 
 pub spec fn lists(recipes: [(Well, Recipe)], well: Well) -> Bool {
   any entry in recipes { entry.0 == well }
+}
+
+// Whether a recipe can be made with this diluent.
+pub spec fn suits(recipe: Recipe, diluent: Str) -> Bool {
+  recipe.is_blank == (recipe.source == :solution(diluent))
 }
 
 pub type ArrowError = from_empty_well(well: Well, source: Well) | circular(well: Well)

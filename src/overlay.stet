@@ -6,7 +6,7 @@ import ./cells { empty_cell, read_entry, read_volume, spells }
 import ./concentration { Sample }
 import ./document { Document, Grid, GridKind, Row, Span }
 import ./doses { Limits }
-import ./layout { Layout, Recipe, Source, follow_arrows, lists }
+import ./layout { Layout, Recipe, Source, follow_arrows, lists, suits }
 import ./mistake { Mistake, Place }
 import ./wells { Direction, Plate, Well, leads_to, parse_well, row_name }
 
@@ -99,6 +99,10 @@ pub fn combine(maps: Document) -> Experiment {
     every (_, recipe) in result.layout.recipes { is_stocked(recipe.source, recipe.factor, maps) }
   }
 
+  claim if succeeds {
+    every (_, recipe) in result.layout.recipes { suits(recipe, result.diluent) }
+  }
+
   // The instrument and the solutions are the ones that the settings give.
   claim if succeeds {
     maps.capacity == result.limits.capacity
@@ -128,7 +132,9 @@ pub fn combine(maps: Document) -> Experiment {
 
     (source, factor) = resolve(cell, well, plate, maps)
     volume = volumes.get(well) else panic("each sample has a volume")
-    recipes[well] = Recipe { source, factor, final_volume: read_volume(volume.word, volume.place) }
+    final_volume = read_volume(volume.word, volume.place)
+    is_blank = source is :solution(name) and name == diluent
+    recipes[well] = Recipe { source, factor, final_volume, is_blank }
   }
 
   layout = follow_arrows(recipes) catch error {

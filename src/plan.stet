@@ -3,7 +3,7 @@ part proofs/plan
 
 import ./amounts { Total, Volume, is_close, is_nearest }
 import ./doses { Dose, Limits, drawn_from, makes_all, measure, names_last_problem }
-import ./layout { Layout, Recipe, Source, is_in_order }
+import ./layout { Layout, Recipe, Source, is_in_order, suits }
 import ./wells { Well }
 
 pub data Transfer { from: Source, to: Well, volume: Volume }
@@ -63,7 +63,7 @@ spec fn has_one_sample_per_well(transfers: [Transfer], diluent: Str) -> Bool {
   }
 }
 
-// A blank's sample is the diluent itself, so that's all it gets.
+// A blank's source is the diluent itself, so that's all it gets.
 spec fn is_diluted(transfers: [Transfer], well: Well, recipe: Recipe, diluent: Str) -> Bool {
   mixture = incoming(transfers, well)
   sample = moved(transfers, recipe.source, well)
@@ -74,6 +74,7 @@ spec fn is_diluted(transfers: [Transfer], well: Well, recipe: Recipe, diluent: S
 }
 
 pub fn make_plan(layout: Layout, limits: Limits, diluent: Str) -> Plan {
+  proved require every (_, recipe) in layout.recipes { suits(recipe, diluent) }
   claim if succeeds { result.diluent == diluent }
 
   // Each well ends with exactly its final volume.
@@ -158,10 +159,10 @@ pub fn make_plan(layout: Layout, limits: Limits, diluent: Str) -> Plan {
   Plan { diluent, transfers, totals: solution_totals(transfers) }
 }
 
-// All the diluent goes in first, so that one clean tip can dispense it. That includes a blank's,
-// whose sample is the diluent itself.
+// All the diluent goes in first, so that one clean tip can dispense it.
 fn schedule(measured: [Dose], diluent: Str) -> List<Transfer> {
   proved require is_sequenced(measured)
+  proved require every dose in measured { dose.source != :solution(diluent) or dose.sample == 0 }
   claim fills_before_drawing(result)
   claim has_diluent_first(result, diluent) and has_one_sample_per_well(result, diluent)
   claim every source: Source {
@@ -206,8 +207,9 @@ fn schedule(measured: [Dose], diluent: Str) -> List<Transfer> {
       first.push(Transfer { from: bottle, to: dose.well, volume: dose.diluent })
     }
 
-    sample = Transfer { from: dose.source, to: dose.well, volume: dose.sample }
-    if dose.source == bottle { first.push(sample) } else { later.push(sample) }
+    if dose.sample > 0 {
+      later.push(Transfer { from: dose.source, to: dose.well, volume: dose.sample })
+    }
   }
 
   first + later

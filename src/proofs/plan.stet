@@ -13,7 +13,7 @@ spec fn part_from(dose: Dose, source: Source, bottle: Source) -> Int {
 
 // Whether a transfer is a dose's sample or its diluent.
 spec fn is_part_of(transfer: Transfer, dose: Dose, bottle: Source) -> Bool {
-  is_sample = transfer.from == dose.source and transfer.volume == dose.sample
+  is_sample = transfer.from == dose.source and transfer.volume == dose.sample > 0
   is_diluent = transfer.from == bottle and transfer.volume == dose.diluent > 0
   transfer.to == dose.well and (is_sample or is_diluent)
 }
