@@ -5,6 +5,10 @@ import ./amounts { Factor, Total, Volume }
 // that this one is drawn from, if it's there too.
 pub data Additive { name: Text, factor: Factor, source_factor: Factor? = none }
 
+// What a well gets from an additive's starting solution. The volume is 0 if it's left out. One that
+// isn't may still come to 0 or less by taking up a difference, and is then below any minimum.
+pub data TopUp { name: Text, volume: Int, is_left_out: Bool }
+
 // An additive's share of a well and the amount that's carried in are fractions of a nanoliter. The
 // claims multiply them by this, which makes both whole numbers.
 spec fn scale(additive: Additive) -> Int {
@@ -22,7 +26,7 @@ spec fn scaled_carried(additive: Additive, sample: Int) -> Int {
 }
 
 // The share less what's carried, to the nearest nanoliter with a tie rounded up, and at least 0.
-pub spec fn shortfall(additive: Additive, sample: Int, mixture: Int) -> Int {
+spec fn shortfall(additive: Additive, sample: Int, mixture: Int) -> Int {
   lacking = scaled_share(additive, mixture) - scaled_carried(additive, sample)
   if lacking <= 0 { 0 } else { (2 * lacking + scale(additive)) / (2 * scale(additive)) }
 }
@@ -33,8 +37,73 @@ pub spec fn is_at_level(additive: Additive, top_up: Int, sample: Int, mixture: I
   99 * scaled_share(additive, mixture) <= 100 * held <= 101 * scaled_share(additive, mixture)
 }
 
+// What the sample and the top-ups come to, before any takes up a difference.
+pub spec fn wanted(additives: [Additive], sample: Int, mixture: Int) -> Int {
+  sample + additives.sum(additive => shortfall(additive, sample, mixture))
+}
+
+// Whether there are top-ups, and they're within a nanoliter each of filling the well.
+pub spec fn nearly_fill(additives: [Additive], sample: Int, mixture: Int) -> Bool {
+  count = additives.count(additive => shortfall(additive, sample, mixture) > 0)
+  count > 0 and -count <= mixture - wanted(additives, sample, mixture) <= count
+}
+
+// What the additive at this position is topped up by.
+pub spec fn top_up_at(additives: [Additive], at: Int, sample: Int, mixture: Int) -> Int {
+  additive = additives.get(at) else return 0
+  own = shortfall(additive, sample, mixture)
+  is_largest = every position, other in additives {
+    (shortfall(other, sample, mixture), at) <= (own, position)
+  }
+
+  if is_largest and nearly_fill(additives, sample, mixture) {
+    own + mixture - wanted(additives, sample, mixture)
+  } else {
+    own
+  }
+}
+
+pub spec fn are_top_ups(
+  top_ups: [TopUp],
+  additives: [Additive],
+  sample: Int,
+  mixture: Int,
+) -> Bool {
+  top_ups.size == additives.size and every at, top_up in top_ups {
+    top_up.name == additives[at].name
+      and top_up.volume == top_up_at(additives, at, sample, mixture)
+      and top_up.is_left_out == (shortfall(additives[at], sample, mixture) == 0)
+  }
+}
+
+// Returns a top-up for each additive, and the rest of the mixture. That's below 0 if they don't
+// fit.
+pub fn top_up_all(additives: [Additive], sample: Volume, mixture: Volume) -> (List<TopUp>, i128) {
+  claim are_top_ups(result.0, additives, sample, mixture)
+  claim sample + result.0.sum(top_up => top_up.volume) + result.1 == mixture
+  claim result.1
+    == if nearly_fill(additives, sample, mixture) {
+      0
+    } else {
+      mixture - wanted(additives, sample, mixture)
+    }
+
+  var top_ups = additives.map(additive => {
+    volume = additive.top_up(sample, mixture)
+    TopUp { name: additive.name, volume, is_left_out: volume == 0 }
+  })
+
+  rest = mixture - sample - top_ups.sum(top_up => i128(top_up.volume))
+  count = top_ups.count(top_up => not top_up.is_left_out)
+  if count == 0 or rest.abs() > count { return (top_ups, rest) }
+
+  largest = top_ups.find_max_by(top_up => top_up.volume) else panic("there's a top-up")
+  top_ups[largest].volume += Int(rest)
+  (top_ups, 0)
+}
+
 // Returns what has to be added to a mixture that has this much sample, or 0 if nothing does.
-pub fn Additive.top_up(self, sample: Volume, mixture: Volume) -> Volume {
+fn Additive.top_up(self, sample: Volume, mixture: Volume) -> Volume {
   claim result == shortfall(self, sample, mixture)
 
   halves = excess(Part { whole: 2 * i128(mixture), factor: @factor }, @carried(2 * i128(sample)))

@@ -33,3 +33,25 @@ test "the largest volumes and factors don't overflow" {
   expect not cells(weakest, weakest).is_off_level(500_000, most / 2, most)
   expect cells(weakest, 1).is_off_level(most, most, most)
 }
+
+// Returns the top-ups for additives that have these factors, and the rest.
+fn fitted(factors: [Factor], sample: Volume, mixture: Volume) -> (List<Int>, i128) {
+  (top_ups, rest) = top_up_all(factors.map(factor => cells(factor)), sample, mixture)
+  (top_ups.map(top_up => top_up.volume), rest)
+}
+
+test "the largest top-up takes up a nanoliter for each top-up, either way, and no more" {
+  expect fitted([4, 2], 22, 100) == ([25, 50], 3)
+  expect fitted([4, 2], 23, 100) == ([25, 52], 0)
+  expect fitted([4, 2], 27, 100) == ([25, 48], 0)
+  expect fitted([4, 2], 28, 100) == ([25, 50], -3)
+}
+
+test "the first of two equal top-ups takes up the difference" {
+  expect fitted([10, 3, 3], 23, 100) == ([10, 34, 33], 0)
+}
+
+test "a top-up that's left out allows no difference" {
+  expect fitted([1000, 2], 48, 100) == ([0, 50], 2)
+  expect fitted([1000], 99, 100) == ([0], 1)
+}
