@@ -1,4 +1,5 @@
 // Works backward from the final volumes to what has to go into each well.
+import ./additives { TopUp, are_top_ups, is_at_level, nearly_fill, top_up_all, wanted }
 import ./amounts { Total, Volume, is_close, is_nearest, is_off, sample_in }
 import ./layout { Layout, Recipe, Source, is_in_order }
 import ./wells { Well }
@@ -8,42 +9,70 @@ pub data Limits { capacity: Volume, minimum: Minimum }
 
 pub type Minimum = Volume where it > 0
 
-// What goes into one well: some of its source, unless it's a blank, and diluent for the rest.
-pub data Dose { well: Well, source: Source, sample: Volume, diluent: Volume }
+// What goes into one well: some of its source, unless it's a blank, a top-up for each of its
+// additives, and diluent for the rest.
+pub data Dose { well: Well, source: Source, sample: Volume, top_ups: List<TopUp>, diluent: Volume }
 
 pub type Refusal =
   | overflow(well: Well, needed: Total)
+  | no_room(well: Well, needed: Total, mixture: Volume)
   | too_little_sample(Dose)
+  | too_little_top_up(Dose, TopUp)
   | too_little_diluent(Dose)
   | off_dilution(Dose)
+  | off_level(Dose, additive: Text)
+
+pub spec fn filled(dose: Dose) -> Int {
+  dose.sample + dose.top_ups.sum(top_up => top_up.volume) + dose.diluent
+}
 
 pub spec fn drawn_from(doses: [Dose], well: Well) -> Int {
   doses.sum(dose => if dose.source == :well(well) { dose.sample } else { 0 })
 }
 
-// Whether a dose is what its recipe asks for, if `drawn` is later taken from the well.
-spec fn follows(dose: Dose, well: Well, recipe: Recipe, drawn: Int) -> Bool {
-  mixture = dose.sample + dose.diluent
-  dose.well == well
-    and dose.source == recipe.source
-    and mixture - drawn == recipe.final_volume
-    and if recipe.is_blank {
-      dose.sample == 0
-    } else {
-      is_nearest(dose.sample, mixture, recipe.factor)
-    }
+spec fn is_sample_for(sample: Int, recipe: Recipe, mixture: Int) -> Bool {
+  if recipe.is_blank { sample == 0 } else { is_nearest(sample, mixture, recipe.factor) }
 }
 
-spec fn gets_diluent(recipe: Recipe) -> Bool { recipe.is_blank or recipe.factor > 1 }
+// Whether a dose is what its recipe asks for, if `drawn` is later taken from the well.
+spec fn follows(dose: Dose, well: Well, recipe: Recipe, drawn: Int) -> Bool {
+  dose.well == well
+    and dose.source == recipe.source
+    and filled(dose) - drawn == recipe.final_volume
+    and is_sample_for(dose.sample, recipe, filled(dose))
+    and are_top_ups(dose.top_ups, recipe.additives, dose.sample, filled(dose))
+}
+
+spec fn has_enough_sample(dose: Dose, recipe: Recipe, limits: Limits) -> Bool {
+  recipe.is_blank or dose.sample >= limits.minimum
+}
+
+spec fn are_large_enough(top_ups: [TopUp], limits: Limits) -> Bool {
+  every top_up in top_ups { top_up.is_left_out or top_up.volume >= limits.minimum }
+}
+
+spec fn has_enough_diluent(dose: Dose, recipe: Recipe, limits: Limits) -> Bool {
+  gets_diluent = (recipe.is_blank or recipe.factor > 1)
+    and not nearly_fill(recipe.additives, dose.sample, filled(dose))
+  if gets_diluent { dose.diluent >= limits.minimum } else { dose.diluent == 0 }
+}
 
 spec fn is_within_limits(dose: Dose, recipe: Recipe, limits: Limits) -> Bool {
-  dose.sample + dose.diluent <= limits.capacity
-    and (recipe.is_blank or dose.sample >= limits.minimum)
-    and if gets_diluent(recipe) { dose.diluent >= limits.minimum } else { dose.diluent == 0 }
+  filled(dose) <= limits.capacity
+    and has_enough_sample(dose, recipe, limits)
+    and are_large_enough(dose.top_ups, limits)
+    and has_enough_diluent(dose, recipe, limits)
 }
 
 spec fn is_at_dilution(dose: Dose, recipe: Recipe) -> Bool {
-  recipe.is_blank or is_close(dose.sample, dose.sample + dose.diluent, recipe.factor)
+  recipe.is_blank or is_close(dose.sample, filled(dose), recipe.factor)
+}
+
+// Whether the additive at this position is within 1% of its share.
+spec fn has_level(dose: Dose, recipe: Recipe, at: Int) -> Bool {
+  recipe.additives.get(at) is some(additive)
+    and dose.top_ups.get(at) is some(top_up)
+    and is_at_level(additive, top_up.volume, dose.sample, filled(dose))
 }
 
 // Whether a dose follows its recipe, keeps within the limits, and isn't spoiled by rounding.
@@ -51,6 +80,7 @@ pub spec fn makes(dose: Dose, well: Well, recipe: Recipe, drawn: Int, limits: Li
   follows(dose, well, recipe, drawn)
     and is_within_limits(dose, recipe, limits)
     and is_at_dilution(dose, recipe)
+    and every at in 0..recipe.additives.size { has_level(dose, recipe, at) }
 }
 
 pub spec fn makes_all(doses: [Dose], recipes: [(Well, Recipe)], limits: Limits) -> Bool {
@@ -70,15 +100,33 @@ spec fn is_reason(
   match refusal {
     :overflow(named, needed) =>
       named == well and needed == recipe.final_volume + drawn > limits.capacity
+    :no_room(named, needed, mixture) => named == well
+      and mixture == recipe.final_volume + drawn
+      and any sample: Volume {
+        is_sample_for(sample, recipe, mixture)
+          and needed == wanted(recipe.additives, sample, mixture) > mixture
+          and not nearly_fill(recipe.additives, sample, mixture)
+      }
     :too_little_sample(dose) =>
-      follows(dose, well, recipe, drawn) and not recipe.is_blank and dose.sample < limits.minimum
-    :too_little_diluent(dose) =>
-      follows(dose, well, recipe, drawn) and gets_diluent(recipe) and dose.diluent < limits.minimum
+      follows(dose, well, recipe, drawn) and not has_enough_sample(dose, recipe, limits)
+    :too_little_top_up(dose, top_up) => follows(dose, well, recipe, drawn)
+      and dose.top_ups.has(top_up)
+      and not top_up.is_left_out
+      and top_up.volume < limits.minimum
+    :too_little_diluent(dose) => follows(dose, well, recipe, drawn)
+      and not has_enough_diluent(dose, recipe, limits)
+      and dose.diluent < limits.minimum
 
     // Rounding is only blamed if nothing else is wrong with the well.
     :off_dilution(dose) => follows(dose, well, recipe, drawn)
       and is_within_limits(dose, recipe, limits)
       and not is_at_dilution(dose, recipe)
+    :off_level(dose, name) => follows(dose, well, recipe, drawn)
+      and is_within_limits(dose, recipe, limits)
+      and is_at_dilution(dose, recipe)
+      and any at, additive in recipe.additives {
+        additive.name == name and not has_level(dose, recipe, at)
+      }
   }
 }
 
@@ -129,7 +177,7 @@ pub fn measure(layout: Layout, limits: Limits) -> List<Dose> {
   doses.reversed()
 }
 
-// Splits the volume that a well needs, before anything is drawn from it, into sample and diluent.
+// Splits the volume that a well needs, before anything is drawn from it, into its dose.
 fn measure_well(well: Well, recipe: Recipe, needed: Total, limits: Limits) -> Dose {
   spec drawn = needed - recipe.final_volume
   claim if succeeds { makes(result, well, recipe, drawn, limits) }
@@ -141,15 +189,38 @@ fn measure_well(well: Well, recipe: Recipe, needed: Total, limits: Limits) -> Do
   if needed > limits.capacity { fail Refusal.overflow(well, needed) }
   mixture = Volume(needed)
   sample = if recipe.is_blank { 0 } else { sample_in(mixture, recipe.factor) }
-  dose = Dose { well, source: recipe.source, sample, diluent: mixture - sample }
-  if not recipe.is_blank and dose.sample < limits.minimum { fail Refusal.too_little_sample(dose) }
+  (top_ups, rest) = top_up_all(recipe.additives, sample, mixture)
+  if rest < 0 { fail Refusal.no_room(well, mixture - rest, mixture) }
 
-  // The factor decides whether diluent is needed, since its volume may have rounded to nothing.
-  needs_diluent = recipe.is_blank or recipe.factor > 1
-  if needs_diluent and dose.diluent < limits.minimum { fail Refusal.too_little_diluent(dose) }
+  dose = Dose { well, source: recipe.source, sample, top_ups, diluent: Volume(rest) }
+  check_minimums(dose, recipe, limits)
   if not recipe.is_blank and is_off(sample, mixture, recipe.factor) {
     fail Refusal.off_dilution(dose)
   }
 
+  for at, additive in recipe.additives {
+    if additive.is_off_level(dose.top_ups[at].volume, sample, mixture) {
+      fail Refusal.off_level(dose, additive.name)
+    }
+  }
+
   dose
+}
+
+fn check_minimums(dose: Dose, recipe: Recipe, limits: Limits) {
+  if not recipe.is_blank and dose.sample < limits.minimum { fail Refusal.too_little_sample(dose) }
+  for top_up in dose.top_ups {
+    if not top_up.is_left_out and top_up.volume < limits.minimum {
+      fail Refusal.too_little_top_up(dose, top_up)
+    }
+  }
+
+  // With no top-ups, the factor decides, since the diluent's volume may have rounded to nothing.
+  needs_diluent = if dose.top_ups.all(top_up => top_up.is_left_out) {
+    recipe.is_blank or recipe.factor > 1
+  } else {
+    dose.diluent > 0
+  }
+
+  if needs_diluent and dose.diluent < limits.minimum { fail Refusal.too_little_diluent(dose) }
 }

@@ -78,3 +78,75 @@ test "a well that's off its dilution is refused for a limit that it also breaks"
   expect split([("A1", "dye", 1.5, 5)], minimum: 4) fails :too_little_sample(_)
   expect split([("A1", "dye", 1.5, 5)], minimum: 3) fails :too_little_diluent(_)
 }
+
+// Returns the sample, the top-ups and the diluent for each well.
+fn topped_up(
+  rows: [(Str, Str, Factor, Volume)],
+  levels: [(Str, Str, Factor)],
+  capacity: Volume = 1000,
+  minimum: Minimum = 1,
+) -> List<(Int, List<Int>, Int)> {
+  measure(layout_of(rows, levels), Limits { capacity, minimum })
+    .map(dose => (dose.sample, dose.top_ups.map(top_up => top_up.volume), dose.diluent))
+}
+
+// The same for A1 alone, with a final volume of 100 and additives named a, b and c.
+fn alone(
+  from: Str,
+  factor: Factor,
+  levels: [Factor],
+  minimum: Minimum = 1,
+) -> (Int, List<Int>, Int) {
+  named = List.filled_by(levels.size, at => ("A1", "abc"[at..at + 1], levels[at]))
+  topped_up([("A1", from, factor, 100)], named, minimum: minimum)[0]
+}
+
+test "additives replace diluent, and an arrow carries some in" {
+  expect topped_up(
+    [("A1", "dye", 4, 150), ("A2", "A1", 2, 100)],
+    [("A1", "cells", 2), ("A2", "cells", 2)],
+  ) == [(50, [100], 50), (50, [25], 25)]
+}
+
+test "a blank with additives is only diluent and top-ups" {
+  expect alone("water", 1, [4]) == (0, [25], 75)
+  expect alone("water", 1, [1], minimum: 100) == (0, [100], 0)
+  expect topped_up([("A1", "water", 1, 0)], [("A1", "cells", 1)]) fails :too_little_diluent(_)
+}
+
+test "only a top-up that isn't left out can take the diluent's place" {
+  expect topped_up([("A1", "dye", 2, 101)], [("A1", "cells", 2)], minimum: 50) == [(51, [50], 0)]
+  expect alone("dye", 1.001, [1000]) fails :too_little_diluent(_)
+}
+
+test "a top-up is held to the minimum once it has taken up the difference" {
+  expect alone("dye", 1.98, [2], minimum: 50) fails :too_little_top_up(_, TopUp { volume: 49, .. })
+  expect alone("dye", 1.5, [3.1], minimum: 33) fails :off_level(_, _)  // It went from 32 to 33.
+  expect alone("dye", 1, [100]) fails :too_little_top_up(_, TopUp { volume: 0, .. })
+  expect alone("dye", 1, [100, 100]) fails :too_little_top_up(_, TopUp { volume: -1, .. })
+}
+
+test "a well with several faults is refused for the first" {
+  expect topped_up([("A1", "dye", 1, 100)], [("A1", "a", 1)], capacity: 99) fails :overflow(_, _)
+
+  // This sample is 3, which is 10% too little.
+  expect alone("dye", 30, [1], minimum: 4) fails Refusal.no_room(helpers.well("A1"), 103, 100)
+  expect alone("dye", 30, [100], minimum: 4) fails :too_little_sample(_)
+  expect alone("dye", 30, [1.12, 50, 100], minimum: 3) fails :too_little_top_up(_, TopUp {
+    name: "b",
+    ..,
+  })
+
+  expect alone("dye", 30, [1.05], minimum: 3) fails :too_little_diluent(_)
+  expect alone("dye", 30, [30], minimum: 3) fails :off_dilution(_)
+  expect alone("dye", 20, [2, 30, 30]) fails :off_level(_, "b")
+}
+
+test "top-ups too large to add up have no room" {
+  most = Int.max_value()
+  expect topped_up(
+    [("A1", "dye", 1, most)],
+    [("A1", "a", 1), ("A1", "b", 1)],
+    capacity: most,
+  ) fails Refusal.no_room(helpers.well("A1"), i128(most) * 3, most)
+}

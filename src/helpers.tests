@@ -1,4 +1,5 @@
 import unicode
+import ./additives { Additive }
 import ./amounts { Factor, Volume }
 import ./layout { Layout, Recipe, Source, follow_arrows }
 import ./wells { Well, parse_well }
@@ -11,7 +12,8 @@ pub fn source(name: Str) -> Source {
 }
 
 // Each row has a well, its source, its factor and its final volume. The diluent is water.
-pub fn layout_of(rows: [(Str, Str, Factor, Volume)]) -> Layout {
+// Each level has a well, an additive and its factor, and they're in order of name.
+pub fn layout_of(rows: [(Str, Str, Factor, Volume)], levels: [(Str, Str, Factor)] = []) -> Layout {
   var recipes = Map<Well, Recipe>()
   for (name, from, factor, final_volume) in rows {
     recipes[well(name)] = Recipe {
@@ -20,6 +22,12 @@ pub fn layout_of(rows: [(Str, Str, Factor, Volume)]) -> Layout {
       final_volume,
       is_blank: from == "water",
     }
+  }
+
+  for (place, name, factor) in levels {
+    edit recipe = recipes[well(place)]
+    in_source = levels.first_where(other => other.0 == recipe.source.name() and other.1 == name)
+    recipe.additives.push(Additive { name, factor, source_factor: in_source.map(level => level.2) })
   }
 
   follow_arrows(recipes)

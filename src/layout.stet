@@ -1,11 +1,18 @@
 // What each well is made from, in an order in which the wells can be filled.
+import ./additives { Additive }
 import ./amounts { Factor, Volume }
 import ./wells { Well }
 
 pub type Source = solution(Text) | well(Well)
 
-// A blank's source is the diluent, so it gets no sample.
-pub data Recipe { source: Source, factor: Factor, final_volume: Volume, is_blank: Bool = false }
+// A blank's source is the diluent, so it gets no sample. The additives are in order of name.
+pub data Recipe {
+  source: Source,
+  factor: Factor,
+  final_volume: Volume,
+  is_blank: Bool = false,
+  additives: List<Additive> = [],
+}
 
 pub type Layout { pub readonly recipes: List<(Well, Recipe)> }
   claim is_in_order(@recipes)

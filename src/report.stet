@@ -1,6 +1,6 @@
 // Writes a plan, or the reason why there's none, for a person to read.
 import unicode
-import ./amounts { Volume, microliters }
+import ./amounts { microliters }
 import ./contents { Flow, flows_in_wells, samples_in_wells }
 import ./doses { Limits, Refusal }
 import ./overlay { Experiment }
@@ -59,15 +59,20 @@ pub fn refusal_text(refusal: Refusal, experiment: Experiment) -> Text {
   match refusal {
     :overflow(well, needed) => "{well.name()} has to be filled to {microliters(needed)} uL, "
       + "and a well holds {microliters(limits.capacity)} uL"
+    :no_room(well, needed, mixture) => "{well.name()} needs {microliters(needed)} uL "
+      + "of sample and additives, and is filled to {microliters(mixture)} uL"
     :too_little_sample(dose) => too_little(dose.well, dose.sample, dose.source.name(), limits)
+    :too_little_top_up(dose, top_up) => too_little(dose.well, top_up.volume, top_up.name, limits)
     :too_little_diluent(dose) => too_little(dose.well, dose.diluent, experiment.diluent, limits)
     :off_dilution(dose) => "{dose.well.name()} would get {microliters(dose.sample)} uL "
       + "from {dose.source.name()}, which is more than 1% off its dilution"
+    :off_level(dose, additive) =>
+      "{dose.well.name()} would be more than 1% off its level of {additive}"
   }
 }
 
-fn too_little(well: Well, volume: Volume, source: Str, limits: Limits) -> Text {
-  amount = if volume == 0 { "less than 0.001" } else { microliters(volume) }
+fn too_little(well: Well, volume: Int, source: Str, limits: Limits) -> Text {
+  amount = if volume <= 0 { "less than 0.001" } else { microliters(volume) }
   "{well.name()} needs {amount} uL from {source}, "
     + "and the smallest transfer is {microliters(limits.minimum)} uL"
 }
