@@ -1,7 +1,6 @@
 // What the transfers do to each well. The Wells table is printed from this.
 import ./amounts { Volume }
 import ./concentration { Sample }
-import ./layout { Source }
 import ./plan { Plan, Transfer, incoming, outgoing }
 import ./wells { Well }
 
@@ -36,14 +35,15 @@ pub fn flows_in_wells(transfers: [Transfer]) -> Map<Well, Flow> {
   flows
 }
 
-// What a source holds, or none if that's only diluent.
-spec fn sample_at(
-  source: Source,
+// The sample that a transfer moves, or none if it only moves diluent and additives.
+spec fn sample_moved(
+  transfer: Transfer,
   diluent: Str,
   solutions: Map<Text, Sample>,
   samples: Map<Well, Sample>,
 ) -> Sample? {
-  match source {
+  if transfer.is_top_up { return none }
+  match transfer.from {
     :solution(name) => if name == diluent { none } else { solutions.get(name) }
     :well(well) => samples.get(well)
   }
@@ -57,7 +57,7 @@ spec fn is_made_from(held: Sample?, source: Sample, volume: Int, mixture: Int) -
     and sample.concentration.is_dilution_of(source.concentration, volume, mixture)
 }
 
-// Returns what's in each well that has more than diluent. It goes by the volumes that are really
+// Returns the sample in each well that has one. It goes by the volumes that are really
 // transferred, and not by the factors that were asked for.
 pub fn samples_in_wells(
   plan: Plan,
@@ -69,7 +69,7 @@ pub fn samples_in_wells(
   // A well that's given a sample holds that solution, at its source's concentration times the
   // sample's share of all that goes into the well.
   claim every transfer in plan.transfers {
-    if sample_at(transfer.from, plan.diluent, solutions, result) is some(source) {
+    if sample_moved(transfer, plan.diluent, solutions, result) is some(source) {
       is_made_from(
         result.get(transfer.to),
         source,
@@ -82,18 +82,19 @@ pub fn samples_in_wells(
   // No other well is said to hold a sample.
   claim every well, _ in result {
     any transfer in plan.transfers {
-      transfer.to == well and sample_at(transfer.from, plan.diluent, solutions, result) is not none
+      transfer.to == well and sample_moved(transfer, plan.diluent, solutions, result) is not none
     }
   }
 
   var samples = Map<Well, Sample>()
   for at, transfer in plan.transfers {
     invariant every done in plan.transfers[..at] {
-      if sample_at(done.from, plan.diluent, solutions, samples) is some(source) {
+      if sample_moved(done, plan.diluent, solutions, samples) is some(source) {
         is_made_from(samples.get(done.to), source, done.volume, incoming(plan.transfers, done.to))
       }
     }
 
+    if transfer.is_top_up { continue }
     sample = match transfer.from {
       :solution(name) if name == plan.diluent => continue
       :solution(name) => solutions.get(name) else panic("the maps name each solution")

@@ -29,9 +29,14 @@ pub spec fn lists(recipes: [(Well, Recipe)], well: Well) -> Bool {
   any entry in recipes { entry.0 == well }
 }
 
-// Whether a recipe can be made with this diluent.
+// Whether a recipe can be made with this diluent, and each of its liquids has only one role.
 pub spec fn suits(recipe: Recipe, diluent: Str) -> Bool {
   recipe.is_blank == (recipe.source == :solution(diluent))
+    and every at, additive in recipe.additives {
+      additive.name != diluent
+        and recipe.source != :solution(additive.name)
+        and every earlier in recipe.additives[..at] { earlier.name < additive.name }
+    }
 }
 
 pub type ArrowError = from_empty_well(well: Well, source: Well) | circular(well: Well)

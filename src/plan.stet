@@ -1,12 +1,13 @@
 // The ordered transfers that fill a plate, and what they take from each starting solution.
 part proofs/plan
 
+import ./additives { is_at_level, top_up_at }
 import ./amounts { Total, Volume, is_close, is_nearest }
 import ./doses { Dose, Limits, drawn_from, makes_all, measure, names_last_problem }
 import ./layout { Layout, Recipe, Source, is_in_order, suits }
 import ./wells { Well }
 
-pub data Transfer { from: Source, to: Well, volume: Volume }
+pub data Transfer { from: Source, to: Well, volume: Volume, is_top_up: Bool = false }
 
 pub type Plan {
   pub readonly diluent: Text,
@@ -16,7 +17,7 @@ pub type Plan {
   // Nothing goes into a well once it has been drawn from.
   claim fills_before_drawing(@transfers)
 
-  // A well gets one sample at most, after all of its diluent.
+  // A well gets one sample at most, after all of its diluent and its top-ups.
   claim has_diluent_first(@transfers, @diluent)
   claim has_one_sample_per_well(@transfers, @diluent)
 
@@ -28,7 +29,7 @@ pub spec fn outgoing(transfers: [Transfer], source: Source) -> Int {
   transfers.sum(transfer => if transfer.from == source { transfer.volume } else { 0 })
 }
 
-spec fn moved(transfers: [Transfer], from: Source, to: Well) -> Int {
+pub spec fn moved(transfers: [Transfer], from: Source, to: Well) -> Int {
   transfers.sum(transfer => if transfer.from == from and transfer.to == to {
     transfer.volume
   } else {
@@ -58,19 +59,44 @@ spec fn has_diluent_first(transfers: [Transfer], diluent: Str) -> Bool {
 spec fn has_one_sample_per_well(transfers: [Transfer], diluent: Str) -> Bool {
   every step, transfer in transfers {
     every earlier in transfers[..step] {
-      earlier.to != transfer.to or earlier.from == :solution(diluent)
+      earlier.to != transfer.to or earlier.from == :solution(diluent) or earlier.is_top_up
     }
   }
 }
 
-// A blank's source is the diluent itself, so that's all it gets.
+// Whether a transfer is from the starting solution of one of the recipe's additives.
+spec fn is_additive(transfer: Transfer, recipe: Recipe) -> Bool {
+  any additive in recipe.additives { transfer.from == :solution(additive.name) }
+}
+
+spec fn topped_up(transfers: [Transfer], well: Well) -> Int {
+  transfers.sum(transfer => if transfer.is_top_up and transfer.to == well {
+    transfer.volume
+  } else {
+    0
+  })
+}
+
+// A blank's source is the diluent itself, so it has no sample.
+spec fn sample_of(transfers: [Transfer], well: Well, recipe: Recipe) -> Int {
+  if recipe.is_blank { 0 } else { moved(transfers, recipe.source, well) }
+}
+
 spec fn is_diluted(transfers: [Transfer], well: Well, recipe: Recipe, diluent: Str) -> Bool {
   mixture = incoming(transfers, well)
-  sample = moved(transfers, recipe.source, well)
-  if recipe.source == :solution(diluent) { return sample == mixture }
-  is_nearest(sample, mixture, recipe.factor)
-    and is_close(sample, mixture, recipe.factor)
-    and sample + moved(transfers, :solution(diluent), well) == mixture
+  sample = sample_of(transfers, well, recipe)
+  sample + topped_up(transfers, well) + moved(transfers, :solution(diluent), well) == mixture
+    and (recipe.is_blank
+      or is_nearest(sample, mixture, recipe.factor) and is_close(sample, mixture, recipe.factor))
+}
+
+spec fn has_levels(transfers: [Transfer], well: Well, recipe: Recipe) -> Bool {
+  (sample, mixture) = (sample_of(transfers, well, recipe), incoming(transfers, well))
+  every at, additive in recipe.additives {
+    top_up = moved(transfers, :solution(additive.name), well)
+    top_up == top_up_at(recipe.additives, at, sample, mixture)
+      and is_at_level(additive, top_up, sample, mixture)
+  }
 }
 
 pub fn make_plan(layout: Layout, limits: Limits, diluent: Str) -> Plan {
@@ -92,18 +118,26 @@ pub fn make_plan(layout: Layout, limits: Limits, diluent: Str) -> Plan {
   }
 
   // Each well gets the share of its source that its factor asks for, to the nearest nanoliter and
-  // within 1%, and the rest is diluent.
+  // within 1%, and the rest is top-ups and diluent.
   claim if succeeds {
     every (well, recipe) in layout.recipes { is_diluted(result.transfers, well, recipe, diluent) }
   }
 
-  // Nothing goes into a well that isn't on the map, or comes from anywhere but that well's source
-  // and the diluent.
+  // Each additive gets its top-up, and with what's carried in it's within 1% of its share.
+  claim if succeeds {
+    every (well, recipe) in layout.recipes { has_levels(result.transfers, well, recipe) }
+  }
+
+  // Nothing goes into a well that isn't on the map, or comes from anywhere but that well's source,
+  // its additives and the diluent. The top-ups are the transfers from its additives.
   claim if succeeds {
     every transfer in result.transfers {
       any (well, recipe) in layout.recipes {
         transfer.to == well
-          and (transfer.from == recipe.source or transfer.from == :solution(diluent))
+          and transfer.is_top_up == is_additive(transfer, recipe)
+          and (transfer.is_top_up
+            or transfer.from == recipe.source
+            or transfer.from == :solution(diluent))
       }
     }
   }
@@ -159,7 +193,8 @@ pub fn make_plan(layout: Layout, limits: Limits, diluent: Str) -> Plan {
   Plan { diluent, transfers, totals: solution_totals(transfers) }
 }
 
-// All the diluent goes in first, so that one clean tip can dispense it.
+// All the diluent goes in first, so that one clean tip can dispense it. Then come the top-ups, one
+// additive at a time, and then the samples.
 fn schedule(measured: [Dose], diluent: Str) -> List<Transfer> {
   proved require is_sequenced(measured)
   proved require every dose in measured { dose.source != :solution(diluent) or dose.sample == 0 }
@@ -178,7 +213,7 @@ fn schedule(measured: [Dose], diluent: Str) -> List<Transfer> {
   }
 
   bottle = Source.solution(diluent)
-  var first = List<Transfer>(), later = List<Transfer>()
+  var first = List<Transfer>(), top_ups = List<Transfer>(), later = List<Transfer>()
   for at, dose in measured {
     invariant every well: Well {
       incoming(first, well) + incoming(later, well) == dosed(measured[..at], well)
@@ -207,12 +242,19 @@ fn schedule(measured: [Dose], diluent: Str) -> List<Transfer> {
       first.push(Transfer { from: bottle, to: dose.well, volume: dose.diluent })
     }
 
+    for top_up in dose.top_ups {
+      if top_up.is_left_out { continue }
+      from = Source.solution(top_up.name)
+      top_ups.push(Transfer { from, to: dose.well, volume: top_up.volume, is_top_up: true })
+    }
+
     if dose.sample > 0 {
       later.push(Transfer { from: dose.source, to: dose.well, volume: dose.sample })
     }
   }
 
-  first + later
+  top_ups.sort_by(transfer => transfer.from.name())
+  first + top_ups + later
 }
 
 // Lists the solutions in the order in which they're first used.

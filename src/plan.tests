@@ -36,3 +36,30 @@ test "a total may be more than any one volume" {
   expect plan.totals.get("dye") == i128(most) * 2
   expect not plan.totals.has("water")
 }
+
+test "top-ups go between the diluent and the samples, by code point and then in order of filling" {
+  names: [Str] = ["Z", "a", "\u{ff41}", "\u{1d44e}"]
+  layout = layout_of(
+    [("A1", "A2", 2, 100), ("A2", "dye", 2, 150)],
+    names.map(name => ("A2", name, amounts.Factor(10)))
+      + names.map(name => ("A1", name, amounts.Factor(10))),
+  )
+
+  expect steps(make_plan(layout, roomy, "water"))
+    == ["water A2 20", "water A1 30"]
+      + names.flat_map(name => ["{name} A2 20", "{name} A1 5"])
+      + ["dye A2 100", "A2 A1 50"]
+}
+
+test "a top-up that's left out is no step" {
+  layout = layout_of(
+    [("A1", "water", 1, 50), ("A2", "A1", 2, 100)],
+    [("A1", "cells", 1), ("A2", "cells", 2)],
+  )
+  expect steps(make_plan(layout, roomy, "water")) == ["water A2 50", "cells A1 100", "A1 A2 50"]
+}
+
+test "a total counts a solution's top-ups with its samples" {
+  layout = layout_of([("A1", "dye", 2, 100), ("A2", "cells", 1, 10)], [("A1", "cells", 4)])
+  expect make_plan(layout, roomy, "water").totals.get("cells") == 35
+}
