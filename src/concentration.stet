@@ -70,11 +70,18 @@ spec fn Concentration.digits_at(self, lower: Int) -> Int {
   @digits * Int(10).power(max(@exponent - lower, 0))
 }
 
-// Whether it's what two portions make in a `mixture`, cut off after its 18 digits.
-pub spec fn Concentration.is_blend_of(self, one: Portion, other: Portion, mixture: Int) -> Bool {
-  lowest = min(@exponent, min(one.concentration.exponent, other.concentration.exponent))
-  dissolved = one.concentration.digits_at(lowest) * one.volume
-    + other.concentration.digits_at(lowest) * other.volume
+// Whether it's what these volumes of two concentrations make in a `mixture`, cut off after its 18
+// digits.
+pub spec fn Concentration.is_blend_of(
+  self,
+  one: Concentration,
+  volume: Int,
+  other: Concentration,
+  other_volume: Int,
+  mixture: Int,
+) -> Bool {
+  lowest = min(@exponent, min(one.exponent, other.exponent))
+  dissolved = one.digits_at(lowest) * volume + other.digits_at(lowest) * other_volume
   last_digit = Int(10).power(@exponent - lowest)
   @digits * last_digit * mixture <= dissolved < (@digits + 1) * last_digit * mixture
 }
@@ -84,7 +91,9 @@ pub spec fn Concentration.is_blend_of(self, one: Portion, other: Portion, mixtur
 pub fn blend(strong: Portion, weak: Portion, mixture: Volume) -> Concentration {
   require weak.concentration.exponent <= strong.concentration.exponent
   require 0 < i128(strong.volume) + weak.volume <= mixture
-  claim result.is_blend_of(strong, weak, mixture)
+  claim result.is_blend_of(
+    strong.concentration, strong.volume, weak.concentration, weak.volume, mixture,
+  )
 
   // `minor` has `gap` more decimal places than `major`.
   var exponent = strong.concentration.exponent, gap = exponent - weak.concentration.exponent

@@ -1,7 +1,8 @@
 // What the transfers do to each well. The Wells table is printed from this.
 import ./amounts { Volume }
-import ./concentration { Sample }
-import ./plan { Plan, Transfer, incoming, outgoing }
+import ./concentration { Concentration, Portion, Sample, blend }
+import ./layout { Layout, Recipe, Source }
+import ./plan { Plan, Transfer, incoming, moved, outgoing }
 import ./wells { Well }
 
 pub data Flow { received: Volume = 0, given: Volume = 0 }
@@ -106,4 +107,103 @@ pub fn samples_in_wells(
   }
 
   samples
+}
+
+// The concentration of each additive in one well, in order of name.
+pub type Levels = Map<Text, Concentration>
+
+// Whether `made` is what the transfers make of an additive in this well, from its starting solution
+// and from what the well's source holds.
+spec fn is_level_made(
+  made: Concentration,
+  name: Text,
+  stock: Concentration,
+  well: Well,
+  recipe: Recipe,
+  transfers: [Transfer],
+  levels: Map<Well, Levels>,
+) -> Bool {
+  top_up = moved(transfers, :solution(name), well)
+  if recipe.source is :well(source) and levels.get(source)?.get(name) is some(carried) {
+    made.is_blend_of(
+      stock,
+      top_up,
+      carried,
+      moved(transfers, recipe.source, well),
+      incoming(transfers, well),
+    )
+  } else {
+    made.is_dilution_of(stock, top_up, incoming(transfers, well))
+  }
+}
+
+// Returns the additives in each well that has any. It too goes by the volumes that are transferred.
+pub fn additives_in_wells(
+  layout: Layout,
+  transfers: [Transfer],
+  flows: Map<Well, Flow>,
+  solutions: Map<Text, Sample>,
+) -> Map<Well, Levels> {
+  proved require every well, flow in flows { flow.received == incoming(transfers, well) }
+
+  // Each additive is at the concentration that its top-up and its arrow make together.
+  claim every (well, recipe) in layout.recipes {
+    every additive in recipe.additives {
+      result.get(well)?.get(additive.name) is some(made)
+        and solutions.get(additive.name) is some(stock)
+        and is_level_made(made, additive.name, stock.concentration, well, recipe, transfers, result)
+    }
+  }
+
+  // No well is said to hold any other.
+  claim every well, held in result {
+    any (listed, recipe) in layout.recipes {
+      listed == well and every name, _ in held {
+        any additive in recipe.additives { additive.name == name }
+      }
+    }
+  }
+
+  var levels = Map<Well, Levels>()
+  if layout.recipes.all(((_, recipe)) => recipe.additives.is_empty()) { return levels }
+
+  volumes = volumes_moved(transfers)
+  for (well, recipe) in layout.recipes {
+    if recipe.additives.is_empty() { continue }
+    mixture = flows[well].received
+    sample = volumes.get((recipe.source, well)) else 0
+    var held = Levels()
+    for additive in recipe.additives {
+      name = additive.name
+      stock = solutions.get(name)?.concentration else panic("the maps name each solution")
+      top_up = volumes.get((:solution(name), well)) else 0
+      held[name] = if recipe.source is :well(source)
+          and levels.get(source)?.get(name) is some(carried) {
+        strong = Portion { concentration: stock, volume: top_up }
+        blend(strong, Portion { concentration: carried, volume: sample }, mixture)
+      } else {
+        stock.diluted(top_up, mixture)
+      }
+    }
+
+    levels[well] = held
+  }
+
+  levels
+}
+
+// Adds up what goes from each source to each well.
+fn volumes_moved(transfers: [Transfer]) -> Map<(Source, Well), Volume> {
+  claim every source: Source {
+    every well: Well {
+      (result.get((source, well)) else 0) == moved(transfers, source, well)
+    }
+  }
+
+  var volumes = Map<(Source, Well), Volume>()
+  for transfer in transfers {
+    volumes.get_or_insert((transfer.from, transfer.to), 0) += transfer.volume
+  }
+
+  volumes
 }

@@ -35,3 +35,20 @@ test "a sample is carried along a series, and a blank stays blank" {
   expect samples.map((well, sample) => "{well.name()} {sample.concentration.text()} {sample.unit}")
     == ["A1 50 uM", "A2 16.5 uM"]
 }
+
+test "an additive comes from its top-up, from its arrow, or from both" {
+  concentration = parse_concentration("2000") else panic("it's a number")
+  cells = Sample { solution: "cells", concentration, unit: "/uL" }
+  layout = layout_of(
+    [("A1", "water", 1, 100), ("A2", "A1", 2, 100), ("A3", "A2", 2, 120), ("A4", "A3", 2, 160)],
+    [("A2", "cells", 2), ("A3", "cells", 4), ("A4", "cells", 3)],
+  )
+
+  transfers = make_plan(layout, Limits { capacity: 200, minimum: 1 }, "water").transfers
+  solutions = Map.of_pairs<Text, Sample>([("cells", cells)])
+  levels = additives_in_wells(layout, transfers, flows_in_wells(transfers), solutions)
+
+  // A4's top-up is rounded from 33 1/3 to 33.
+  expect levels.map((well, held) => "{well.name()} {held["cells"].text()}")
+    == ["A2 1000", "A3 500", "A4 662.5"]
+}

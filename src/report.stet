@@ -1,7 +1,8 @@
 // Writes a plan, or the reason why there's none, for a person to read.
 import unicode
 import ./amounts { microliters }
-import ./contents { Flow, flows_in_wells, samples_in_wells }
+import ./concentration { Concentration }
+import ./contents { Flow, additives_in_wells, flows_in_wells, samples_in_wells }
 import ./doses { Limits, Refusal }
 import ./overlay { Experiment }
 import ./plan { Plan }
@@ -32,21 +33,40 @@ fn transfer_table(plan: Plan) -> Text {
 fn well_table(plan: Plan, experiment: Experiment) -> Text {
   flows = flows_in_wells(plan.transfers)
   samples = samples_in_wells(plan, flows, experiment.solutions)
+  additives = additives_in_wells(experiment.layout, plan.transfers, flows, experiment.solutions)
   var rows: List<List<Text>> = [["well", "holds", "concentration", "in uL", "out uL", "final uL"]]
   for well in flows.keys().sorted() {
-    var row: List<Text> = [well.name()]
+    flow = flows[well]
     if samples.get(well) is some(sample) {
-      row.append([sample.solution, "{sample.concentration.text()} {sample.unit}"])
-    } else {
-      row.append([plan.diluent, "-"])
+      rows.push(well_row(well, sample.solution, strength(sample.concentration, sample.unit), flow))
+    } else if not additives.has(well) {
+      rows.push(well_row(well, plan.diluent, "-", flow))
     }
 
-    Flow { received, given } = flows[well]
-    rows.push(row + [microliters(received), microliters(given), microliters(received - given)])
+    levels = additives.get(well) else continue
+    for name, concentration in levels {
+      rows.push(
+        well_row(well, name, strength(concentration, experiment.solutions[name].unit), flow)
+      )
+    }
   }
 
   unicode.format_table(rows, [:left, :left, :right, :right, :right, :right])
 }
+
+fn well_row(well: Well, holds: Str, take concentration: Text, flow: Flow) -> List<Text> {
+  Flow { received, given } = flow
+  [
+    well.name(),
+    holds,
+    concentration,
+    microliters(received),
+    microliters(given),
+    microliters(received - given),
+  ]
+}
+
+fn strength(concentration: Concentration, unit: Str) -> Text { "{concentration.text()} {unit}" }
 
 fn total_table(plan: Plan) -> Text {
   var rows: List<List<Text>> = [["solution", "uL"]]
