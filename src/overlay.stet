@@ -14,6 +14,9 @@ pub data Experiment { layout: Layout, limits: Limits, diluent: Text, solutions: 
 
 data Cell { word: Text, place: Place }
 
+// A cell that isn't empty, and the labels of its row and its column.
+data Block { rows: Span, columns: Span, cell: Cell }
+
 spec fn covers(label: Span, position: Int) -> Bool { label.first <= position <= label.last }
 
 // Whether the cell at this position in a row has the word, and its labels cover the well.
@@ -172,50 +175,53 @@ fn merge_grids(grids: [Grid], kind: GridKind, plate: Plate) -> Map<Well, Cell> {
 
   var merged = Map<Well, Cell>()
   for done, grid in grids {
-    // The grids so far are merged, and the inner loop adds this one a row at a time.
+    // The grids so far are merged, and the inner loop adds this one a block at a time.
     invariant is_merge_of(merged, grids[..done], kind)
 
     if grid.kind != kind { continue }
     check_on_plate(grid, plate)
-    for at, row in grid.rows {
+    blocks = blocks_in(grid)
+    for at, block in blocks {
       invariant every well, _ in merged { plate.has(well) }
       invariant every well: Well {
         every word: Text {
           has_word(merged, well, word)
-            == (is_typed(grids[..done], kind, well, word)
-              or any earlier in grid.rows[..at] { row_has(grid, earlier, well, word) })
+            == (is_typed(grids[..done], kind, well, word) or blocks_have(blocks[..at], well, word))
         }
       }
 
-      add_row(edit merged, grid, row)
+      add_block(edit merged, block.rows, block.columns, block.cell)
     }
   }
 
   merged
 }
 
-fn add_row(edit merged: Map<Well, Cell>, grid: Grid, row: Row) {
-  claim if succeeds {
-    every well: Well {
-      every word: Text {
-        has_word(merged, well, word)
-          == (has_word(old merged, well, word) or row_has(grid, row, well, word))
-      }
+fn blocks_in(grid: Grid) -> List<Block> {
+  claim every well: Well {
+    every word: Text {
+      blocks_have(result, well, word) == any row in grid.rows { row_has(grid, row, well, word) }
     }
   }
 
-  for at, word in row.cells {
-    invariant every well: Well {
-      every typed: Text {
-        has_word(merged, well, typed)
-          == (has_word(old merged, well, typed)
-            or any earlier in 0..at { cell_has(grid, row, earlier, well, typed) })
+  var blocks = List<Block>()
+  for done, row in grid.rows {
+    for at, word in row.cells {
+      invariant every well: Well {
+        every typed: Text {
+          blocks_have(blocks, well, typed)
+            == ((any earlier in grid.rows[..done] { row_has(grid, earlier, well, typed) })
+              or any earlier in 0..at { cell_has(grid, row, earlier, well, typed) })
+        }
       }
-    }
 
-    if word == empty_cell { continue }
-    add_block(edit merged, row.label, grid.columns[at], Cell { word, place: row.place })
+      if word == empty_cell { continue }
+      cell = Cell { word, place: row.place }
+      blocks.push(Block { rows: row.label, columns: grid.columns[at], cell })
+    }
   }
+
+  blocks
 }
 
 // Copies a cell to each well that its labels cover.

@@ -14,6 +14,12 @@ spec fn has_word(cells: Map<Well, Cell>, well: Well, word: Str) -> Bool {
   cells.get(well) is some(cell) and cell.word == word
 }
 
+spec fn blocks_have(blocks: [Block], well: Well, word: Str) -> Bool {
+  any block in blocks {
+    block.cell.word == word and covers(block.rows, well.row) and covers(block.columns, well.column)
+  }
+}
+
 // A well that's covered was empty and now has the cell, and any other is as it was.
 spec fn is_updated(
   now: Map<Well, Cell>,
