@@ -18,7 +18,7 @@ pub data Document {
   grids: List<Grid> = [],
 }
 
-pub type GridKind = samples | volumes
+pub type GridKind = samples | volumes | additives
 
 // `place` is the line of column numbers.
 pub data Grid { kind: GridKind, place: Place, columns: List<Span>, rows: List<Row> = [] }

@@ -66,6 +66,31 @@ pub fn Source.name(self) -> Text {
   }
 }
 
+// The solution that a well's arrows lead back to.
+pub spec fn series_start(recipes: [(Well, Recipe)], well: Well) -> Text? {
+  (last, recipe) = try recipes.last()
+  earlier = recipes[..recipes.size - 1]
+  if last != well { return series_start(earlier, well) }
+  match recipe.source {
+    :solution(name) => name
+    :well(source) => series_start(earlier, source)
+  }
+}
+
+pub fn Layout.series_starts(self) -> Map<Well, Text> {
+  claim every well: Well { result.get(well) == series_start(@recipes, well) }
+
+  var starts = Map<Well, Text>()
+  for (well, recipe) in @recipes {
+    starts[well] = match recipe.source {
+      :solution(name) => name
+      :well(source) => starts[source]
+    }
+  }
+
+  starts
+}
+
 // Puts the wells in reading order, except that a well's source is moved ahead of it.
 pub fn follow_arrows(recipes: Map<Well, Recipe>) -> Layout {
   // No well is lost, added or changed.

@@ -1,6 +1,7 @@
 // Lays the grids over each other, and checks them against the settings.
-part proofs/overlay
+part levels, proofs/overlay
 
+import ./additives { Additive }
 import ./amounts { Factor, parse_volume }
 import ./cells { empty_cell, read_entry, read_volume, spells }
 import ./concentration { Sample }
@@ -77,13 +78,13 @@ pub fn combine(maps: Document) -> Experiment {
     every (well, recipe) in result.layout.recipes { is_recipe_for(recipe, well, maps) }
   }
 
-  // No cell is ignored: its well is in the layout, and has nothing else in a grid of that kind.
+  // No cell is ignored: its well is in the layout, and has no other sample or no other volume.
   claim every kind: GridKind {
     every well: Well {
       every word: Text {
         if succeeds and is_typed(maps.grids, kind, well, word) {
           lists(result.layout.recipes, well) and every other: Text {
-            if is_typed(maps.grids, kind, well, other) { other == word }
+            if kind != :additives and is_typed(maps.grids, kind, well, other) { other == word }
           }
         }
       }
@@ -123,6 +124,7 @@ pub fn combine(maps: Document) -> Experiment {
   samples = merge_grids(maps.grids, :samples, plate)
   volumes = merge_grids(maps.grids, :volumes, plate)
   check_same_wells(samples, volumes)
+  levels = merge_additives(maps, plate, samples)
 
   var recipes = Map<Well, Recipe>()
   for well, cell in samples {
@@ -137,7 +139,8 @@ pub fn combine(maps: Document) -> Experiment {
     volume = volumes.get(well) else panic("each sample has a volume")
     final_volume = read_volume(volume.word, volume.place)
     is_blank = source is :solution(name) and name == diluent
-    recipes[well] = Recipe { source, factor, final_volume, is_blank }
+    additives = additives_for(well, source, levels)
+    recipes[well] = Recipe { source, factor, final_volume, is_blank, additives }
   }
 
   layout = follow_arrows(recipes) catch error {
@@ -150,11 +153,16 @@ pub fn combine(maps: Document) -> Experiment {
     fail cell.place.mistake("the arrow in {well.name()} {problem}")
   }
 
+  check_series(layout, levels, samples)
   Experiment { layout, limits: Limits { capacity, minimum }, diluent, solutions: maps.solutions }
 }
 
 fn missing(example: Str) -> Mistake {
   Mistake { place: none, message: "a setting is missing: add a line such as '{example}'" }
+}
+
+fn undeclared(name: Str, well: Well, place: Place) -> Mistake {
+  place.mistake("{well.name()} has '{name}', which no 'solution' line names")
 }
 
 // A transfer "from B12" must not be able to mean both a well and a bottle.
@@ -292,7 +300,7 @@ fn resolve(cell: Cell, well: Well, plate: Plate, maps: Document) -> (Source, Fac
   match read_entry(cell.word, cell.place) {
     :solution(name, factor) => {
       if name != maps.diluent and not maps.solutions.has(name) {
-        fail cell.place.mistake("{well.name()} has '{name}', which no 'solution' line names")
+        fail undeclared(name, well, cell.place)
       }
 
       if name == maps.diluent and factor > 1 {

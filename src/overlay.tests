@@ -3,6 +3,11 @@ import ./helpers { chars_with }
 
 const settings = "plate 2x3\ncapacity 200\nminimum 1\ndiluent water\nsolution dye\n"
 
+fn additive_text(additive: Additive) -> Text {
+  source_factor = additive.source_factor.map(factor => "<{factor.text().without_trailing_zeros()}")
+  "+{additive.name}/{additive.factor.text().without_trailing_zeros()}{source_factor else ""}"
+}
+
 // Returns each well's recipe, or else the mistake. In `maps`, a semicolon ends a line.
 fn combined(maps: Str, setup: Str = settings) -> Text {
   var read = Document {}
@@ -13,6 +18,7 @@ fn combined(maps: Str, setup: Str = settings) -> Text {
     .map(((well, recipe)) => {
       factor = recipe.factor.text().without_trailing_zeros()
       "{well.name()}={recipe.source.name()}/{factor}:{recipe.final_volume}"
+        + recipe.additives.map(additive => additive_text(additive)).join("")
     })
     .join(" ")
 }
@@ -154,4 +160,59 @@ test "the instrument's settings have no defaults" {
   keyword = each("plate", "capacity", "minimum", "diluent")
   expect combined("", setup: settings.replace(keyword, "#"))
     .starts_with("a setting is missing: add a line such as '{keyword} ")
+}
+
+// Adds grids, from line 2, to a series in A1 to A3, a sample of cells in B1 and a blank in B2.
+fn with_additives(grids: Str) -> Text {
+  series = "solution cells\nsolution Gent\nsamples\n1 2 3\nA <2 <2 dye\nB cells water .\n"
+  combined("additives; {grids}", setup: settings + series + "volumes\n1 2 3\nA 1 1 1\nB 1 1 .")
+}
+
+test "a well has the additives of all the grids, by name, with their factors in its source" {
+  expect with_additives(
+    "1 2 3; A cells/4 cells/2.5 .; additives; 1-2; A Gent/8; B dye; additives; 2; B cells/3"
+  )
+    == "A3=dye/1:1000 A2=A3/2:1000+Gent/8+cells/2.5 A1=A2/2:1000+Gent/8<8+cells/4<2.5 "
+      + "B1=cells/1:1000+dye/1 B2=water/1:1000+cells/3+dye/1"
+}
+
+test "one grid may give a well two additives" {
+  expect with_additives("1; A cells/4; A Gent/8").contains(" A1=A2/2:1000+Gent/8+cells/4 ")
+}
+
+test "an additive is a declared solution" {
+  (word, message) = each(
+    (">", "A1 can't have an arrow as an additive"),
+    ("↓2", "A1 can't have an arrow as an additive"),
+    ("water", "A1 can't have 'water' as an additive, since it's the diluent"),
+    ("water/2", "A1 can't have 'water' as an additive, since it's the diluent"),
+    ("Cells/2", "A1 has 'Cells', which no 'solution' line names"),
+    (
+      "cells/0.5",
+      "'0.5' isn't a dilution factor: expected 1 or more, with at most 6 decimal places",
+    ),
+  )
+
+  expect with_additives("1-2; A {word}") == "map:3: {message}"
+}
+
+test "an additive goes once into a well that has a sample" {
+  expect with_additives("2-3; B cells/2") == "map:3: B3 has an additive but no sample"
+  expect with_additives("1-4; A cells/2") == "map:2: the plate's last column is 3"
+  expect with_additives("1; A-C cells/2") == "map:3: the plate's last row is B"
+  expect with_additives("1-2; A cells/2; additives; 2; A cells/{each(2, 3)}")
+    == "map:6: A2 was already given cells at map:3"
+}
+
+test "an additive isn't the solution that its well's series starts from" {
+  column = each(1, 2, 3)
+  expect with_additives("{column}; A dye/2")
+    == "map:3: A{column} can't have 'dye' as an additive, since its series starts from that"
+}
+
+test "a well needs a level of each additive that its source has" {
+  expect with_additives("2-3; A cells/2; A Gent/4")
+    == "setup:10: A1 draws from A2, so it needs a level of Gent too"
+  expect with_additives("1 2-3; A . cells/2; A Gent/4 Gent/4")
+    == "setup:10: A1 draws from A2, so it needs a level of cells too"
 }
