@@ -2,7 +2,9 @@
 // model here is written from the spec, and calls nothing of the program's but main.
 import server/scenarios { CommandResult, run_command, write_file }
 import ./main
-import ./random_maps { Block, Drawing, Instrument, Setup, Spot, Stock, draw, microliters }
+import ./random_maps {
+  Block, Drawing, Instrument, Setup, Spot, Stock, additives, draw, microliters,
+}
 
 // Returns a well's factor, in tenths.
 fn tenths(map: Drawing, spot: Spot) -> Int {
@@ -26,8 +28,50 @@ fn needs(map: Drawing, spot: Spot) -> (Int, Int) {
 
 fn source_name(map: Drawing, spot: Spot) -> Text {
   cell = map.cells[spot]
-  if cell.content is :stock(stock) { return stock.name }
+  if cell.content is :stock(stock) { return stock.word }
   map.name(cell.source(spot) else panic("it's an arrow"))
+}
+
+// Returns an additive's share of a well, what's carried in, and the denominator of both.
+fn share_and_carried(map: Drawing, spot: Spot, additive: Stock) -> (Int, Int, Int) {
+  (total, sample) = needs(map, spot)
+  own = map.level(spot, additive)?.tenths else panic("the well has it")
+  if map.cells[spot].source(spot) is some(source) and map.level(source, additive) is some(level) {
+    return (10 * total * level.tenths, 10 * sample * own, own * level.tenths)
+  }
+
+  (10 * total, 0, own)
+}
+
+fn additives_in(map: Drawing, spot: Spot) -> List<Stock> {
+  additives.filter(additive => map.level(spot, additive) is not none)
+}
+
+// What goes into a well. A part that it doesn't get is none, or isn't listed.
+data Parts { sample: Int?, top_ups: Map<Stock, Int>, diluent: Int? }
+
+fn parts(map: Drawing, spot: Spot) -> Parts {
+  (total, share) = needs(map, spot)
+  sample = if map.cells[spot].content is :stock(:water) { none } else { some(share) }
+  var top_ups = Map<Stock, Int>()
+  for additive in additives_in(map, spot) {
+    (wanted, carried, denominator) = share_and_carried(map, spot, additive)
+    top_up = (2 * (wanted - carried) + denominator).floor_div(2 * denominator)
+    if top_up > 0 { top_ups[additive] = top_up }
+  }
+
+  rest = total - (sample else 0) - top_ups.values().sum()
+  if top_ups.is_empty() and sample is not none and tenths(map, spot) == 10 {
+    return Parts { sample, top_ups, diluent: none }
+  }
+
+  if top_ups.is_empty() or rest.abs() > top_ups.size {
+    return Parts { sample, top_ups, diluent: rest }
+  }
+
+  largest = top_ups.keys().sorted_by(additive => (-top_ups[additive], additive.word))[0]
+  top_ups[largest] += rest
+  Parts { sample, top_ups, diluent: none }
 }
 
 // Returns the well, after all the wells that lead to it.
@@ -42,14 +86,18 @@ fn fill_order(map: Drawing) -> List<Spot> {
 
 // Returns each transfer's source, well and volume, in order.
 fn expected_transfers(map: Drawing) -> List<(Text, Text, Int)> {
-  var transfers = List<(Text, Text, Int)>()
+  var diluent = List<(Text, Text, Int)>()
+  var top_ups = List<(Text, Text, Int)>(), samples = List<(Text, Text, Int)>()
   for spot in fill_order(map) {
-    (total, sample) = needs(map, spot)
-    if total > sample { transfers.push(("water", map.name(spot), total - sample)) }
-    transfers.push((source_name(map, spot), map.name(spot), sample))
+    (well, given) = (map.name(spot), parts(map, spot))
+    if given.diluent is some(volume) { diluent.push(("water", well, volume)) }
+    for additive, volume in given.top_ups { top_ups.push((additive.word, well, volume)) }
+    if given.sample is some(volume) { samples.push((source_name(map, spot), well, volume)) }
   }
 
-  transfers.sorted_by(((from, _, _)) => from != "water")
+  diluent
+    + additives.flat_map(additive => top_ups.filter(step => step.0 == additive.word))
+    + samples
 }
 
 // Returns the reason why a well can't be made, if there is one.
@@ -61,10 +109,18 @@ fn problem(map: Drawing, spot: Spot) -> Text? {
       + "and a well holds {microliters(instrument.capacity)} uL"
   }
 
-  var parts: List<(Text, Int)> = [(source_name(map, spot), sample)]
-  if tenths(map, spot) > 10 { parts.push(("water", total - sample)) }
-  if parts.first_where(((_, size)) => size < instrument.minimum) is some((from, volume)) {
-    return "needs {if volume == 0 { "less than 0.001" } else { microliters(volume) }} uL "
+  given = parts(map, spot)
+  if given.diluent is some(rest) and rest < 0 {
+    return "needs {microliters(total - rest)} uL of sample and additives, "
+      + "and is filled to {microliters(total)} uL"
+  }
+
+  var steps = List<(Text, Int)>()
+  if given.sample is some(volume) { steps.push((source_name(map, spot), volume)) }
+  for additive, volume in given.top_ups { steps.push((additive.word, volume)) }
+  if given.diluent is some(volume) { steps.push(("water", volume)) }
+  if steps.first_where(((_, size)) => size < instrument.minimum) is some((from, volume)) {
+    return "needs {if volume <= 0 { "less than 0.001" } else { microliters(volume) }} uL "
       + "from {from}, and the smallest transfer is {microliters(instrument.minimum)} uL"
   }
 
@@ -72,6 +128,14 @@ fn problem(map: Drawing, spot: Spot) -> Text? {
   if 100 * (sample * tenths(map, spot) - 10 * total).abs() > 10 * total {
     return "would get {microliters(sample)} uL from {source_name(map, spot)}, "
       + "which is more than 1% off its dilution"
+  }
+
+  for additive in additives_in(map, spot) {
+    (wanted, carried, denominator) = share_and_carried(map, spot, additive)
+    held = carried + (given.top_ups.get(additive) else 0) * denominator
+    if 100 * (held - wanted).abs() > wanted {
+      return "would be more than 1% off its level of {additive.word}"
+    }
   }
 
   none
@@ -98,15 +162,28 @@ fn nanoliters(word: Str) -> Int {
   (number(word) * 1000.0).round().to_int() else panic("it fits")
 }
 
-data Vessel { received: Int = 0, given: Int = 0, holds: Stock = :water, concentration: F64 = 0.0 }
+// `holds` has the concentration of each solution that has got in.
+data Vessel { received: Int = 0, given: Int = 0, holds: Map<Stock, F64> = Map() }
 
-fn is_bottle(name: Str) -> Bool { Stock.from_name(name) is not none }
+fn is_bottle(name: Str) -> Bool { Stock.all.any(stock => stock.word == name) }
+
+fn Vessel.add(edit self, volume: Int, liquid: Map<Stock, F64>) {
+  for stock in Stock.all {
+    if not @holds.has(stock) and not liquid.has(stock) { continue }
+    dissolved =
+      (@holds.get(stock) else 0.0) * F64(@received) + (liquid.get(stock) else 0.0) * F64(volume)
+    @holds[stock] = dissolved / F64(@received + volume)
+  }
+
+  @received += volume
+}
 
 // Carries out the transfers, and checks each as it's made. The result has the bottles too.
 fn carry_out(output: Str, instrument: Instrument) -> Map<Text, Vessel> {
   var vessels = Map<Text, Vessel>()
   for stock in Stock.all {
-    vessels[stock.name] = Vessel { holds: stock, concentration: stock.concentration }
+    vessels[stock.word] = Vessel {}
+    if stock is not :water { vessels[stock.word].holds[stock] = stock.concentration }
   }
 
   for index, row in table_rows(output, 0) {
@@ -117,18 +194,11 @@ fn carry_out(output: Str, instrument: Instrument) -> Map<Text, Vessel> {
     edit source = vessels.get(from) else panic("{from} was never filled")
     source.given += volume
     expect is_bottle(from) or source.given <= source.received
-    (stock, added) = (source.holds, source.concentration * F64(volume))
+    liquid = copy source.holds
 
     edit target = vessels.get_or_insert(to, Vessel {})
     expect target.given == 0
-    if stock is not :water {
-      expect target.holds is :water
-      target.holds = stock
-    }
-
-    dissolved = target.concentration * F64(target.received) + added
-    target.received += volume
-    target.concentration = dissolved / F64(target.received)
+    target.add(volume, liquid)
     expect target.received <= instrument.capacity
   }
 
@@ -140,12 +210,19 @@ fn check_plan(output: Str, map: Drawing) {
   transfers = table_rows(output, 0).map(row => (row[1], row[2], nanoliters(row[3])))
   expect transfers == expected_transfers(map)
 
-  wells = table_rows(output, 1)
+  wells = table_rows(output, 1).chunks_by(row => row[0]).map(rows => rows.list())
   expect vessels.size == map.cells.size + Stock.all.size and wells.size == map.cells.size
   for index, spot in map.cells.keys().sorted() {
     vessel = vessels.get(map.name(spot)) else panic("{map.name(spot)} was never filled")
     expect vessel.received - vessel.given == map.final_volume(map.cells[spot])
-    check_well_row(wells[index], map.name(spot), vessel)
+
+    // A well holds its series' solution and its own additives, and nothing else.
+    held = [map.start(spot)].filter(stock => stock is not :water) + additives_in(map, spot)
+    expect Set.of(vessel.holds.keys()) == Set.of(held)
+    expect wells[index].size == max(held.size, 1)
+    for line, row in wells[index] {
+      check_well_row(row, map.name(spot), vessel, held.get(line) else :water)
+    }
   }
 
   used = Set.of(transfers.map(((from, _, _)) => from)).filter(from => is_bottle(from))
@@ -153,15 +230,15 @@ fn check_plan(output: Str, map: Drawing) {
     == used.map(name => (name, vessels[name].given))
 }
 
-fn check_well_row(row: [Text], name: Str, vessel: Vessel) {
-  expect row[0] == name and row[1] == vessel.holds.name
+fn check_well_row(row: [Text], name: Str, vessel: Vessel, stock: Stock) {
+  expect row[0] == name and row[1] == stock.word
   expect row.last_items(3).map(word => nanoliters(word))
     == [vessel.received, vessel.given, vessel.received - vessel.given]
-  if vessel.holds is :water {
+  if stock is :water {
     expect row[2] == "-"
   } else {
-    expect row[3] == vessel.holds.unit
-    expect (number(row[2]) / vessel.concentration - 1.0).abs() < 0.0000051  // It has six digits.
+    expect row[3] == stock.unit
+    expect (number(row[2]) / vessel.holds[stock] - 1.0).abs() < 0.0000051  // It has six digits.
   }
 }
 
@@ -191,14 +268,42 @@ fn made_easier(map: Drawing) -> Drawing {
   easier
 }
 
+fn without_additives(map: Drawing) -> Drawing {
+  var plain = copy map
+  for _, edit cell in plain.cells { cell.levels = [none; 3] }
+  plain
+}
+
+// Additives seldom fit beside a sample that fills most of its well.
+fn with_room(map: Drawing) -> Drawing {
+  var roomy = made_easier(map)
+  for spot, edit cell in roomy.cells {
+    if tenths(map, spot) < 20 { cell.dilution = :tenfold }
+    for edit level in cell.levels {
+      if level is some(:whole) { level = :tenth }
+    }
+  }
+
+  roomy
+}
+
 test "a printed plan makes the plate, and only an impossible one is refused" (
   setup: Setup,
   first: Block,
   more: List<Block>,
 ) with scenarios {
-  map = draw(setup, first, more)
+  map = without_additives(draw(setup, first, more))
   scenarios.run(main.main, autostart: false, () => {
     check_command(map)
     if expected_refusal(map) is not none { check_command(made_easier(map)) }
+  })
+}
+
+test "the same holds with additives" (setup: Setup, first: Block, more: List<Block>)
+    with scenarios {
+  map = draw(setup, first, more)
+  scenarios.run(main.main, autostart: false, () => {
+    check_command(map)
+    if expected_refusal(map) is not none { check_command(with_room(map)) }
   })
 }

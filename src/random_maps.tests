@@ -22,11 +22,25 @@ pub table Instrument | settings: Str                  | capacity: Int | minimum:
   tiny               | "capacity 0.2\nminimum 0.002"  | 200           | 2            | 1_000
 }
 
-pub table Stock | setting: Str               | concentration: F64 | unit: Str {
-  dye           | "solution dye 80 uM"       | 80.0               | "uM"
-  serum         | "solution serum"           | 1.0                | "x"
-  virus         | "solution virus 2.5e7 /mL" | 25_000_000.0       | "/mL"
-  water         | "diluent water"            | 0.0                | ""
+pub table Stock | word: Str | setting: Str               | concentration: F64 | unit: Str {
+  dye           | "dye"     | "solution dye 80 uM"       | 80.0               | "uM"
+  serum         | "serum"   | "solution serum"           | 1.0                | "x"
+  virus         | "virus"   | "solution virus 2.5e7 /mL" | 25_000_000.0       | "/mL"
+  zinc          | "Zinc"    | "solution Zinc 0.5 M"      | 0.5                | "M"
+  water         | "water"   | "diluent water"            | 0.0                | ""
+}
+
+// These may be additives too. They're in order of name, where capitals come first.
+pub const additives: [Stock; 3] = [:zinc, :serum, :virus]
+
+pub table Level | suffix: Str | tenths: Int {
+  tenth         | "/10"       | 100
+  quarter       | "/4"        | 40
+  third         | "/3"        | 30
+  half          | "/2"        | 20
+  odd           | "/8.1"      | 81
+  trace         | "/100"      | 1000
+  whole         | ""          | 10
 }
 
 // The liquid moves this many rows down, and this many columns to the right.
@@ -55,13 +69,14 @@ pub table Amount | nanoliters: Int {
 
 pub type Content = stock(Stock) | arrow(Arrow) | drawn_arrow(Arrow)
 
-// There are two grids of each kind, and two files.
+// There are two grids of samples, two of volumes, and two files.
 pub type OneOfTwo = u8 where it < 2
 
 pub data Cell {
   content: Content,
   dilution: Dilution?,
   amount: Amount,
+  levels: [Level?; 3],  // There's one for each of `additives`.
   sample_grid: OneOfTwo,
   volume_grid: OneOfTwo,
 }
@@ -82,6 +97,7 @@ pub data Setup {
   instrument: Instrument,
   dilution: Dilution,  // This is for the arrows that have no factor.
   grid_styles: [Style; 4],
+  additive_styles: [Style; 3],
   settings_files: [OneOfTwo; 3],
   editors: [Editor; 2],
 }
@@ -104,6 +120,21 @@ pub fn Cell.source(self, spot: Spot) -> Spot? {
     :stock(_) => none
     :arrow(arrow) | :drawn_arrow(arrow) => (spot.0 - arrow.rows, spot.1 - arrow.columns)
   }
+}
+
+// Returns the solution that a well's arrows lead back to.
+pub fn Drawing.start(self, spot: Spot) -> Stock {
+  cell = @cells[spot]
+  if cell.content is :stock(stock) { return stock }
+  @start(cell.source(spot) else panic("it's an arrow"))
+}
+
+// Returns the level that's typed for an additive. So that there's no mistake, a series can't have
+// its own solution, and a well that has no level keeps its source's.
+pub fn Drawing.level(self, spot: Spot, additive: Stock) -> Level? {
+  if @start(spot) == additive { return none }
+  cell = @cells[spot]
+  cell.levels[try additives.find(additive)] else @level(try cell.source(spot), additive)
 }
 
 // Adds each block where it makes sense. The first one starts a series.
@@ -158,8 +189,8 @@ pub fn microliters(volume: Int) -> Text { "{F64(volume) / 1000.0}" }
 fn Cell.sample_word(self) -> Text {
   factor = @dilution?.word else ""
   match @content {
-    :stock(stock) if stock is :water or factor.is_empty() => stock.name
-    :stock(stock) => "{stock.name}/{factor}"
+    :stock(stock) if stock is :water or factor.is_empty() => stock.word
+    :stock(stock) => "{stock.word}/{factor}"
     :arrow(arrow) => arrow.word + factor
     :drawn_arrow(arrow) => arrow.drawn + factor
   }
@@ -183,8 +214,8 @@ fn label(first: Str, last: Str) -> Text {
   if first == last { first } else { "{first}-{last}" }
 }
 
-fn Drawing.grid(self, style: Style, word: fn(Cell) -> Text) -> Text {
-  words = Map.of(spots(), spot => (spot, @cells.get(spot).map(cell => word(cell)) else "."))
+fn Drawing.grid(self, style: Style, word: fn(Spot, Cell) -> Text) -> Text {
+  words = Map.of(spots(), spot => (spot, @cells.get(spot).map(cell => word(spot, cell)) else "."))
   rows = style.labels(height, row => List.filled_by(width, column => words[(row, column)]))
   columns = style.labels(width, column => List.filled_by(height, row => words[(row, column)]))
   var text = columns.map(((a, b)) => label(@column_name(a), @column_name(b))).join(" ")
@@ -203,12 +234,12 @@ pub fn Drawing.typed(self) -> List<Text> {
     (kind, grid) = if at < 2 {
       (
         "samples",
-        @grid(style, cell => if cell.sample_grid == at { cell.sample_word() } else { "." }),
+        @grid(style, (_, cell) => if cell.sample_grid == at { cell.sample_word() } else { "." }),
       )
     } else {
       (
         "volumes",
-        @grid(style, cell => if cell.volume_grid == at - 2 {
+        @grid(style, (_, cell) => if cell.volume_grid == at - 2 {
           microliters(@final_volume(cell))
         } else {
           "."
@@ -217,6 +248,16 @@ pub fn Drawing.typed(self) -> List<Text> {
     }
 
     files[style.file].add("{kind}\n{grid}\n")
+  }
+
+  for at, style in @setup.additive_styles {
+    additive = additives[at]
+    if @cells.all((spot, _) => @level(spot, additive) is none) { continue }
+    grid = @grid(
+      style,
+      (spot, _) => @level(spot, additive).map(level => additive.word + level.suffix) else ".",
+    )
+    files[style.file].add("additives\n{grid}\n")
   }
 
   settings = [
