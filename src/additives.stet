@@ -27,6 +27,10 @@ spec fn scaled_carried(additive: Additive, sample: Int) -> Int {
 
 // The share less what's carried, to the nearest nanoliter with a tie rounded up, and at least 0.
 spec fn shortfall(additive: Additive, sample: Int, mixture: Int) -> Int {
+  opaque
+
+  claim result >= 0
+
   lacking = scaled_share(additive, mixture) - scaled_carried(additive, sample)
   if lacking <= 0 { 0 } else { (2 * lacking + scale(additive)) / (2 * scale(additive)) }
 }
@@ -80,6 +84,8 @@ pub spec fn are_top_ups(
 // fit.
 pub fn top_up_all(additives: [Additive], sample: Volume, mixture: Volume) -> (List<TopUp>, i128) {
   claim are_top_ups(result.0, additives, sample, mixture)
+  claim nearly_fill(additives, sample, mixture)
+    == (result.1 == 0 and any top_up in result.0 { not top_up.is_left_out })
   claim sample + result.0.sum(top_up => top_up.volume) + result.1 == mixture
   claim result.1
     == if nearly_fill(additives, sample, mixture) {
@@ -95,6 +101,10 @@ pub fn top_up_all(additives: [Additive], sample: Volume, mixture: Volume) -> (Li
 
   rest = mixture - sample - top_ups.sum(top_up => i128(top_up.volume))
   count = top_ups.count(top_up => not top_up.is_left_out)
+  prove every at, top_up in top_ups { top_up.volume == shortfall(additives[at], sample, mixture) }
+  prove rest == mixture - wanted(additives, sample, mixture)
+  prove count == additives.count(additive => shortfall(additive, sample, mixture) > 0)
+  prove nearly_fill(additives, sample, mixture) == (count > 0 and -count <= rest <= count)
   if count == 0 or rest.abs() > count { return (top_ups, rest) }
 
   largest = top_ups.find_max_by(top_up => top_up.volume) else panic("there's a top-up")

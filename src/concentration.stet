@@ -100,18 +100,48 @@ pub fn blend(strong: Portion, weak: Portion, mixture: Volume) -> Concentration {
   var major = i128(strong.concentration.digits) * strong.volume
   var minor = i128(weak.concentration.digits) * weak.volume
   while major + without_digits(minor, gap) < i128(least_digits) * mixture {
+    invariant exponent <= strong.concentration.exponent
+    invariant gap == max(exponent - weak.concentration.exponent, 0)
+    invariant major == strong.concentration.digits_at(exponent) * strong.volume
+    invariant minor == weak.concentration.digits_at(exponent) * weak.volume
+
     major *= 10
     exponent -= 1
     if gap > 0 { gap -= 1 } else { minor *= 10 }
   }
 
-  Concentration { digits: Digits((major + without_digits(minor, gap)) / mixture), exponent }
+  kept = without_digits(minor, gap)
+  digits = Digits((major + kept) / mixture)
+  spec unit = Int(10).power(gap)
+  prove strong.concentration.digits_at(exponent - gap) * strong.volume == major * unit by {
+    power_of_sum(10, strong.concentration.exponent - exponent, gap)
+  }
+
+  prove weak.concentration.digits_at(exponent - gap) * weak.volume == minor
+  proof cut_off_once(digits, major, kept, minor, unit, mixture)
+  Concentration { digits, exponent }
+}
+
+// Dropping digits from one part first doesn't change the quotient, since the other is whole.
+proof fn cut_off_once(digits: Int, major: Int, kept: Int, minor: Int, unit: Int, mixture: Int) {
+  require unit > 0, kept * unit <= minor < (kept + 1) * unit
+  require digits * mixture <= major + kept < (digits + 1) * mixture
+  claim digits * unit * mixture <= major * unit + minor < (digits + 1) * unit * mixture
 }
 
 // Drops this many digits from the end of a number.
 fn without_digits(number: i128, count: Int) -> i128 {
+  require number >= 0, count >= 0
+  claim result * Int(10).power(count) <= number < (result + 1) * Int(10).power(count)
+
   var rest = number
-  for _ in 0..count { rest /= 10 }
+  for done in 0..count {
+    invariant rest >= 0
+    invariant rest * Int(10).power(done) <= number < (rest + 1) * Int(10).power(done)
+
+    rest /= 10
+  }
+
   rest
 }
 

@@ -1,7 +1,7 @@
 // What the transfers do to each well. The Wells table is printed from this.
 import ./amounts { Volume }
 import ./concentration { Concentration, Portion, Sample, blend }
-import ./layout { Layout, Recipe, Source }
+import ./layout { Layout, Recipe, Source, lists }
 import ./plan { Plan, Transfer, incoming, moved, outgoing }
 import ./wells { Well }
 
@@ -112,29 +112,43 @@ pub fn samples_in_wells(
 // The concentration of each additive in one well, in order of name.
 pub type Levels = Map<Text, Concentration>
 
-// Whether `made` is what the transfers make of an additive in this well, from its starting solution
-// and from what the well's source holds.
+// Whether `made` is what a well's top-up of a solution makes, with any that its arrow carries in.
 spec fn is_level_made(
   made: Concentration,
   name: Text,
-  stock: Concentration,
+  well: Well,
+  source: Source,
+  transfers: [Transfer],
+  solutions: Map<Text, Sample>,
+  in_source: Concentration?,
+) -> Bool {
+  stock = solutions.get(name)?.concentration else return false
+  (top_up, mixture) = (moved(transfers, :solution(name), well), incoming(transfers, well))
+  carried = in_source else return made.is_dilution_of(stock, top_up, mixture)
+  made.is_blend_of(stock, top_up, carried, moved(transfers, source, well), mixture)
+}
+
+// Whether a well has just its recipe's additives, at the concentrations that the transfers make.
+spec fn has_levels_made(
+  levels: Map<Well, Levels>,
   well: Well,
   recipe: Recipe,
   transfers: [Transfer],
-  levels: Map<Well, Levels>,
+  solutions: Map<Text, Sample>,
 ) -> Bool {
-  top_up = moved(transfers, :solution(name), well)
-  if recipe.source is :well(source) and levels.get(source)?.get(name) is some(carried) {
-    made.is_blend_of(
-      stock,
-      top_up,
-      carried,
-      moved(transfers, recipe.source, well),
-      incoming(transfers, well),
-    )
-  } else {
-    made.is_dilution_of(stock, top_up, incoming(transfers, well))
+  held = levels.get(well) else return recipe.additives.is_empty()
+  has_same_names = every name: Text {
+    held.has(name) == any additive in recipe.additives { additive.name == name }
   }
+
+  has_same_names and not recipe.additives.is_empty() and every name, made in held {
+    in_source = level_in(levels, recipe.source, name)
+    is_level_made(made, name, well, recipe.source, transfers, solutions, in_source)
+  }
+}
+
+spec fn level_in(levels: Map<Well, Levels>, source: Source, name: Text) -> Concentration? {
+  if source is :well(well) { levels.get(well)?.get(name) } else { none }
 }
 
 // Returns the additives in each well that has any. It too goes by the volumes that are transferred.
@@ -145,35 +159,36 @@ pub fn additives_in_wells(
   solutions: Map<Text, Sample>,
 ) -> Map<Well, Levels> {
   proved require every well, flow in flows { flow.received == incoming(transfers, well) }
-
-  // Each additive is at the concentration that its top-up and its arrow make together.
   claim every (well, recipe) in layout.recipes {
-    every additive in recipe.additives {
-      result.get(well)?.get(additive.name) is some(made)
-        and solutions.get(additive.name) is some(stock)
-        and is_level_made(made, additive.name, stock.concentration, well, recipe, transfers, result)
-    }
+    has_levels_made(result, well, recipe, transfers, solutions)
   }
 
-  // No well is said to hold any other.
-  claim every well, held in result {
-    any (listed, recipe) in layout.recipes {
-      listed == well and every name, _ in held {
-        any additive in recipe.additives { additive.name == name }
-      }
-    }
-  }
+  claim every well, _ in result { lists(layout.recipes, well) }
 
   var levels = Map<Well, Levels>()
   if layout.recipes.all(((_, recipe)) => recipe.additives.is_empty()) { return levels }
 
   volumes = volumes_moved(transfers)
-  for (well, recipe) in layout.recipes {
+  for at, (well, recipe) in layout.recipes {
+    invariant every other, _ in levels { lists(layout.recipes[..at], other) }
+    invariant every (other, its) in layout.recipes[..at] {
+      has_levels_made(levels, other, its, transfers, solutions)
+    }
+
     if recipe.additives.is_empty() { continue }
     mixture = flows[well].received
     sample = volumes.get((recipe.source, well)) else 0
     var held = Levels()
-    for additive in recipe.additives {
+    for done, additive in recipe.additives {
+      invariant every name: Text {
+        held.has(name) == any earlier in recipe.additives[..done] { earlier.name == name }
+      }
+
+      invariant every name, made in held {
+        in_source = level_in(levels, recipe.source, name)
+        is_level_made(made, name, well, recipe.source, transfers, solutions, in_source)
+      }
+
       name = additive.name
       stock = solutions.get(name)?.concentration else panic("the maps name each solution")
       top_up = volumes.get((:solution(name), well)) else 0
@@ -186,6 +201,7 @@ pub fn additives_in_wells(
       }
     }
 
+    prove every (_, its) in layout.recipes[..at + 1] { its.source != :well(well) }
     levels[well] = held
   }
 

@@ -89,7 +89,25 @@ pub spec fn makes_all(doses: [Dose], recipes: [(Well, Recipe)], limits: Limits) 
   }
 }
 
-// Whether a refusal is true of this well, numbers and all, if `drawn` is later taken from it.
+// Whether a refusal names the first of a dose's transfers that's below the minimum.
+spec fn is_first_too_little(refusal: Refusal, dose: Dose, recipe: Recipe, limits: Limits) -> Bool {
+  if not has_enough_sample(dose, recipe, limits) { return refusal == :too_little_sample(dose) }
+  if are_large_enough(dose.top_ups, limits) {
+    return refusal == :too_little_diluent(dose)
+      and not has_enough_diluent(dose, recipe, limits)
+      and dose.diluent < limits.minimum
+  }
+
+  any at, top_up in dose.top_ups {
+    refusal == :too_little_top_up(dose, top_up)
+      and are_large_enough(dose.top_ups[..at], limits)
+      and not top_up.is_left_out
+      and top_up.volume < limits.minimum
+  }
+}
+
+// Whether a refusal is true of this well, numbers and all, if `drawn` is later taken from it, and
+// is about the well's first fault.
 spec fn is_reason(
   refusal: Refusal,
   well: Well,
@@ -101,21 +119,17 @@ spec fn is_reason(
     :overflow(named, needed) =>
       named == well and needed == recipe.final_volume + drawn > limits.capacity
     :no_room(named, needed, mixture) => named == well
-      and mixture == recipe.final_volume + drawn
+      and mixture == recipe.final_volume + drawn <= limits.capacity
       and any sample: Volume {
         is_sample_for(sample, recipe, mixture)
           and needed == wanted(recipe.additives, sample, mixture) > mixture
           and not nearly_fill(recipe.additives, sample, mixture)
       }
-    :too_little_sample(dose) =>
-      follows(dose, well, recipe, drawn) and not has_enough_sample(dose, recipe, limits)
-    :too_little_top_up(dose, top_up) => follows(dose, well, recipe, drawn)
-      and dose.top_ups.has(top_up)
-      and not top_up.is_left_out
-      and top_up.volume < limits.minimum
-    :too_little_diluent(dose) => follows(dose, well, recipe, drawn)
-      and not has_enough_diluent(dose, recipe, limits)
-      and dose.diluent < limits.minimum
+    :too_little_sample(dose) | :too_little_top_up(dose, _) | :too_little_diluent(dose) => follows(
+      dose, well, recipe, drawn,
+    )
+      and filled(dose) <= limits.capacity
+      and is_first_too_little(refusal, dose, recipe, limits)
 
     // Rounding is only blamed if nothing else is wrong with the well.
     :off_dilution(dose) => follows(dose, well, recipe, drawn)
@@ -125,7 +139,9 @@ spec fn is_reason(
       and is_within_limits(dose, recipe, limits)
       and is_at_dilution(dose, recipe)
       and any at, additive in recipe.additives {
-        additive.name == name and not has_level(dose, recipe, at)
+        additive.name == name
+          and not has_level(dose, recipe, at)
+          and every earlier in 0..at { has_level(dose, recipe, earlier) }
       }
   }
 }
@@ -190,15 +206,33 @@ fn measure_well(well: Well, recipe: Recipe, needed: Total, limits: Limits) -> Do
   mixture = Volume(needed)
   sample = if recipe.is_blank { 0 } else { sample_in(mixture, recipe.factor) }
   (top_ups, rest) = top_up_all(recipe.additives, sample, mixture)
+  prove every other: Dose {
+    if follows(other, well, recipe, drawn) { other.diluent == rest }
+  } by {
+    prove filled(other) == mixture and other.sample == sample
+    prove other.top_ups == top_ups
+  }
+
   if rest < 0 { fail Refusal.no_room(well, mixture - rest, mixture) }
 
   dose = Dose { well, source: recipe.source, sample, top_ups, diluent: Volume(rest) }
+  prove filled(dose) == mixture
+  prove follows(dose, well, recipe, drawn)
+  prove every other: Dose {
+    if follows(other, well, recipe, drawn) { other == dose }
+  } by {
+    prove filled(other) == mixture and other.sample == sample
+    prove other.top_ups == dose.top_ups
+  }
+
   check_minimums(dose, recipe, limits)
   if not recipe.is_blank and is_off(sample, mixture, recipe.factor) {
     fail Refusal.off_dilution(dose)
   }
 
   for at, additive in recipe.additives {
+    invariant every earlier in 0..at { has_level(dose, recipe, earlier) }
+
     if additive.is_off_level(dose.top_ups[at].volume, sample, mixture) {
       fail Refusal.off_level(dose, additive.name)
     }
@@ -208,6 +242,15 @@ fn measure_well(well: Well, recipe: Recipe, needed: Total, limits: Limits) -> Do
 }
 
 fn check_minimums(dose: Dose, recipe: Recipe, limits: Limits) {
+  proved require nearly_fill(recipe.additives, dose.sample, filled(dose))
+    == (dose.diluent == 0 and any top_up in dose.top_ups { not top_up.is_left_out })
+  proved require recipe.is_blank or recipe.factor > 1 or dose.diluent == 0
+  claim succeeds
+    == (has_enough_sample(dose, recipe, limits)
+      and are_large_enough(dose.top_ups, limits)
+      and has_enough_diluent(dose, recipe, limits))
+  claim if fails refusal { is_first_too_little(refusal, dose, recipe, limits) }
+
   if not recipe.is_blank and dose.sample < limits.minimum { fail Refusal.too_little_sample(dose) }
   for top_up in dose.top_ups {
     if not top_up.is_left_out and top_up.volume < limits.minimum {

@@ -4,25 +4,86 @@ part of overlay
 data Level { factor: Factor, place: Place }
 
 // The additives that were typed for each well, by name.
-type Levels = Map<Well, Map<Text, Level>>
+type TypedLevels = Map<Well, Map<Text, Level>>
 
-fn merge_additives(maps: Document, plate: Plate, samples: Map<Well, Cell>) -> Levels {
-  var levels = Levels()
-  for grid in maps.grids {
+fn merge_additives(maps: Document, plate: Plate, samples: Map<Well, Cell>) -> TypedLevels {
+  claim if succeeds { were_typed(result, maps) and misses_none(result, maps.grids) }
+  claim if succeeds {
+    every well, _ in result { samples.has(well) }
+  }
+
+  var levels = TypedLevels()
+  for done, grid in maps.grids {
+    invariant were_typed(levels, maps) and misses_none(levels, maps.grids[..done])
+    invariant every well, _ in levels { samples.has(well) }
+
     if grid.kind != :additives { continue }
     check_on_plate(grid, plate)
-    for block in blocks_in(grid) { add_levels(edit levels, block, maps, samples) }
+    blocks = blocks_in(grid)
+    for at, block in blocks {
+      invariant were_typed(levels, maps) and misses_none(levels, maps.grids[..done])
+      invariant every well, _ in levels { samples.has(well) }
+      invariant every well: Well {
+        every word: Text {
+          if blocks_have(blocks[..at], well, word) { has_level(levels, well, word) }
+        }
+      }
+
+      (name, factor) = read_additive(block, maps)
+      prove every well: Well {
+        if covers(block.rows, well.row) and covers(block.columns, well.column) {
+          blocks_have(blocks, well, block.cell.word)
+            and is_typed(maps.grids, :additives, well, block.cell.word)
+            and is_level_typed(maps.grids, well, name, factor)
+        }
+      }
+
+      spec before = levels
+      add_levels(edit levels, block, name, factor, samples)
+      prove every well: Well {
+        every word: Text {
+          if has_level(before, well, word) { has_level(levels, well, word) }
+        }
+      }
+
+      prove every well: Well {
+        if covers(block.rows, well.row) and covers(block.columns, well.column) {
+          level_of(levels, well, name) == factor and has_level(levels, well, block.cell.word)
+        }
+      }
+    }
   }
 
   levels
 }
 
 // Gives a cell's additive to each well that its labels cover.
-fn add_levels(edit levels: Levels, block: Block, maps: Document, samples: Map<Well, Cell>) {
+fn add_levels(
+  edit levels: TypedLevels,
+  block: Block,
+  name: Text,
+  factor: Factor,
+  samples: Map<Well, Cell>,
+) {
+  claim if succeeds {
+    every well: Well {
+      is_covered = covers(block.rows, well.row) and covers(block.columns, well.column)
+      gains_level(levels, old levels, well, name, factor, is_covered)
+    }
+  }
+
+  claim every well, _ in levels { (old levels).has(well) or samples.has(well) }
+
   Block { rows, columns, cell } = block
-  (name, factor) = read_additive(cell, Well { row: rows.first, column: columns.first }, maps)
   for row in rows.first..=rows.last {
     for column in columns.first..=columns.last {
+      invariant every well: Well {
+        is_done = rows.first <= well.row
+          and covers(columns, well.column)
+          and (well.row, well.column) < (row, column)
+        gains_level(levels, old levels, well, name, factor, is_done)
+      }
+
       well = Well { row, column }
       if not samples.has(well) {
         fail cell.place.mistake("{well.name()} has an additive but no sample")
@@ -38,7 +99,11 @@ fn add_levels(edit levels: Levels, block: Block, maps: Document, samples: Map<We
   }
 }
 
-fn read_additive(cell: Cell, well: Well, maps: Document) -> (Text, Factor) {
+fn read_additive(block: Block, maps: Document) -> (Text, Factor) {
+  claim if succeeds { spells(block.cell.word, :solution(result.0, result.1)) }
+  claim if succeeds { maps.solutions.has(result.0) and result.0 != maps.diluent }
+
+  (cell, well) = (block.cell, Well { row: block.rows.first, column: block.columns.first })
   :solution(name, factor) = read_entry(cell.word, cell.place)
     else fail cell.place.mistake("{well.name()} can't have an arrow as an additive")
   if name == maps.diluent {
@@ -52,7 +117,9 @@ fn read_additive(cell: Cell, well: Well, maps: Document) -> (Text, Factor) {
 }
 
 // Returns a well's additives, in order of name.
-fn additives_for(well: Well, source: Source, levels: Levels) -> List<Additive> {
+fn additives_for(well: Well, source: Source, levels: TypedLevels) -> List<Additive> {
+  claim are_levels_in(result, well, source, levels)
+
   own = levels.get(well) else return []
   own.keys().sorted().map(name => Additive {
     name,
@@ -62,7 +129,13 @@ fn additives_for(well: Well, source: Source, levels: Levels) -> List<Additive> {
 }
 
 // A well mustn't get an additive as its sample too, or get one unasked from its source.
-fn check_series(layout: Layout, levels: Levels, samples: Map<Well, Cell>) {
+fn check_series(layout: Layout, levels: TypedLevels, samples: Map<Well, Cell>) {
+  claim if succeeds {
+    every (well, recipe) in layout.recipes {
+      fits_series(layout.recipes, well, recipe.source, levels)
+    }
+  }
+
   if levels.is_empty() { return }
 
   starts = layout.series_starts()

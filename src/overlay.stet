@@ -7,7 +7,7 @@ import ./cells { empty_cell, read_entry, read_volume, spells }
 import ./concentration { Sample }
 import ./document { Document, Grid, GridKind, Row, Span }
 import ./doses { Limits }
-import ./layout { Layout, Recipe, Source, follow_arrows, lists, suits }
+import ./layout { Layout, Recipe, Source, follow_arrows, is_in_order, lists, series_start, suits }
 import ./mistake { Mistake, Place }
 import ./wells { Direction, Plate, Well, leads_to, parse_well, row_name }
 
@@ -72,6 +72,39 @@ spec fn is_stocked(source: Source, factor: Factor, maps: Document) -> Bool {
   }
 }
 
+// Whether these are just the additives that were typed for the well, and are declared solutions.
+spec fn are_additives_for(additives: [Additive], well: Well, maps: Document) -> Bool {
+  are_typed = every additive in additives {
+    maps.solutions.has(additive.name)
+      and is_level_typed(maps.grids, well, additive.name, additive.factor)
+  }
+
+  are_typed and every word: Text {
+    if is_typed(maps.grids, :additives, well, word) {
+      any additive in additives { spells(word, :solution(additive.name, additive.factor)) }
+    }
+  }
+}
+
+spec fn is_level_typed(grids: [Grid], well: Well, name: Text, factor: Factor) -> Bool {
+  any word: Text {
+    is_typed(grids, :additives, well, word) and spells(word, :solution(name, factor))
+  }
+}
+
+// Whether a well's additives have the factors of those in its source, and include them all.
+spec fn carries(additives: [Additive], in_source: [Additive]) -> Bool {
+  has_all = every carried in in_source {
+    any additive in additives {
+      additive.name == carried.name and additive.source_factor == carried.factor
+    }
+  }
+
+  has_all and every additive in additives {
+    additive.source_factor is none or any carried in in_source { carried.name == additive.name }
+  }
+}
+
 pub fn combine(maps: Document) -> Experiment {
   // Each well's recipe has the source, the factor and the final volume that were typed for it.
   claim if succeeds {
@@ -87,6 +120,34 @@ pub fn combine(maps: Document) -> Experiment {
             if kind != :additives and is_typed(maps.grids, kind, well, other) { other == word }
           }
         }
+      }
+    }
+  }
+
+  // A well's additives are the ones that were typed for it, and it has all of those.
+  claim if succeeds {
+    every (well, recipe) in result.layout.recipes {
+      are_additives_for(recipe.additives, well, maps)
+    }
+  }
+
+  // An arrow only carries in additives that its well has too, at the factors that its source has.
+  claim if succeeds {
+    every (_, recipe) in result.layout.recipes {
+      match recipe.source {
+        :solution(_) => carries(recipe.additives, [])
+        :well(source) => every (well, from) in result.layout.recipes {
+          if well == source { carries(recipe.additives, from.additives) }
+        }
+      }
+    }
+  }
+
+  // No additive is also the solution that its well's series starts from.
+  claim if succeeds {
+    every (well, recipe) in result.layout.recipes {
+      every additive in recipe.additives {
+        series_start(result.layout.recipes, well) != additive.name
       }
     }
   }
@@ -134,6 +195,13 @@ pub fn combine(maps: Document) -> Experiment {
 
     invariant every other, recipe in recipes { is_recipe_for(recipe, other, maps) }
     invariant every _, recipe in recipes { is_stocked(recipe.source, recipe.factor, maps) }
+    invariant every _, recipe in recipes {
+      recipe.is_blank == (recipe.source == :solution(diluent))
+    }
+
+    invariant every other, recipe in recipes {
+      are_levels_in(recipe.additives, other, recipe.source, levels)
+    }
 
     (source, factor) = resolve(cell, well, plate, maps)
     volume = volumes.get(well) else panic("each sample has a volume")
@@ -154,6 +222,8 @@ pub fn combine(maps: Document) -> Experiment {
   }
 
   check_series(layout, levels, samples)
+  proof additives_are_as_typed(layout.recipes, levels, maps)
+  proof additives_fit_their_series(layout.recipes, levels, maps, diluent)
   Experiment { layout, limits: Limits { capacity, minimum }, diluent, solutions: maps.solutions }
 }
 
@@ -189,6 +259,12 @@ fn merge_grids(grids: [Grid], kind: GridKind, plate: Plate) -> Map<Well, Cell> {
     if grid.kind != kind { continue }
     check_on_plate(grid, plate)
     blocks = blocks_in(grid)
+    prove every well: Well {
+      every word: Text {
+        if blocks_have(blocks, well, word) { plate.has(well) }
+      }
+    }
+
     for at, block in blocks {
       invariant every well, _ in merged { plate.has(well) }
       invariant every well: Well {
@@ -198,6 +274,11 @@ fn merge_grids(grids: [Grid], kind: GridKind, plate: Plate) -> Map<Well, Cell> {
         }
       }
 
+      prove blocks_have(
+        blocks,
+        Well { row: block.rows.last, column: block.columns.last },
+        block.cell.word,
+      )
       add_block(edit merged, block.rows, block.columns, block.cell)
     }
   }

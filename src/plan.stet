@@ -1,9 +1,9 @@
 // The ordered transfers that fill a plate, and what they take from each starting solution.
 part proofs/plan
 
-import ./additives { is_at_level, top_up_at }
+import ./additives { TopUp, is_at_level, top_up_at }
 import ./amounts { Total, Volume, is_close, is_nearest }
-import ./doses { Dose, Limits, drawn_from, makes_all, measure, names_last_problem }
+import ./doses { Dose, Limits, drawn_from, filled, makes, makes_all, measure, names_last_problem }
 import ./layout { Layout, Recipe, Source, is_in_order, suits }
 import ./wells { Well }
 
@@ -163,6 +163,19 @@ pub fn make_plan(layout: Layout, limits: Limits, diluent: Str) -> Plan {
   claim if fails refusal { names_last_problem(refusal, layout.recipes, limits) }
 
   measured = measure(layout, limits)
+  prove every at, (well, recipe) in layout.recipes {
+    is_sound(measured[at], :solution(diluent))
+  } by {
+    only_one_top_up_counts(
+      measured[at],
+      well,
+      recipe,
+      drawn_from(measured[at + 1..], well),
+      limits,
+      diluent,
+    )
+  }
+
   transfers = schedule(measured, diluent)
   prove every at, (well, recipe) in layout.recipes {
     level(transfers, well) == recipe.final_volume
@@ -183,11 +196,19 @@ pub fn make_plan(layout: Layout, limits: Limits, diluent: Str) -> Plan {
   }
 
   prove every at, (well, recipe) in layout.recipes {
-    is_diluted(transfers, well, recipe, diluent)
+    is_diluted(transfers, well, recipe, diluent) and has_levels(transfers, well, recipe)
   } by {
     each_well_is_dosed_once(measured, at)
-    only_one_dose_counts(measured, at, recipe.source, :solution(diluent))
-    only_one_dose_counts(measured, at, :solution(diluent), :solution(diluent))
+    only_one_dose_counts(measured, at, :solution(diluent))
+    well_gets_its_dose(
+      transfers,
+      measured[at],
+      well,
+      recipe,
+      drawn_from(measured[at + 1..], well),
+      limits,
+      diluent,
+    )
   }
 
   Plan { diluent, transfers, totals: solution_totals(transfers) }
@@ -197,7 +218,7 @@ pub fn make_plan(layout: Layout, limits: Limits, diluent: Str) -> Plan {
 // additive at a time, and then the samples.
 fn schedule(measured: [Dose], diluent: Str) -> List<Transfer> {
   proved require is_sequenced(measured)
-  proved require every dose in measured { dose.source != :solution(diluent) or dose.sample == 0 }
+  proved require every dose in measured { is_sound(dose, :solution(diluent)) }
   claim fills_before_drawing(result)
   claim has_diluent_first(result, diluent) and has_one_sample_per_well(result, diluent)
   claim every source: Source {
@@ -207,6 +228,7 @@ fn schedule(measured: [Dose], diluent: Str) -> List<Transfer> {
   }
 
   claim every well: Well { incoming(result, well) == dosed(measured, well) }
+  claim every well: Well { topped_up(result, well) == dosed_top_ups(measured, well) }
   claim every well: Well { outgoing(result, :well(well)) == drawn_from(measured, well) }
   claim every transfer in result {
     any dose in measured { is_part_of(transfer, dose, :solution(diluent)) }
@@ -216,7 +238,8 @@ fn schedule(measured: [Dose], diluent: Str) -> List<Transfer> {
   var first = List<Transfer>(), top_ups = List<Transfer>(), later = List<Transfer>()
   for at, dose in measured {
     invariant every well: Well {
-      incoming(first, well) + incoming(later, well) == dosed(measured[..at], well)
+      incoming(first, well) + incoming(top_ups, well) + incoming(later, well)
+        == dosed(measured[..at], well)
     }
 
     invariant every well: Well {
@@ -225,36 +248,107 @@ fn schedule(measured: [Dose], diluent: Str) -> List<Transfer> {
 
     invariant every source: Source {
       every well: Well {
-        moved(first, source, well) + moved(later, source, well)
+        moved(first, source, well) + moved(top_ups, source, well) + moved(later, source, well)
           == dosed_from(measured[..at], source, well, bottle)
       }
     }
 
-    invariant every transfer in first { transfer.from == bottle }
-    invariant every transfer in later { transfer.from != bottle }
+    invariant every well: Well {
+      incoming(top_ups, well) == dosed_top_ups(measured[..at], well)
+    }
+
+    invariant every transfer in first { transfer.from == bottle and not transfer.is_top_up }
+    invariant every transfer in top_ups {
+      transfer.is_top_up and transfer.from is :solution(_) and transfer.from != bottle
+    }
+
+    invariant every transfer in top_ups {
+      any earlier in measured { is_top_up_of(transfer, earlier) }
+    }
+
+    invariant every transfer in later { transfer.from != bottle and not transfer.is_top_up }
     invariant every transfer in later {
       any earlier in measured[..at] { earlier.well == transfer.to }
     }
 
     invariant has_one_sample_per_well(later, diluent)
+    invariant fills_before_drawing(later)
+    invariant every transfer in later {
+      any earlier in measured[..at] { earlier.source == transfer.from }
+    }
+
+    invariant every transfer in first {
+      any earlier in measured { is_part_of(transfer, earlier, bottle) }
+    }
+
+    invariant every transfer in later {
+      any earlier in measured { is_part_of(transfer, earlier, bottle) }
+    }
 
     if dose.diluent > 0 {
       first.push(Transfer { from: bottle, to: dose.well, volume: dose.diluent })
     }
 
-    for top_up in dose.top_ups {
-      if top_up.is_left_out { continue }
-      from = Source.solution(top_up.name)
-      top_ups.push(Transfer { from, to: dose.well, volume: top_up.volume, is_top_up: true })
-    }
-
+    add_top_ups(edit top_ups, dose)
     if dose.sample > 0 {
       later.push(Transfer { from: dose.source, to: dose.well, volume: dose.sample })
     }
   }
 
+  spec unsorted = top_ups
   top_ups.sort_by(transfer => transfer.from.name())
+  prove is_permutation(top_ups, unsorted)
+  prove every transfer in top_ups { unsorted.has(transfer) }
+  prove every transfer in top_ups {
+    transfer.is_top_up and transfer.from is :solution(_) and transfer.from != bottle
+  }
+
+  prove every transfer in top_ups {
+    any dose in measured { is_part_of(transfer, dose, bottle) }
+  }
+
+  prove every well: Well {
+    outgoing(first, :well(well)) == 0 and outgoing(top_ups, :well(well)) == 0
+  }
+
+  prove every well: Well {
+    topped_up(first, well) == 0
+      and topped_up(later, well) == 0
+      and topped_up(top_ups, well) == incoming(top_ups, well)
+  }
+
+  prove every well: Well { incoming(top_ups, well) == incoming(unsorted, well) }
   first + top_ups + later
+}
+
+fn add_top_ups(edit transfers: List<Transfer>, dose: Dose) {
+  proved require every top_up in dose.top_ups {
+    if top_up.is_left_out { top_up.volume == 0 }
+  }
+
+  claim every source: Source {
+    every well: Well {
+      moved(transfers, source, well)
+        == moved(old transfers, source, well)
+          + if well == dose.well { top_up_from(dose.top_ups, source) } else { 0 }
+    }
+  }
+
+  claim every well: Well {
+    incoming(transfers, well)
+      == incoming(old transfers, well)
+        + if well == dose.well { dose.top_ups.sum(top_up => top_up.volume) } else { 0 }
+  }
+
+  claim every transfer in transfers {
+    (old transfers).has(transfer) or is_top_up_of(transfer, dose)
+  }
+
+  for top_up in dose.top_ups {
+    if top_up.is_left_out { continue }
+    from = Source.solution(top_up.name)
+    transfers.push(Transfer { from, to: dose.well, volume: top_up.volume, is_top_up: true })
+  }
 }
 
 // Lists the solutions in the order in which they're first used.

@@ -9,18 +9,47 @@ spec fn dosed_from(measured: [Dose], source: Source, well: Well, bottle: Source)
 spec fn part_from(dose: Dose, source: Source, bottle: Source) -> Int {
   (if source == dose.source { dose.sample } else { 0 })
     + (if source == bottle { dose.diluent } else { 0 })
+    + top_up_from(dose.top_ups, source)
 }
 
-// Whether a transfer is a dose's sample or its diluent.
+spec fn top_up_from(top_ups: [TopUp], source: Source) -> Int {
+  top_ups.sum(top_up => if source == :solution(top_up.name) { top_up.volume } else { 0 })
+}
+
+// Whether a top-up that's left out is empty, and only the dose's diluent comes from `bottle`.
+spec fn is_sound(dose: Dose, bottle: Source) -> Bool {
+  (dose.source != bottle or dose.sample == 0) and every top_up in dose.top_ups {
+    bottle != :solution(top_up.name) and if top_up.is_left_out { top_up.volume == 0 }
+  }
+}
+
+spec fn is_top_up_of(transfer: Transfer, dose: Dose) -> Bool {
+  transfer.is_top_up and transfer.to == dose.well and any top_up in dose.top_ups {
+    transfer.from == :solution(top_up.name)
+      and transfer.volume == top_up.volume
+      and not top_up.is_left_out
+  }
+}
+
+// Whether a transfer is a dose's sample, one of its top-ups or its diluent.
 spec fn is_part_of(transfer: Transfer, dose: Dose, bottle: Source) -> Bool {
   is_sample = transfer.from == dose.source and transfer.volume == dose.sample > 0
   is_diluent = transfer.from == bottle and transfer.volume == dose.diluent > 0
+  if transfer.is_top_up { return is_top_up_of(transfer, dose) }
   transfer.to == dose.well and (is_sample or is_diluent)
 }
 
 // All that the doses put into a well.
 spec fn dosed(measured: [Dose], well: Well) -> Int {
-  measured.sum(dose => if dose.well == well { dose.sample + dose.diluent } else { 0 })
+  measured.sum(dose => if dose.well == well { filled(dose) } else { 0 })
+}
+
+spec fn dosed_top_ups(measured: [Dose], well: Well) -> Int {
+  measured.sum(dose => if dose.well == well {
+    dose.top_ups.sum(top_up => top_up.volume)
+  } else {
+    0
+  })
 }
 
 // No well has two doses, or is drawn from before its dose.
@@ -37,14 +66,62 @@ proof fn each_well_is_dosed_once(measured: [Dose], at: Int) {
   require is_sequenced(measured), 0 <= at < measured.size
 
   spec dose = measured[at]
-  claim dosed(measured, dose.well) == dose.sample + dose.diluent
+  claim dosed(measured, dose.well) == filled(dose)
+  claim dosed_top_ups(measured, dose.well) == dose.top_ups.sum(top_up => top_up.volume)
   claim drawn_from(measured, dose.well) == drawn_from(measured[at + 1..], dose.well)
 }
 
-proof fn only_one_dose_counts(measured: [Dose], at: Int, source: Source, bottle: Source) {
+proof fn only_one_dose_counts(measured: [Dose], at: Int, bottle: Source) {
   require is_sequenced(measured), 0 <= at < measured.size
-  claim dosed_from(measured, source, measured[at].well, bottle)
-    == part_from(measured[at], source, bottle)
+  claim every source: Source {
+    dosed_from(measured, source, measured[at].well, bottle)
+      == part_from(measured[at], source, bottle)
+  }
+}
+
+// Additives have different names, so each has its own top-up and no other.
+proof fn only_one_top_up_counts(
+  dose: Dose,
+  well: Well,
+  recipe: Recipe,
+  drawn: Int,
+  limits: Limits,
+  diluent: Str,
+) {
+  require makes(dose, well, recipe, drawn, limits), suits(recipe, diluent)
+  claim is_sound(dose, :solution(diluent))
+  claim top_up_from(dose.top_ups, recipe.source) == 0
+  claim top_up_from(dose.top_ups, :solution(diluent)) == 0
+  claim every at, additive in recipe.additives {
+    top_up_from(dose.top_ups, :solution(additive.name)) == dose.top_ups[at].volume
+  }
+}
+
+// The transfers give one well what its dose has.
+proof fn well_gets_its_dose(
+  transfers: [Transfer],
+  dose: Dose,
+  well: Well,
+  recipe: Recipe,
+  drawn: Int,
+  limits: Limits,
+  diluent: Str,
+) {
+  require makes(dose, well, recipe, drawn, limits), suits(recipe, diluent)
+  require incoming(transfers, well) == filled(dose)
+  require topped_up(transfers, well) == dose.top_ups.sum(top_up => top_up.volume)
+  require every source: Source {
+    moved(transfers, source, well) == part_from(dose, source, :solution(diluent))
+  }
+
+  claim is_diluted(transfers, well, recipe, diluent)
+  claim has_levels(transfers, well, recipe)
+
+  only_one_top_up_counts(dose, well, recipe, drawn, limits, diluent)
+  prove sample_of(transfers, well, recipe) == dose.sample
+  prove every at, additive in recipe.additives {
+    moved(transfers, :solution(additive.name), well) == dose.top_ups[at].volume
+  }
 }
 
 proof fn totals_fit(measured: [Dose], recipes: [(Well, Recipe)], limits: Limits, well: Well) {
