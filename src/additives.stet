@@ -103,7 +103,6 @@ pub fn top_up_all(additives: [Additive], sample: Volume, mixture: Volume) -> (Li
   count = top_ups.count(top_up => not top_up.is_left_out)
   prove every at, top_up in top_ups { top_up.volume == shortfall(additives[at], sample, mixture) }
   prove rest == mixture - wanted(additives, sample, mixture)
-  prove count == additives.count(additive => shortfall(additive, sample, mixture) > 0)
   prove nearly_fill(additives, sample, mixture) == (count > 0 and -count <= rest <= count)
   if count == 0 or rest.abs() > count { return (top_ups, rest) }
 
@@ -117,7 +116,21 @@ fn Additive.top_up(self, sample: Volume, mixture: Volume) -> Volume {
   claim result == shortfall(self, sample, mixture)
 
   halves = excess(Part { whole: 2 * i128(mixture), factor: @factor }, @carried(2 * i128(sample)))
+  spec lacking = scaled_share(self, mixture) - scaled_carried(self, sample)
+
+  // That's how many whole half nanoliters are lacking.
+  prove halves * scale(self) <= 2 * lacking < (halves + 1) * scale(self)
+  proof halves_round(halves, lacking, scale(self))
   if halves < 0 { 0 } else { Volume((halves + 1) / 2) }
+}
+
+proof fn halves_round(halves: Int, top: Int, bottom: Int) {
+  require bottom > 0, halves * bottom <= 2 * top < (halves + 1) * bottom
+  claim if halves < 0 {
+    top < 0
+  } else {
+    top >= 0 and (2 * top + bottom) / (2 * bottom) == (halves + 1) / 2
+  }
 }
 
 // Whether what's carried and the top-up differ from the share by more than 1% of that share.

@@ -100,7 +100,6 @@ pub fn blend(strong: Portion, weak: Portion, mixture: Volume) -> Concentration {
   var major = i128(strong.concentration.digits) * strong.volume
   var minor = i128(weak.concentration.digits) * weak.volume
   while major + without_digits(minor, gap) < i128(least_digits) * mixture {
-    invariant exponent <= strong.concentration.exponent
     invariant gap == max(exponent - weak.concentration.exponent, 0)
     invariant major == strong.concentration.digits_at(exponent) * strong.volume
     invariant minor == weak.concentration.digits_at(exponent) * weak.volume
@@ -136,7 +135,6 @@ fn without_digits(number: i128, count: Int) -> i128 {
 
   var rest = number
   for done in 0..count {
-    invariant rest >= 0
     invariant rest * Int(10).power(done) <= number < (rest + 1) * Int(10).power(done)
 
     rest /= 10

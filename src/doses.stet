@@ -208,21 +208,13 @@ fn measure_well(well: Well, recipe: Recipe, needed: Total, limits: Limits) -> Do
   (top_ups, rest) = top_up_all(recipe.additives, sample, mixture)
   prove every other: Dose {
     if follows(other, well, recipe, drawn) { other.diluent == rest }
-  } by {
-    prove filled(other) == mixture and other.sample == sample
-    prove other.top_ups == top_ups
   }
 
   if rest < 0 { fail Refusal.no_room(well, mixture - rest, mixture) }
 
   dose = Dose { well, source: recipe.source, sample, top_ups, diluent: Volume(rest) }
-  prove filled(dose) == mixture
-  prove follows(dose, well, recipe, drawn)
   prove every other: Dose {
     if follows(other, well, recipe, drawn) { other == dose }
-  } by {
-    prove filled(other) == mixture and other.sample == sample
-    prove other.top_ups == dose.top_ups
   }
 
   check_minimums(dose, recipe, limits)

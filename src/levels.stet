@@ -14,15 +14,11 @@ fn merge_additives(maps: Document, plate: Plate, samples: Map<Well, Cell>) -> Ty
 
   var levels = TypedLevels()
   for done, grid in maps.grids {
-    invariant were_typed(levels, maps) and misses_none(levels, maps.grids[..done])
-    invariant every well, _ in levels { samples.has(well) }
-
     if grid.kind != :additives { continue }
     check_on_plate(grid, plate)
     blocks = blocks_in(grid)
     for at, block in blocks {
       invariant were_typed(levels, maps) and misses_none(levels, maps.grids[..done])
-      invariant every well, _ in levels { samples.has(well) }
       invariant every well: Well {
         every word: Text {
           if blocks_have(blocks[..at], well, word) { has_level(levels, well, word) }
@@ -38,19 +34,7 @@ fn merge_additives(maps: Document, plate: Plate, samples: Map<Well, Cell>) -> Ty
         }
       }
 
-      spec before = levels
       add_levels(edit levels, block, name, factor, samples)
-      prove every well: Well {
-        every word: Text {
-          if has_level(before, well, word) { has_level(levels, well, word) }
-        }
-      }
-
-      prove every well: Well {
-        if covers(block.rows, well.row) and covers(block.columns, well.column) {
-          level_of(levels, well, name) == factor and has_level(levels, well, block.cell.word)
-        }
-      }
     }
   }
 

@@ -259,14 +259,8 @@ fn merge_grids(grids: [Grid], kind: GridKind, plate: Plate) -> Map<Well, Cell> {
     if grid.kind != kind { continue }
     check_on_plate(grid, plate)
     blocks = blocks_in(grid)
-    prove every well: Well {
-      every word: Text {
-        if blocks_have(blocks, well, word) { plate.has(well) }
-      }
-    }
 
     for at, block in blocks {
-      invariant every well, _ in merged { plate.has(well) }
       invariant every well: Well {
         every word: Text {
           has_word(merged, well, word)

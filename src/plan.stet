@@ -198,7 +198,6 @@ pub fn make_plan(layout: Layout, limits: Limits, diluent: Str) -> Plan {
   prove every at, (well, recipe) in layout.recipes {
     is_diluted(transfers, well, recipe, diluent) and has_levels(transfers, well, recipe)
   } by {
-    each_well_is_dosed_once(measured, at)
     only_one_dose_counts(measured, at, :solution(diluent))
     well_gets_its_dose(
       transfers,
@@ -297,6 +296,8 @@ fn schedule(measured: [Dose], diluent: Str) -> List<Transfer> {
 
   spec unsorted = top_ups
   top_ups.sort_by(transfer => transfer.from.name())
+
+  // Sorting keeps what the loop showed of the top-ups.
   prove is_permutation(top_ups, unsorted)
   prove every transfer in top_ups { unsorted.has(transfer) }
   prove every transfer in top_ups {

@@ -118,10 +118,6 @@ proof fn well_gets_its_dose(
   claim has_levels(transfers, well, recipe)
 
   only_one_top_up_counts(dose, well, recipe, drawn, limits, diluent)
-  prove sample_of(transfers, well, recipe) == dose.sample
-  prove every at, additive in recipe.additives {
-    moved(transfers, :solution(additive.name), well) == dose.top_ups[at].volume
-  }
 }
 
 proof fn totals_fit(measured: [Dose], recipes: [(Well, Recipe)], limits: Limits, well: Well) {
