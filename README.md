@@ -1,8 +1,8 @@
 # platemap
 
 Turns text maps of a sample plate into an ordered list of liquid transfers. It overlays your grids
-of samples and final volumes, follows the dilution arrows, and works backward to what each well
-needs. It also gives each well's concentration, and the total of each starting solution.
+of samples, additives and final volumes, follows the dilution arrows, and works backward to what
+each well needs. It also gives each well's concentrations, and the total of each starting solution.
 
     stet build -o tmp/platemap
     tmp/platemap examples/instrument.txt examples/curve.txt
@@ -69,7 +69,7 @@ serum       6.667
 | Exit code | Meaning |
 |-|-|
 | 0 | The plan was printed. |
-| 1 | The plan is refused: a well would overflow, a transfer would be below the minimum, or a sample would be more than 1% off. |
+| 1 | The plan is refused: a well would overflow or have no room for its additives, a transfer would be below the minimum, or a sample or an additive would be more than 1% off. |
 | 2 | A map or the command line has a mistake, or a file can't be read. |
 | 3 | The plan couldn't be written in full. |
 | 101 | The command crashed. |
@@ -91,11 +91,11 @@ microliters, with up to three decimal places.
 
 The first four are required. Only `solution` may be repeated. A plate may have at most 1,000,000
 wells, counted as rows times columns, however few are in use. With short names, a full plate of
-that size takes about 800 MB of memory.
+that size takes about 800 MB of memory, and up to 600 MB more for each additive that's in every well.
 
-A grid is a line that says `samples` or `volumes`, a line of column numbers, and then rows that each
-begin with a letter. A row needs a cell for every column. You can have several grids of each kind,
-for different wells, and each well in use needs one sample and one final volume.
+A grid is a line that says `samples`, `volumes` or `additives`, a line of column numbers, and then
+rows that each begin with a letter. A row needs a cell for every column. You can have several grids
+of each kind, and each well in use needs one sample and one final volume.
 
 | Cell | Meaning |
 |-|-|
@@ -124,11 +124,76 @@ volumes
 A-H  100
 ```
 
+## Additives
+In an `additives` grid, `cells/4` asks that a quarter of the finished well be `cells`, whatever its
+series does. Additives replace diluent, so a well's sample and its volume stay as they are. Several
+grids may give one well different additives, and a blank may have them too.
+
+This is a checkerboard of two drugs, with the same cells in every well. `amp` falls along each row,
+and `gent` down each column:
+
+    tmp/platemap examples/instrument.txt examples/checkerboard.txt
+
+```
+diluent broth
+solution amp 640 mg/L
+solution gent 160 mg/L
+solution cells 1e7 /mL
+
+samples
+     1       2   3
+A-C  amp/10  >2  broth
+
+additives
+   1-3
+A  gent/10
+B  gent/20
+
+additives
+     1-3
+A-C  cells/20
+
+volumes
+     1-3
+A-C  100
+```
+
+The diluent goes in first, then the top-ups of one additive at a time, and then the samples. In the
+Wells table, each additive has a line after the sample's. Both take additives by name, in order of
+Unicode code point. The whole plan is in examples/checkerboard.plan, and this is row A:
+
+```
+well  holds  concentration  in uL  out uL  final uL
+A1    amp          64 mg/L    150      50       100
+A1    cells     500000 /mL    150      50       100
+A1    gent         16 mg/L    150      50       100
+A2    amp          32 mg/L    100       0       100
+A2    cells     500000 /mL    100       0       100
+A2    gent         16 mg/L    100       0       100
+A3    cells     500000 /mL    100       0       100
+A3    gent         16 mg/L    100       0       100
+```
+
+An additive has to be a declared solution, in a well that a samples grid fills, and can't be given
+to one well twice. It can't be the solution that its well's series starts from, though it may be a
+sample elsewhere. A well needs a level of each additive that its source has, since its arrow carries
+some in.
+
 ## Rounding
 A well's exact share of its source is the volume that it's filled to, before anything is drawn from
-it, divided by its factor. Its sample is that share to the nearest 0.001 µL, and diluent makes up
-the rest. If the sample would be more than 1% above or below the share, the plan is refused. Exactly
-1% is accepted.
+it, divided by its factor. Its sample is that share to the nearest 0.001 µL, and top-ups and diluent
+make up the rest. If the sample would be more than 1% above or below the share, the plan is refused.
+Exactly 1% is accepted.
+
+An additive's share is the same volume divided by the additive's factor. An arrow carries in the
+sample divided by the source's factor for that additive. The top-up, from the starting solution, is
+the share less what's carried, to the nearest 0.001 µL with a tie rounded up. It's left out if
+that's 0 or less.
+
+If a well has top-ups, and the rest is within 0.001 µL for each of them of zero, either way, the
+well gets no diluent. Its largest top-up takes up the difference, or the first by name in a tie.
+After that, the plan is refused if the sample and top-ups don't fit, a transfer is below the
+minimum, or what's carried and the top-up come to more than 1% above or below the share.
 
 Each well is judged on its own step, and errors aren't added up along a series. So a well that's
 several steps along can be more than 1% from the concentration that its factors ask for. The Wells
@@ -142,6 +207,8 @@ at the numbers that go into the three tables. They hold for any plate, in any ru
 - Each well has the source, the factor and the final volume that were typed for it, in any grid and
   under any range. An arrow draws from the neighbor behind it, and takes `dilution` only if it has
   no factor of its own.
+- Each well has just the additives that were typed for it, at their factors, and they include all
+  of its source's. Each is a declared solution, and isn't the one that the well's series starts from.
 - No cell is ignored or overruled by another, and no well is added or is off the plate.
 - The plate has at most 1,000,000 wells.
 - Each series starts from the diluent or a declared solution.
@@ -153,9 +220,13 @@ at the numbers that go into the three tables. They hold for any plate, in any ru
 - No well holds more than its capacity at any step.
 - No transfer is below the minimum.
 - Each well gets its factor's share of its source, to the nearest 0.001 µL with a tie rounded up,
-  and the rest is diluent. All the diluent is dispensed first, and then at most one sample.
+  and the rest is top-ups and diluent. All the diluent is dispensed first. A well gets at most one
+  sample, after its top-ups.
 - Each well's sample is within 1% of its exact share.
-- Nothing goes into a well that isn't on the map.
+- Each top-up is the volume that "Rounding" gives. With what's carried in, going by the source's
+  factor, each additive is within 1% of its share.
+- Nothing goes into a well that isn't on the map, or comes from anywhere but that well's source, its
+  additives and the diluent.
 - Each starting solution's total is exactly what the transfers take from it.
 
 **The wells.**
@@ -163,15 +234,19 @@ at the numbers that go into the three tables. They hold for any plate, in any ru
 - A well that gets a sample holds its source's solution, in the same unit. Its concentration is its
   source's, times the share of the well that the transfer makes up, cut off after 18 digits at each
   step of a series. No other well is said to hold a sample.
+- A well is said to hold its own additives and no others. Each one's concentration is what its
+  top-up and the sample from the source make together, cut off in the same way.
 - Rounding a concentration to six digits gives the nearest, with a tie rounded up.
 
 **Refusals.**
-- A plan is only refused if no amounts of sample and diluent would meet these rules, with each well
-  filled once, every well getting some of its source, and every factor above 1 getting some diluent.
-  So a well that feeds no other can't have a final volume of 0.
+- A plan is only refused if no amounts of sample, top-ups and diluent would meet these rules, with
+  each well filled once and every well but a blank getting some of its source. A blank or a factor
+  above 1 also has to get some diluent, unless top-ups take its place, and a top-up that takes up a
+  difference has to reach the minimum. So a well that feeds no other can't have a final volume of 0.
 - A refusal is about the last well, in the order of filling, that can't be made, and has the volume
-  that really breaks the limit. It only blames rounding if that well keeps to the capacity and the
-  minimum.
+  that really breaks the limit. It gives the first of that well's faults, taking additives by name:
+  an overflow, no room, too little sample, top-up or diluent, a sample that's more than 1% off, and
+  an additive that is.
 
 **The command,** once its command line is accepted:
 - It only prints to standard output after a plan has been accepted. A refusal exits with 1, and
@@ -186,14 +261,16 @@ at the numbers that go into the three tables. They hold for any plate, in any ru
   and share its test of whether a well is on the plate.
 - That maps with no mistake are accepted, and that those with one get the right message.
 - The order of the wells, apart from each coming after its source, and the order of the totals.
+- That all the top-ups come before any sample, one additive at a time by name, and the order and
+  units of the additives' lines.
 - Writing the report and the messages: which number goes in which column, "final uL" as "in" less
   "out", and how numbers and wells' names are spelled.
 
-One test types random maps of up to 20 wells, as several grids in two files, with ranges, three
-solutions, bare arrows and rows after Z. It compares the transfers and their order, or the refusal,
-with a model's. It also carries out each printed plan on a simulated plate, and compares every
-number with what it finds there. Another tries every way to put arrows in four wells, and a script
-runs a series through 1,000,000.
+Two tests type random maps of up to 20 wells, one with up to three additives and one with none, as
+several grids in two files, with ranges, four solutions, bare arrows and rows after Z. They compare
+the transfers and their order, or the refusal, with a model's. They also carry out each printed plan
+on a simulated plate, and compare every number with what they find there. Another tries every way to
+put arrows in four wells, and scripts fill 1,000,000, with an additive and without.
 
 ## What's checked at run time
 It isn't proved that the command never crashes. Arithmetic, indexes and lookups that the compiler

@@ -2,6 +2,10 @@
 import server/scenarios { CommandResult, run_command, write_file }
 import ./main
 
+const instrument: [u8] = embed "../examples/instrument.txt"
+const checkerboard: [u8] = embed "../examples/checkerboard.txt"
+const checkerboard_plan: [u8] = embed "../examples/checkerboard.plan"
+
 fn settings(capacity: Int) -> Text {
   "plate 8x12\ncapacity {capacity}\nminimum 1\ndiluent buffer\n"
     + "solution dye 100 uM\nsolution cells 2000 /uL\n"
@@ -16,6 +20,13 @@ fn with_tool(scene: fn()) { scenarios.run(main.main, autostart: false, scene) }
 
 fn failed(exit_code: u8, message: Str) -> CommandResult {
   CommandResult { exit_code, stderr: "platemap: {message}\n" }
+}
+
+test "the checkerboard gives its plan" with scenarios {
+  with_tool(() => {
+    expect run_command("", input: concat([instrument, checkerboard]))
+      == CommandResult { stdout: checkerboard_plan.utf8_lossy() }
+  })
 }
 
 test "a series and its blanks may all have the same cells" with scenarios {
