@@ -91,7 +91,8 @@ microliters, with up to three decimal places.
 
 The first four are required. Only `solution` may be repeated. A plate may have at most 1,000,000
 wells, counted as rows times columns, however few are in use. With short names, a full plate of
-that size takes about 800 MB of memory, and up to 600 MB more for each additive that's in every well.
+that size takes about 800 MB of memory, and about 600 MB more for each additive that's in every
+well.
 
 A grid is a line that says `samples`, `volumes` or `additives`, a line of column numbers, and then
 rows that each begin with a letter. A row needs a cell for every column. You can have several grids
@@ -208,7 +209,8 @@ at the numbers that go into the three tables. They hold for any plate, in any ru
   under any range. An arrow draws from the neighbor behind it, and takes `dilution` only if it has
   no factor of its own.
 - Each well has just the additives that were typed for it, at their factors, and they include all
-  of its source's. Each is a declared solution, and isn't the one that the well's series starts from.
+  of its source's. Each is a declared solution, and isn't the one that the well's series starts
+  from.
 - No cell is ignored or overruled by another, and no well is added or is off the plate.
 - The plate has at most 1,000,000 wells.
 - Each series starts from the diluent or a declared solution.
