@@ -1,16 +1,18 @@
 # Notes
 
 ## Open questions about the spec
-1. What if a top-up comes to 0 or less only once it has taken up the difference? That takes a
-   largest top-up of at most 0.001 µL for each top-up in the well. For now the plan is refused, as
-   needing "less than 0.001 uL", since limits are checked after that step. One of exactly 0 could be
-   left out instead. Leaving out one below 0 would break rule 1.
+1. What if full tips would leave a last step below the minimum? Rule 4 outranks filling the tip, so
+   for now the steps before it give up just enough. With `minimum 1` and `maximum 50`, 100.5 µL goes
+   as 50, 49.5 and 1. If no steps fit both limits, as for 55 µL with `minimum 30` and `maximum 50`,
+   the plan is refused.
+2. Should a maximum below the minimum be a mistake? It isn't among those that the ticket lists, so
+   for now it's read, and every plan is then refused (exit 1).
 
 ## Rules that must always hold
 1. Every well ends with exactly the volume that I asked for: what goes in, less what comes out.
 2. No well is drawn from until everything that goes into it is there.
 3. No well ever holds more than its capacity, even before the next well is drawn from it.
-4. No transfer is smaller than my instrument's minimum.
+4. No transfer, and no step of one, is smaller than my instrument's minimum.
 5. Each well is diluted from the source and by the factor that I wrote, and the concentration that
    I'm told is the one that the transfers make.
 6. The total of each starting solution is exactly what the transfers take from it.
@@ -21,6 +23,9 @@
    refused gives me no transfers to run.
 9. A well holds just the additives that I wrote for it, each within 1% of its share, counting what
    its arrow carries in.
+10. No step moves more than my maximum.
+11. Splitting changes no well's volumes or concentrations, and no total.
+12. Maps without `maximum` have one step for each transfer, however large it is.
 
 ## Other rules that a user would notice
 - All the diluent is dispensed first. Top-ups follow, one additive at a time by name, and samples
@@ -29,6 +34,10 @@
 - "By name" means by Unicode code point, so `Gent` comes before `cells`.
 - Totals include no dead volume.
 - A well may be filled exactly to its capacity, and a transfer may be exactly the minimum.
+- A transfer above the maximum takes as few steps as possible, one straight after another. Each is
+  as large as it can be while leaving the minimum for each later one.
+- A top-up that comes to 0 or less by taking up the difference is refused, as needing "less than
+  0.001 uL".
 - The minimum is compared with the rounded volume. It applies to diluent too, even if its volume
   would round to nothing, unless the well's top-ups take its place.
 - A well has one source, any additives, and the plate's one diluent. Two cells that give a well a
@@ -54,5 +63,6 @@
 - Only one mistake or refusal is reported in a run. A refusal names the last well, in the order of
   filling, that can't be made, since the earlier wells' volumes depend on it. If that well has
   several faults, it gives the first of these, taking additives by name: an overflow, no room for
-  its sample and top-ups, too little sample, too small a top-up, too little diluent, a sample that's
-  more than 1% off, and an additive that's more than 1% off.
+  its sample and top-ups, too little sample, too small a top-up, too little diluent, a sample, a
+  top-up or diluent that can't be split, a sample that's more than 1% off, and an additive that's
+  more than 1% off.
