@@ -58,7 +58,8 @@ pub fn Document.add_file(edit self, file: Str, text: Str) {
       expecting = :columns(kind)
     } else {
       match expecting {
-        :nothing => fail place.mistake("'{first}' isn't a setting, 'samples' or 'volumes'")
+        :nothing =>
+          fail place.mistake("'{first}' isn't a setting, 'samples', 'volumes' or 'additives'")
         :columns(kind) => @grids.push(Grid { kind, place, columns: read_columns(words, place) })
         :row => @grids[@grids.size - 1].add_row(first, words[1..], place)
       }
@@ -163,7 +164,7 @@ fn read_columns(words: [Str], place: Place) -> List<Span> {
 
 fn Grid.add_row(edit self, word: Str, cells: [Str], place: Place) {
   label = parse_span(word, parse_row) else fail place.mistake(
-    "'{word}' isn't a row such as C or A-H, a setting, 'samples' or 'volumes'"
+    "'{word}' isn't a row such as C or A-H, a setting, 'samples', 'volumes' or 'additives'"
   )
 
   // A gap can't stand for an empty well, since the cells after it would slip into other columns.

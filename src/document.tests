@@ -62,7 +62,8 @@ test "all white space ends a line, except for tabs and the kinds of space" {
 }
 
 test "a mistake in a setting says where it is" {
-  expect mistake_in("\nplates 8x12") == "map:2: 'plates' isn't a setting, 'samples' or 'volumes'"
+  expect mistake_in("\nplates 8x12")
+    == "map:2: 'plates' isn't a setting, 'samples', 'volumes' or 'additives'"
   expect mistake_in("plate 96") == "map:1: '96' isn't a plate's rows and columns, such as 8x12"
   expect mistake_in("capacity 2 mL") == "map:1: expected 'capacity MICROLITERS'"
   expect mistake_in("minimum 0") == "map:1: the minimum has to be more than 0"
@@ -128,7 +129,7 @@ test "a mistake in a grid says where it is" {
   expect mistake_in("samples\nA dye")
     == "map:2: 'A' isn't a column such as 3 or 1-12, and a grid begins with a line of those"
   expect mistake_in("samples\n1\nvolume")
-    == "map:3: 'volume' isn't a row such as C or A-H, a setting, 'samples' or 'volumes'"
+    == "map:3: 'volume' isn't a row such as C or A-H, a setting, 'samples', 'volumes' or 'additives'"
   expect mistake_in("samples\n1 2\nA dye")
     == "map:3: row A has 1 cell, and the grid has 2 columns (write . for an empty well)"
   expect mistake_in("samples\n1\nA dye dye")
@@ -143,5 +144,5 @@ test "a range has two ends, in order" {
 
 test "a setting ends a grid" {
   expect mistake_in("samples\n1\nminimum 1\nA dye")
-    == "map:4: 'A' isn't a setting, 'samples' or 'volumes'"
+    == "map:4: 'A' isn't a setting, 'samples', 'volumes' or 'additives'"
 }

@@ -143,7 +143,7 @@ test "input that's wrong or can't be read exits with 2" with scenarios {
     expect run_command("x") == failed(2, "\"x\": no such file or folder")
     expect run_command("", input: [0xb5]) == failed(2, "stdin isn't UTF-8 text")
     expect run_command("", input: "\u{1b}c")
-      == failed(2, "stdin:1: '\\x1bc' isn't a setting, 'samples' or 'volumes'")
+      == failed(2, "stdin:1: '\\x1bc' isn't a setting, 'samples', 'volumes' or 'additives'")
     expect run_command("--unknown").exit_code == 2
   })
 }
@@ -195,7 +195,18 @@ test "a grid doesn't run on into the next file" with scenarios {
   with_tool(() => {
     write_file("more", "C 1 1 1 1\n")
     expect run_command("instrument curve more")
-      == failed(2, "more:1: 'C' isn't a setting, 'samples' or 'volumes'")
+      == failed(2, "more:1: 'C' isn't a setting, 'samples', 'volumes' or 'additives'")
+  })
+}
+
+test "a misspelled 'additives' is told all three kinds of grid" with scenarios {
+  with_tool(() => {
+    grids = "samples; 1 2 3 4; A dye >2 >2 buffer; volumes; 1-4; A 100; additive; 1-4; A cells/4"
+    expect run_grids("1", grids) == failed(
+      2,
+      "stdin:12: 'additive' isn't a row such as C or A-H, a setting, "
+        + "'samples', 'volumes' or 'additives'",
+    )
   })
 }
 
