@@ -1,6 +1,6 @@
 import ./concentration { parse_concentration }
-import ./doses { Limits }
 import ./helpers { layout_of }
+import ./limits { Limits }
 import ./plan { make_plan }
 
 fn transfer(from: Str, to: Str, volume: Volume) -> Transfer {

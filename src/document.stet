@@ -3,7 +3,7 @@ import unicode
 import ./amounts { Factor, Volume }
 import ./cells { read_factor, read_name, read_unit, read_volume }
 import ./concentration { Sample, parse_concentration, undiluted }
-import ./doses { Minimum }
+import ./limits { Minimum }
 import ./mistake { Place }
 import ./wells { Ordinal, Plate, max_wells, parse_ordinal, parse_row }
 

@@ -2,12 +2,8 @@
 import ./additives { TopUp, are_top_ups, is_at_level, nearly_fill, top_up_all, wanted }
 import ./amounts { Total, Volume, is_close, is_nearest, is_off, sample_in }
 import ./layout { Layout, Recipe, Source, is_in_order }
+import ./limits { Limits }
 import ./wells { Well }
-
-// What a well can hold, and the smallest transfer that the instrument can make.
-pub data Limits { capacity: Volume, minimum: Minimum }
-
-pub type Minimum = Volume where it > 0
 
 // What goes into one well: some of its source, unless it's a blank, a top-up for each of its
 // additives, and diluent for the rest.

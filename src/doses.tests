@@ -1,5 +1,6 @@
 import ./amounts { Factor }
 import ./helpers { layout_of }
+import ./limits { Minimum }
 
 // Returns the sample and the diluent for each well.
 fn split(

@@ -6,8 +6,8 @@ import ./amounts { Factor, parse_volume }
 import ./cells { empty_cell, read_entry, read_volume, spells }
 import ./concentration { Sample }
 import ./document { Document, Grid, GridKind, Row, Span }
-import ./doses { Limits }
 import ./layout { Layout, Recipe, Source, follow_arrows, is_in_order, lists, series_start, suits }
+import ./limits { Limits }
 import ./mistake { Mistake, Place }
 import ./wells { Direction, Plate, Well, leads_to, parse_well, row_name }
 

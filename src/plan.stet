@@ -3,8 +3,9 @@ part proofs/plan
 
 import ./additives { TopUp, is_at_level, top_up_at }
 import ./amounts { Total, Volume, is_close, is_nearest }
-import ./doses { Dose, Limits, drawn_from, filled, makes, makes_all, measure, names_last_problem }
+import ./doses { Dose, drawn_from, filled, makes, makes_all, measure, names_last_problem }
 import ./layout { Layout, Recipe, Source, is_in_order, suits }
+import ./limits { Limits }
 import ./wells { Well }
 
 pub data Transfer { from: Source, to: Well, volume: Volume, is_top_up: Bool = false }

@@ -3,7 +3,8 @@ import unicode
 import ./amounts { microliters }
 import ./concentration { Concentration }
 import ./contents { Flow, additives_in_wells, flows_in_wells, samples_in_wells }
-import ./doses { Limits, Refusal }
+import ./doses { Refusal }
+import ./limits { Limits }
 import ./overlay { Experiment }
 import ./plan { Plan }
 import ./wells { Well }
