@@ -2,7 +2,7 @@
 import ./additives { TopUp, are_top_ups, is_at_level, nearly_fill, top_up_all, wanted }
 import ./amounts { Total, Volume, is_close, is_nearest, is_off, sample_in }
 import ./layout { Layout, Recipe, Source, is_in_order }
-import ./limits { Limits }
+import ./limits { Limits, is_splittable }
 import ./wells { Well }
 
 // What goes into one well: some of its source, unless it's a blank, a top-up for each of its
@@ -15,6 +15,9 @@ pub type Refusal =
   | too_little_sample(Dose)
   | too_little_top_up(Dose, TopUp)
   | too_little_diluent(Dose)
+  | cannot_split_sample(Dose)
+  | cannot_split_top_up(Dose, TopUp)
+  | cannot_split_diluent(Dose)
   | off_dilution(Dose)
   | off_level(Dose, additive: Text)
 
@@ -53,11 +56,26 @@ spec fn has_enough_diluent(dose: Dose, recipe: Recipe, limits: Limits) -> Bool {
   if gets_diluent { dose.diluent >= limits.minimum } else { dose.diluent == 0 }
 }
 
-spec fn is_within_limits(dose: Dose, recipe: Recipe, limits: Limits) -> Bool {
-  filled(dose) <= limits.capacity
-    and has_enough_sample(dose, recipe, limits)
+spec fn reaches_minimums(dose: Dose, recipe: Recipe, limits: Limits) -> Bool {
+  has_enough_sample(dose, recipe, limits)
     and are_large_enough(dose.top_ups, limits)
     and has_enough_diluent(dose, recipe, limits)
+}
+
+spec fn are_splittable(top_ups: [TopUp], limits: Limits) -> Bool {
+  every top_up in top_ups { is_splittable(top_up.volume, limits) }
+}
+
+spec fn has_steps(dose: Dose, limits: Limits) -> Bool {
+  is_splittable(dose.sample, limits)
+    and are_splittable(dose.top_ups, limits)
+    and is_splittable(dose.diluent, limits)
+}
+
+spec fn is_within_limits(dose: Dose, recipe: Recipe, limits: Limits) -> Bool {
+  filled(dose) <= limits.capacity
+    and reaches_minimums(dose, recipe, limits)
+    and has_steps(dose, limits)
 }
 
 spec fn is_at_dilution(dose: Dose, recipe: Recipe) -> Bool {
@@ -102,6 +120,20 @@ spec fn is_first_too_little(refusal: Refusal, dose: Dose, recipe: Recipe, limits
   }
 }
 
+// Whether a refusal names the first of a dose's transfers that can't be split.
+spec fn is_first_without_steps(refusal: Refusal, dose: Dose, limits: Limits) -> Bool {
+  if not is_splittable(dose.sample, limits) { return refusal == :cannot_split_sample(dose) }
+  if are_splittable(dose.top_ups, limits) {
+    return refusal == :cannot_split_diluent(dose) and not is_splittable(dose.diluent, limits)
+  }
+
+  any at, top_up in dose.top_ups {
+    refusal == :cannot_split_top_up(dose, top_up)
+      and are_splittable(dose.top_ups[..at], limits)
+      and not is_splittable(top_up.volume, limits)
+  }
+}
+
 // Whether a refusal is true of this well, numbers and all, if `drawn` is later taken from it, and
 // is about the well's first fault.
 spec fn is_reason(
@@ -126,6 +158,11 @@ spec fn is_reason(
     )
       and filled(dose) <= limits.capacity
       and is_first_too_little(refusal, dose, recipe, limits)
+    :cannot_split_sample(dose) | :cannot_split_top_up(dose, _) | :cannot_split_diluent(dose) =>
+      follows(dose, well, recipe, drawn)
+        and filled(dose) <= limits.capacity
+        and reaches_minimums(dose, recipe, limits)
+        and is_first_without_steps(refusal, dose, limits)
 
     // Rounding is only blamed if nothing else is wrong with the well.
     :off_dilution(dose) => follows(dose, well, recipe, drawn)
@@ -214,6 +251,7 @@ fn measure_well(well: Well, recipe: Recipe, needed: Total, limits: Limits) -> Do
   }
 
   check_minimums(dose, recipe, limits)
+  check_steps(dose, limits)
   if not recipe.is_blank and is_off(sample, mixture, recipe.factor) {
     fail Refusal.off_dilution(dose)
   }
@@ -233,10 +271,7 @@ fn check_minimums(dose: Dose, recipe: Recipe, limits: Limits) {
   proved require nearly_fill(recipe.additives, dose.sample, filled(dose))
     == (dose.diluent == 0 and any top_up in dose.top_ups { not top_up.is_left_out })
   proved require recipe.is_blank or recipe.factor > 1 or dose.diluent == 0
-  claim succeeds
-    == (has_enough_sample(dose, recipe, limits)
-      and are_large_enough(dose.top_ups, limits)
-      and has_enough_diluent(dose, recipe, limits))
+  claim succeeds == reaches_minimums(dose, recipe, limits)
   claim if fails refusal { is_first_too_little(refusal, dose, recipe, limits) }
 
   if not recipe.is_blank and dose.sample < limits.minimum { fail Refusal.too_little_sample(dose) }
@@ -254,4 +289,19 @@ fn check_minimums(dose: Dose, recipe: Recipe, limits: Limits) {
   }
 
   if needs_diluent and dose.diluent < limits.minimum { fail Refusal.too_little_diluent(dose) }
+}
+
+fn check_steps(dose: Dose, limits: Limits) {
+  proved require every top_up in dose.top_ups { top_up.volume >= 0 }
+  claim succeeds == has_steps(dose, limits)
+  claim if fails refusal { is_first_without_steps(refusal, dose, limits) }
+
+  if not limits.can_split(dose.sample) { fail Refusal.cannot_split_sample(dose) }
+  for top_up in dose.top_ups {
+    if not limits.can_split(Volume(top_up.volume)) {
+      fail Refusal.cannot_split_top_up(dose, top_up)
+    }
+  }
+
+  if not limits.can_split(dose.diluent) { fail Refusal.cannot_split_diluent(dose) }
 }

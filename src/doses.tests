@@ -1,6 +1,6 @@
 import ./amounts { Factor }
 import ./helpers { layout_of }
-import ./limits { Minimum }
+import ./limits { Maximum, Minimum }
 
 // Returns the sample and the diluent for each well.
 fn split(
@@ -86,8 +86,9 @@ fn topped_up(
   levels: [(Str, Str, Factor)],
   capacity: Volume = 1000,
   minimum: Minimum = 1,
+  maximum: Maximum? = none,
 ) -> List<(Int, List<Int>, Int)> {
-  measure(layout_of(rows, levels), Limits { capacity, minimum })
+  measure(layout_of(rows, levels), Limits { capacity, minimum, maximum })
     .map(dose => (dose.sample, dose.top_ups.map(top_up => top_up.volume), dose.diluent))
 }
 
@@ -97,9 +98,10 @@ fn alone(
   factor: Factor,
   levels: [Factor],
   minimum: Minimum = 1,
+  maximum: Maximum? = none,
 ) -> (Int, List<Int>, Int) {
   named = List.filled_by(levels.size, at => ("A1", "abc"[at..at + 1], levels[at]))
-  topped_up([("A1", from, factor, 100)], named, minimum: minimum)[0]
+  topped_up([("A1", from, factor, 100)], named, minimum: minimum, maximum: maximum)[0]
 }
 
 test "additives replace diluent, and an arrow carries some in" {
@@ -150,4 +152,25 @@ test "top-ups too large to add up have no room" {
     [("A1", "a", 1), ("A1", "b", 1)],
     capacity: most,
   ) fails Refusal.no_room(helpers.well("A1"), i128(most) * 3, most)
+}
+
+test "a maximum changes no dose, and a part that a well doesn't get needs no steps" {
+  expect alone("dye", 2, [5], minimum: 10, maximum: 10) == (50, [20], 30)
+  expect alone("water", 1, [1], minimum: 10, maximum: 10) == (0, [100], 0)
+}
+
+test "a well is refused for the first of its transfers that can't be split" {
+  expect alone("dye", 4, [4], minimum: 20, maximum: 20) fails :cannot_split_sample(_)
+  expect alone("dye", 10, [10, 4, 4], minimum: 10, maximum: 10) fails :cannot_split_top_up(
+    _,
+    TopUp { name: "b", .. },
+  )
+
+  expect alone("water", 1, [], minimum: 40, maximum: 49) fails :cannot_split_diluent(_)
+}
+
+test "splitting is judged after the minimums, and before rounding" {
+  expect alone("dye", 1.25, [], minimum: 30, maximum: 30) fails :too_little_diluent(_)
+  expect alone("dye", 30, [], minimum: 3, maximum: 3) fails :cannot_split_diluent(_)
+  expect alone("dye", 30, [], minimum: 3, maximum: 4) fails :off_dilution(_)
 }

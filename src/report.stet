@@ -85,6 +85,10 @@ pub fn refusal_text(refusal: Refusal, experiment: Experiment) -> Text {
     :too_little_sample(dose) => too_little(dose.well, dose.sample, dose.source.name(), limits)
     :too_little_top_up(dose, top_up) => too_little(dose.well, top_up.volume, top_up.name, limits)
     :too_little_diluent(dose) => too_little(dose.well, dose.diluent, experiment.diluent, limits)
+    :cannot_split_sample(dose) => cannot_split(dose.well, dose.sample, dose.source.name(), limits)
+    :cannot_split_top_up(dose, top_up) =>
+      cannot_split(dose.well, top_up.volume, top_up.name, limits)
+    :cannot_split_diluent(dose) => cannot_split(dose.well, dose.diluent, experiment.diluent, limits)
     :off_dilution(dose) => "{dose.well.name()} would get {microliters(dose.sample)} uL "
       + "from {dose.source.name()}, which is more than 1% off its dilution"
     :off_level(dose, additive) =>
@@ -96,4 +100,10 @@ fn too_little(well: Well, volume: Int, source: Str, limits: Limits) -> Text {
   amount = if volume <= 0 { "less than 0.001" } else { microliters(volume) }
   "{well.name()} needs {amount} uL from {source}, "
     + "and the smallest transfer is {microliters(limits.minimum)} uL"
+}
+
+fn cannot_split(well: Well, volume: Int, source: Str, limits: Limits) -> Text {
+  most = limits.maximum else panic("only a maximum splits a transfer")
+  "{well.name()} needs {microliters(volume)} uL from {source}, which can't be split into steps "
+    + "of at least {microliters(limits.minimum)} uL and at most {microliters(most)} uL"
 }
