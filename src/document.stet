@@ -3,7 +3,7 @@ import unicode
 import ./amounts { Factor, Volume }
 import ./cells { read_factor, read_name, read_unit, read_volume }
 import ./concentration { Sample, parse_concentration, undiluted }
-import ./limits { Minimum }
+import ./limits { Maximum, Minimum }
 import ./mistake { Place }
 import ./wells { Ordinal, Plate, max_wells, parse_ordinal, parse_row }
 
@@ -11,6 +11,7 @@ pub data Document {
   plate: Plate? = none,
   capacity: Volume? = none,
   minimum: Minimum? = none,
+  maximum: Maximum? = none,
   dilution: Factor? = none,
   diluent: Text? = none,
   solutions: Map<Text, Sample> = Map(),
@@ -32,6 +33,7 @@ table Setting | usage: Str {
   plate       | "plate ROWSxCOLUMNS"
   capacity    | "capacity MICROLITERS"
   minimum     | "minimum MICROLITERS"
+  maximum     | "maximum MICROLITERS"
   dilution    | "dilution FACTOR"
   diluent     | "diluent NAME"
   solution    | "solution NAME [CONCENTRATION UNIT]"
@@ -93,6 +95,8 @@ fn Document.add_setting(edit self, setting: Setting, values: [Str], place: Place
     (:capacity, [volume]) => @capacity = read_volume(volume, place)
     (:minimum, [volume]) => @minimum = Minimum.of(read_volume(volume, place))
       else fail place.mistake("the minimum has to be more than 0")
+    (:maximum, [volume]) => @maximum = Maximum.of(read_volume(volume, place))
+      else fail place.mistake("the maximum has to be more than 0")
     (:dilution, [factor]) => @dilution = read_factor(factor, place)
     (:diluent, [name]) => @diluent = @add_name(name, place)
     (:solution, [name]) =>
@@ -111,6 +115,7 @@ fn Document.is_set(self, setting: Setting) -> Bool {
     :plate => @plate is not none
     :capacity => @capacity is not none
     :minimum => @minimum is not none
+    :maximum => @maximum is not none
     :dilution => @dilution is not none
     :diluent => @diluent is not none
     :solution => false  // There may be many.

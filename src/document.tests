@@ -22,6 +22,7 @@ test "settings are read" {
     plate 8x12
     capacity 200
     minimum 0.5
+    maximum 12.5
     dilution 2.5
     diluent water
     solution dye 100 µM
@@ -29,7 +30,7 @@ test "settings are read" {
     """)
 
   expect document.plate == Plate { rows: 8, columns: 12 }
-  expect document.capacity == 200_000 and document.minimum == 500
+  expect document.capacity == 200_000 and document.minimum == 500 and document.maximum == 12_500
   expect document.dilution == 2.5 and document.diluent == "water"
   expect document.solutions.map((name, it) => "{name} {it.concentration.text()} {it.unit}")
     == ["dye 100 µM", "serum 1 x"]
@@ -67,9 +68,16 @@ test "a mistake in a setting says where it is" {
   expect mistake_in("plate 96") == "map:1: '96' isn't a plate's rows and columns, such as 8x12"
   expect mistake_in("capacity 2 mL") == "map:1: expected 'capacity MICROLITERS'"
   expect mistake_in("minimum 0") == "map:1: the minimum has to be more than 0"
+  expect mistake_in("maximum {each("0", "0.000")}") == "map:1: the maximum has to be more than 0"
+  expect mistake_in(each("maximum", "maximum 50 uL")) == "map:1: expected 'maximum MICROLITERS'"
   expect mistake_in("solution a 5") == "map:1: expected 'solution NAME [CONCENTRATION UNIT]'"
   expect mistake_in("solution a 0 M") == "map:1: '0' isn't a concentration, such as 100, 0.5 or 2e6"
   expect mistake_in("diluent a\nsolution a") == "map:2: 'a' was already named at map:1"
+}
+
+test "a maximum is written like the capacity" {
+  word = each("big", "-1", "0.0001", "50uL")
+  expect mistake_in("maximum {word}").starts_with("map:1: '{word}' isn't a volume")
 }
 
 // Sizes that are drawn are seldom near the limit, so each is also tried on both sides of it.
@@ -104,7 +112,7 @@ test "a setting's number is read whole or not at all" (digits: u32, position: u8
   number = "{each("1", "0.1")}{digits}"
   at = number.size - 1 - Int(position) % "{digits}".size
   grouped = number[..at] + each(" ", "\u{202f}") + number[at..]
-  for keyword in ["solution cells", "capacity", "minimum", "dilution"] {
+  for keyword in ["solution cells", "capacity", "minimum", "maximum", "dilution"] {
     for (gap, unit) in [("", ""), ("", "/mL"), (" ", "/mL")] {
       document = try_read("{keyword} {grouped}{gap}{unit}")
       expect document is none or document == try_read("{keyword} {number} {unit}")
@@ -113,7 +121,7 @@ test "a setting's number is read whole or not at all" (digits: u32, position: u8
 }
 
 test "nothing is set twice" {
-  line = each("plate 1x1", "capacity 1", "minimum 1", "dilution 1", "diluent a")
+  line = each("plate 1x1", "capacity 1", "minimum 1", "maximum 1", "dilution 1", "diluent a")
   expect mistake_in("{line}\n{line}") == "map:2: '{line.cut(' ').0}' is already set"
 }
 

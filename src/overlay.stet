@@ -172,6 +172,7 @@ pub fn combine(maps: Document) -> Experiment {
   claim if succeeds {
     maps.capacity == result.limits.capacity
       and maps.minimum == result.limits.minimum
+      and maps.maximum == result.limits.maximum
       and maps.diluent == result.diluent
       and identical(maps.solutions, result.solutions)
   }
@@ -224,7 +225,8 @@ pub fn combine(maps: Document) -> Experiment {
   check_series(layout, levels, samples)
   proof additives_are_as_typed(layout.recipes, levels, maps)
   proof additives_fit_their_series(layout.recipes, levels, maps, diluent)
-  Experiment { layout, limits: Limits { capacity, minimum }, diluent, solutions: maps.solutions }
+  limits = Limits { capacity, minimum, maximum: maps.maximum }
+  Experiment { layout, limits, diluent, solutions: maps.solutions }
 }
 
 fn missing(example: Str) -> Mistake {

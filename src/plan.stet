@@ -5,13 +5,14 @@ import ./additives { TopUp, is_at_level, top_up_at }
 import ./amounts { Total, Volume, is_close, is_nearest }
 import ./doses { Dose, drawn_from, filled, makes, makes_all, measure, names_last_problem }
 import ./layout { Layout, Recipe, Source, is_in_order, suits }
-import ./limits { Limits }
+import ./limits { Limits, is_splittable, is_step }
 import ./wells { Well }
 
 pub data Transfer { from: Source, to: Well, volume: Volume, is_top_up: Bool = false }
 
 pub type Plan {
   pub readonly diluent: Text,
+  pub readonly limits: Limits,
   pub readonly transfers: List<Transfer>,
   pub readonly totals: Map<Text, Total>,
 }
@@ -21,6 +22,11 @@ pub type Plan {
   // A well gets one sample at most, after all of its diluent and its top-ups.
   claim has_diluent_first(@transfers, @diluent)
   claim has_one_sample_per_well(@transfers, @diluent)
+
+  // The instrument can make each transfer, in one step or in several.
+  claim every transfer in @transfers {
+    transfer.volume >= @limits.minimum and is_splittable(transfer.volume, @limits)
+  }
 
 pub spec fn incoming(transfers: [Transfer], well: Well) -> Int {
   transfers.sum(transfer => if transfer.to == well { transfer.volume } else { 0 })
@@ -102,7 +108,7 @@ spec fn has_levels(transfers: [Transfer], well: Well, recipe: Recipe) -> Bool {
 
 pub fn make_plan(layout: Layout, limits: Limits, diluent: Str) -> Plan {
   proved require every (_, recipe) in layout.recipes { suits(recipe, diluent) }
-  claim if succeeds { result.diluent == diluent }
+  claim if succeeds { result.diluent == diluent and result.limits == limits }
 
   // Each well ends with exactly its final volume.
   claim if succeeds {
@@ -211,7 +217,20 @@ pub fn make_plan(layout: Layout, limits: Limits, diluent: Str) -> Plan {
     )
   }
 
-  Plan { diluent, transfers, totals: solution_totals(transfers) }
+  Plan { diluent, limits, transfers, totals: solution_totals(transfers) }
+}
+
+// Returns what the instrument does: each transfer in its turn, split if it's above the maximum.
+pub fn Plan.steps(self) -> List<Transfer> {
+  // No step is above the maximum, or below the minimum.
+  claim every step in result { is_step(step.volume, @limits) }
+
+  var steps = List<Transfer>()
+  for transfer in @transfers {
+    for volume in @limits.split(transfer.volume) { steps.push(Transfer { ..transfer, volume }) }
+  }
+
+  steps
 }
 
 // All the diluent goes in first, so that one clean tip can dispense it. Then come the top-ups, one

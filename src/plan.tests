@@ -3,7 +3,7 @@ import ./helpers { layout_of }
 const roomy = Limits { capacity: 1000, minimum: 1 }
 
 fn steps(plan: Plan) -> List<Text> {
-  plan.transfers.map(step => "{step.from.name()} {step.to.name()} {step.volume}")
+  plan.steps().map(step => "{step.from.name()} {step.to.name()} {step.volume}")
 }
 
 test "the diluent goes first, and then the samples, from the start of each series" {
@@ -62,4 +62,17 @@ test "a top-up that's left out is no step" {
 test "a total counts a solution's top-ups with its samples" {
   layout = layout_of([("A1", "dye", 2, 100), ("A2", "cells", 1, 10)], [("A1", "cells", 4)])
   expect make_plan(layout, roomy, "water").totals.get("cells") == 35
+}
+
+test "a transfer's steps come together in its place, and change no total" {
+  layout = layout_of(
+    [("A1", "dye", 2, 150), ("A2", "A1", 2, 100)],
+    [("A1", "cells", 5), ("A2", "cells", 4)],
+  )
+
+  plan = make_plan(layout, Limits { ..roomy, maximum: 40 }, "water")
+  expect steps(plan).join(", ")
+    == "water A1 40, water A1 20, water A2 35, cells A1 40, cells A2 15, "
+      + "dye A1 40, dye A1 40, dye A1 20, A1 A2 40, A1 A2 10"
+  expect plan.totals == make_plan(layout, roomy, "water").totals
 }

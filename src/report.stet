@@ -19,13 +19,8 @@ pub fn plan_text(plan: Plan, experiment: Experiment) -> Text {
 
 fn transfer_table(plan: Plan) -> Text {
   var rows: List<List<Text>> = [["step", "from", "to", "uL"]]
-  for index, transfer in plan.transfers {
-    rows.push([
-      "{index + 1}",
-      transfer.from.name(),
-      transfer.to.name(),
-      microliters(transfer.volume),
-    ])
+  for index, step in plan.steps() {
+    rows.push(["{index + 1}", step.from.name(), step.to.name(), microliters(step.volume)])
   }
 
   unicode.format_table(rows, [:right, :left, :left, :right])
