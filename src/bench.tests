@@ -2,9 +2,7 @@
 // model here is written from the spec, and calls nothing of the program's but main.
 import server/scenarios { CommandResult, run_command, write_file }
 import ./main
-import ./random_maps {
-  Block, Drawing, Instrument, Setup, Spot, Stock, additives, draw, microliters,
-}
+import ./random_maps { Block, Drawing, Setup, Spot, Stock, Tip, additives, draw, microliters }
 
 // Returns a well's factor, in tenths.
 fn tenths(map: Drawing, spot: Spot) -> Int {
@@ -100,6 +98,31 @@ fn expected_transfers(map: Drawing) -> List<(Text, Text, Int)> {
     + samples
 }
 
+// Returns a transfer's steps, or none if there can't be any. It adds steps of the minimum until
+// their tips have room for it all, and then fills them up from the first.
+fn steps_for(map: Drawing, volume: Int) -> List<Int>? {
+  most = map.maximum() else return [volume]
+  var steps = List<Int>()
+  while steps.size * most < volume { steps.push(map.setup.instrument.minimum) }
+
+  var spare = volume - steps.sum()
+  if spare < 0 { return none }
+  for edit step in steps {
+    more = min(spare, most - step)
+    step += more
+    spare -= more
+  }
+
+  steps
+}
+
+fn expected_steps(map: Drawing) -> List<(Text, Text, Int)> {
+  expected_transfers(map).flat_map(((from, to, volume)) => {
+    steps = steps_for(map, volume) else panic("the plan isn't refused")
+    steps.map(step => (from, to, step))
+  })
+}
+
 // Returns the reason why a well can't be made, if there is one.
 fn problem(map: Drawing, spot: Spot) -> Text? {
   instrument = map.setup.instrument
@@ -122,6 +145,12 @@ fn problem(map: Drawing, spot: Spot) -> Text? {
   if steps.first_where(((_, size)) => size < instrument.minimum) is some((from, volume)) {
     return "needs {if volume <= 0 { "less than 0.001" } else { microliters(volume) }} uL "
       + "from {from}, and the smallest transfer is {microliters(instrument.minimum)} uL"
+  }
+
+  if map.maximum() is some(most)
+      and steps.first_where(((_, size)) => steps_for(map, size) is none) is some((from, volume)) {
+    return "needs {microliters(volume)} uL from {from}, which can't be split into steps "
+      + "of at least {microliters(instrument.minimum)} uL and at most {microliters(most)} uL"
   }
 
   // The exact share is 10 * total / tenths, and both sides are multiplied by 100 * tenths.
@@ -179,7 +208,8 @@ fn Vessel.add(edit self, volume: Int, liquid: Map<Stock, F64>) {
 }
 
 // Carries out the transfers, and checks each as it's made. The result has the bottles too.
-fn carry_out(output: Str, instrument: Instrument) -> Map<Text, Vessel> {
+fn carry_out(output: Str, map: Drawing) -> Map<Text, Vessel> {
+  instrument = map.setup.instrument
   var vessels = Map<Text, Vessel>()
   for stock in Stock.all {
     vessels[stock.word] = Vessel {}
@@ -190,6 +220,7 @@ fn carry_out(output: Str, instrument: Instrument) -> Map<Text, Vessel> {
     [step, from, to, amount] = row else panic("a transfer has four columns")
     volume = nanoliters(amount)
     expect step == "{index + 1}" and volume >= instrument.minimum
+    if map.maximum() is some(most) { expect volume <= most }
 
     edit source = vessels.get(from) else panic("{from} was never filled")
     source.given += volume
@@ -206,9 +237,9 @@ fn carry_out(output: Str, instrument: Instrument) -> Map<Text, Vessel> {
 }
 
 fn check_plan(output: Str, map: Drawing) {
-  vessels = carry_out(output, map.setup.instrument)
+  vessels = carry_out(output, map)
   transfers = table_rows(output, 0).map(row => (row[1], row[2], nanoliters(row[3])))
-  expect transfers == expected_transfers(map)
+  expect transfers == expected_steps(map)
 
   wells = table_rows(output, 1).chunks_by(row => row[0]).map(rows => rows.list())
   expect vessels.size == map.cells.size + Stock.all.size and wells.size == map.cells.size
@@ -305,5 +336,32 @@ test "the same holds with additives" (setup: Setup, first: Block, more: List<Blo
   scenarios.run(main.main, autostart: false, () => {
     check_command(map)
     if expected_refusal(map) is not none { check_command(with_room(map)) }
+  })
+}
+
+test "the same holds with a maximum" (setup: Setup, tip: Tip, first: Block, more: List<Block>)
+    with scenarios {
+  map = Drawing { ..draw(setup, first, more), tip }
+  scenarios.run(main.main, autostart: false, () => {
+    check_command(map)
+    check_command(without_additives(map))
+
+    // This keeps the instrument, whose minimum may get in the way of a full tip.
+    if expected_refusal(map) is not none { check_command(Drawing { ..with_room(map), setup }) }
+  })
+}
+
+test "splitting leaves the other two tables as they are" (
+  setup: Setup,
+  tip: Tip,
+  first: Block,
+  more: List<Block>,
+) with scenarios {
+  whole = with_room(draw(setup, first, more))
+  scenarios.run(main.main, autostart: false, () => {
+    before = run_command("", input: whole.typed().join(""))
+    after = run_command("", input: Drawing { ..whole, tip }.typed().join(""))
+    expect after.exit_code == before.exit_code
+    expect after.stdout.cut_text("\nWells\n").1 == before.stdout.cut_text("\nWells\n").1
   })
 }

@@ -22,6 +22,18 @@ pub table Instrument | settings: Str                  | capacity: Int | minimum:
   tiny               | "capacity 0.2\nminimum 0.002"  | 200           | 2            | 1_000
 }
 
+// The maximum, which is scaled too. Some leave a sliver of the usual volumes, and some are close to
+// the tight instrument's minimum, on either side.
+pub table Tip | nanoliters: Int {
+  usual       | 50_000
+  just_short  | 49_750
+  third       | 33_333
+  small       | 12_000
+  narrow      | 5_400
+  too_narrow  | 4_000
+  huge        | 5_000_000
+}
+
 pub table Stock | word: Str | setting: Str               | concentration: F64 | unit: Str {
   dye           | "dye"     | "solution dye 80 uM"       | 80.0               | "uM"
   serum         | "serum"   | "solution serum"           | 1.0                | "x"
@@ -102,7 +114,7 @@ pub data Setup {
   editors: [Editor; 2],
 }
 
-pub data Drawing { setup: Setup, cells: Map<Spot, Cell> }
+pub data Drawing { setup: Setup, cells: Map<Spot, Cell>, tip: Tip? = none }
 
 // A rectangle of equal cells. `choice` picks one of the places where it fits.
 pub data Block { cell: Cell, choice: Choice, extra_rows: Extra, extra_columns: Extra }
@@ -183,6 +195,8 @@ pub fn Drawing.name(self, spot: Spot) -> Text { @row_name(spot.0) + @column_name
 pub fn Drawing.final_volume(self, cell: Cell) -> Int {
   cell.amount.nanoliters / @setup.instrument.scale
 }
+
+pub fn Drawing.maximum(self) -> Int? { (try @tip).nanoliters / @setup.instrument.scale }
 
 pub fn microliters(volume: Int) -> Text { "{F64(volume) / 1000.0}" }
 
@@ -267,6 +281,10 @@ pub fn Drawing.typed(self) -> List<Text> {
   ]
 
   for at, file in @setup.settings_files { files[file].add("{settings[at]}\n") }
+  if @maximum() is some(most) {
+    files[@setup.settings_files[1]].add("maximum {microliters(most)}\n")
+  }
+
   for file, editor in @setup.editors {
     files[file] = editor.mark + files[file].replace("\n", editor.ending)
   }
