@@ -15,12 +15,27 @@ spec fn are_steps(steps: [Volume], volume: Int, limits: Limits) -> Bool {
   steps.sum() == volume and every step in steps { is_step(step, limits) }
 }
 
+// Whether these steps move the volume, and no fewer could. Each fills the tip, unless all the later
+// ones are down to the minimum.
+pub spec fn is_best_split(steps: [Volume], volume: Int, limits: Limits) -> Bool {
+  are_fewest = every other: List<Volume> {
+    if are_steps(other, volume, limits) { steps.size <= other.size }
+  }
+
+  are_steps(steps, volume, limits) and are_fewest and every at, step in steps {
+    step == limits.maximum or every later in steps[at + 1..] { later == limits.minimum }
+  }
+}
+
+// Whether this many steps, each from `least` to `most`, can come to the volume.
+spec fn is_in_reach(volume: Int, count: Int, least: Int, most: Int) -> Bool {
+  count >= 0 and count * least <= volume <= count * most
+}
+
 // Whether there's no maximum, or some number of steps within both limits can move this volume.
 pub spec fn is_splittable(volume: Int, limits: Limits) -> Bool {
   most = limits.maximum else return true
-  any count: Int {
-    count >= 0 and count * limits.minimum <= volume <= count * most
-  }
+  any count: Int { is_in_reach(volume, count, limits.minimum, most) }
 }
 
 pub fn Limits.can_split(self, volume: Volume) -> Bool {
@@ -32,33 +47,50 @@ pub fn Limits.can_split(self, volume: Volume) -> Bool {
   }
 
   most = @maximum else return true
-  volume.ceil_div(most) <= volume / @minimum
+  count = volume.ceil_div(most)
+  proof fewest_steps(volume, count, @minimum, most, self)
+  prove is_in_reach(volume, count, @minimum, most) == (count <= volume / @minimum)
+  count <= volume / @minimum
 }
 
 // Returns the volume of each of a transfer's steps.
 pub fn Limits.split(self, volume: Volume) -> List<Volume> {
   proved require volume >= @minimum and is_splittable(volume, self)
-  claim are_steps(result, volume, self)
-
-  // They're as few as possible, and a transfer that fits in the tip is one step.
-  claim every other: List<Volume> {
-    if are_steps(other, volume, self) { result.size <= other.size }
-  }
-
-  claim if is_step(volume, self) { result == [volume] }
-
-  // A step fills the tip, unless all the later ones are down to the minimum.
-  claim every at, step in result {
-    step == @maximum or every later in result[at + 1..] { later == @minimum }
-  }
+  claim is_best_split(result, volume, self)
 
   most = @maximum else return [volume]
+  count = volume.ceil_div(most)
+  proof fewest_steps(volume, count, @minimum, most, self)
+
   var steps = List<Volume>(), left = volume
-  for later in reverse 0..volume.ceil_div(most) {
+  for later in reverse 0..count {
+    invariant steps.size == count - later and steps.sum() + left == volume
+    invariant is_in_reach(left, later, @minimum, most)
+    invariant every step in steps { is_step(step, self) }
+    invariant every at, step in steps {
+      step == most
+        or left == later * @minimum and every next in steps[at + 1..] { next == @minimum }
+    }
+
     step = min(most, left - later * @minimum)
     steps.push(step)
     left -= step
   }
 
   steps
+}
+
+// No fewer steps than `count` have room for the volume, and more would only need more to reach the
+// minimum.
+proof fn fewest_steps(volume: Volume, count: Int, least: Minimum, most: Maximum, limits: Limits) {
+  require limits.minimum == least, limits.maximum == most
+  require count >= 0, (count - 1) * most < volume <= count * most
+  claim is_splittable(volume, limits) == is_in_reach(volume, count, least, most)
+  claim every steps: List<Volume> {
+    if are_steps(steps, volume, limits) { count <= steps.size and count * least <= volume }
+  }
+
+  prove every steps: List<Volume> {
+    if are_steps(steps, volume, limits) { is_in_reach(volume, steps.size, least, most) }
+  }
 }

@@ -5,7 +5,7 @@ import ./additives { TopUp, is_at_level, top_up_at }
 import ./amounts { Total, Volume, is_close, is_nearest }
 import ./doses { Dose, drawn_from, filled, makes, makes_all, measure, names_last_problem }
 import ./layout { Layout, Recipe, Source, is_in_order, suits }
-import ./limits { Limits, is_splittable, is_step }
+import ./limits { Limits, is_best_split, is_splittable, is_step }
 import ./wells { Well }
 
 pub data Transfer { from: Source, to: Well, volume: Volume, is_top_up: Bool = false }
@@ -26,6 +26,11 @@ pub type Plan {
   // The instrument can make each transfer, in one step or in several.
   claim every transfer in @transfers {
     transfer.volume >= @limits.minimum and is_splittable(transfer.volume, @limits)
+  }
+
+  // No well is given more than it can hold, or gives more than it's given.
+  claim every well: Well {
+    outgoing(@transfers, :well(well)) <= incoming(@transfers, well) <= @limits.capacity
   }
 
 pub spec fn incoming(transfers: [Transfer], well: Well) -> Int {
@@ -220,17 +225,81 @@ pub fn make_plan(layout: Layout, limits: Limits, diluent: Str) -> Plan {
   Plan { diluent, limits, transfers, totals: solution_totals(transfers) }
 }
 
+// Whether the steps are those of each transfer in turn, and differ from it only in their volumes.
+spec fn are_steps_for(steps: [Transfer], transfers: [Transfer], limits: Limits) -> Bool {
+  last = transfers.last() else return steps.is_empty()
+  any start in 0..steps.size {
+    are_steps_for(steps[..start], transfers[..transfers.size - 1], limits)
+      and is_best_split(steps[start..].map(step => step.volume), last.volume, limits)
+      and every step in steps[start..] { is_same_route(step, last) }
+  }
+}
+
+spec fn is_same_route(step: Transfer, transfer: Transfer) -> Bool {
+  step.from == transfer.from and step.to == transfer.to and step.is_top_up == transfer.is_top_up
+}
+
+spec fn moves_the_same(steps: [Transfer], transfers: [Transfer]) -> Bool {
+  (every well: Well { incoming(steps, well) == incoming(transfers, well) })
+    and every source: Source {
+      outgoing(steps, source) == outgoing(transfers, source)
+        and every well: Well { moved(steps, source, well) == moved(transfers, source, well) }
+    }
+}
+
 // Returns what the instrument does: each transfer in its turn, split if it's above the maximum.
 pub fn Plan.steps(self) -> List<Transfer> {
+  claim are_steps_for(result, @transfers, @limits)
+
   // No step is above the maximum, or below the minimum.
   claim every step in result { is_step(step.volume, @limits) }
 
+  // Splitting changes nothing that a well gets or gives, or that's taken from a starting solution.
+  claim moves_the_same(result, @transfers)
+
+  // No well is drawn from before its last step is in, and none overflows or runs dry on the way.
+  claim fills_before_drawing(result)
+  claim every well: Well {
+    every done in 0..=result.size { 0 <= level(result[..done], well) <= @limits.capacity }
+  }
+
   var steps = List<Transfer>()
-  for transfer in @transfers {
-    for volume in @limits.split(transfer.volume) { steps.push(Transfer { ..transfer, volume }) }
+  for at, transfer in @transfers {
+    invariant are_steps_for(steps, @transfers[..at], @limits)
+    invariant every step in steps { is_step(step.volume, @limits) }
+    invariant moves_the_same(steps, @transfers[..at])
+    invariant fills_before_drawing(steps)
+    invariant every step in steps {
+      any earlier in @transfers[..at] { earlier.from == step.from }
+    }
+
+    spec before = steps
+    own = steps_of(transfer, @limits)
+    spec added = own
+    steps.append(own)
+    prove steps[..before.size] == before and steps[before.size..] == added
+  }
+
+  prove every well: Well {
+    every done in 0..=steps.size { 0 <= level(steps[..done], well) <= @limits.capacity }
+  } by {
+    level_stays_in_range(steps, well, done)
   }
 
   steps
+}
+
+fn steps_of(transfer: Transfer, limits: Limits) -> List<Transfer> {
+  proved require transfer.volume >= limits.minimum and is_splittable(transfer.volume, limits)
+  claim is_best_split(result.map(step => step.volume), transfer.volume, limits)
+  claim result.size > 0
+  claim every step in result {
+    is_same_route(step, transfer) and is_step(step.volume, limits)
+  }
+
+  claim moves_the_same(result, [transfer])
+
+  limits.split(transfer.volume).map(volume => Transfer { ..transfer, volume })
 }
 
 // All the diluent goes in first, so that one clean tip can dispense it. Then come the top-ups, one
