@@ -49,7 +49,6 @@ pub fn Limits.can_split(self, volume: Volume) -> Bool {
   most = @maximum else return true
   count = volume.ceil_div(most)
   proof fewest_steps(volume, count, @minimum, most, self)
-  prove is_in_reach(volume, count, @minimum, most) == (count <= volume / @minimum)
   count <= volume / @minimum
 }
 
@@ -66,7 +65,6 @@ pub fn Limits.split(self, volume: Volume) -> List<Volume> {
   for later in reverse 0..count {
     invariant steps.size == count - later and steps.sum() + left == volume
     invariant is_in_reach(left, later, @minimum, most)
-    invariant every step in steps { is_step(step, self) }
     invariant every at, step in steps {
       step == most
         or left == later * @minimum and every next in steps[at + 1..] { next == @minimum }

@@ -210,7 +210,6 @@ pub fn make_plan(layout: Layout, limits: Limits, diluent: Str) -> Plan {
   prove every at, (well, recipe) in layout.recipes {
     is_diluted(transfers, well, recipe, diluent) and has_levels(transfers, well, recipe)
   } by {
-    only_one_dose_counts(measured, at, :solution(diluent))
     well_gets_its_dose(
       transfers,
       measured[at],
@@ -265,8 +264,8 @@ pub fn Plan.steps(self) -> List<Transfer> {
 
   var steps = List<Transfer>()
   for at, transfer in @transfers {
+    // The steps so far are those of the transfers so far.
     invariant are_steps_for(steps, @transfers[..at], @limits)
-    invariant every step in steps { is_step(step.volume, @limits) }
     invariant moves_the_same(steps, @transfers[..at])
     invariant fills_before_drawing(steps)
     invariant every step in steps {

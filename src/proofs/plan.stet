@@ -71,14 +71,6 @@ proof fn each_well_is_dosed_once(measured: [Dose], at: Int) {
   claim drawn_from(measured, dose.well) == drawn_from(measured[at + 1..], dose.well)
 }
 
-proof fn only_one_dose_counts(measured: [Dose], at: Int, bottle: Source) {
-  require is_sequenced(measured), 0 <= at < measured.size
-  claim every source: Source {
-    dosed_from(measured, source, measured[at].well, bottle)
-      == part_from(measured[at], source, bottle)
-  }
-}
-
 // Additives have different names, so each has its own top-up and no other.
 proof fn only_one_top_up_counts(
   dose: Dose,
