@@ -69,7 +69,7 @@ serum       6.667
 | Exit code | Meaning |
 |-|-|
 | 0 | The plan was printed. |
-| 1 | The plan is refused: a well would overflow or have no room for its additives, a transfer would be below the minimum, or a sample or an additive would be more than 1% off. |
+| 1 | The plan is refused: a well would overflow or have no room for its additives, a transfer would be below the minimum or can't be split, or a sample or an additive would be more than 1% off. |
 | 2 | A map or the command line has a mistake, or a file can't be read. |
 | 3 | The plan couldn't be written in full. |
 | 101 | The command crashed. |
@@ -86,13 +86,14 @@ microliters, with up to three decimal places.
 | `capacity 200` | The most that a well can hold. |
 | `minimum 1` | The instrument's smallest transfer. |
 | `diluent buffer` | The liquid that tops up each diluted well. |
+| `maximum 50` | The most that one step can move. Without it, no transfer is split. |
 | `solution dye 100 uM` | A starting solution. Without a concentration and a unit, it's `1 x`. |
 | `dilution 2` | The factor for arrows that have none. |
 
 The first four are required. Only `solution` may be repeated. A plate may have at most 1,000,000
 wells, counted as rows times columns, however few are in use. With short names, a full plate of
 that size takes about 800 MB of memory, and about 600 MB more for each additive that's in every
-well.
+well. Each step that splitting adds takes about 260 bytes.
 
 A grid is a line that says `samples`, `volumes` or `additives`, a line of column numbers, and then
 rows that each begin with a letter. A row needs a cell for every column. You can have several grids
@@ -180,6 +181,45 @@ to one well twice. It can't be the solution that its well's series starts from, 
 sample elsewhere. A well needs a level of each additive that its source has, since its arrow carries
 some in.
 
+## Splitting large transfers
+A transfer above the `maximum` is made in as few steps as possible, one straight after another and
+with the larger steps first. That goes for diluent, top-ups and samples. The Wells and Starting
+solutions tables don't change.
+
+```
+plate 8x12
+capacity 200
+minimum 1
+maximum 50
+diluent buffer
+solution dye 100 uM
+
+samples
+   1    2
+A  dye  buffer
+
+volumes
+   1    2
+A  175  100.5
+```
+
+```
+Transfers
+step  from    to    uL
+   1  buffer  A2    50
+   2  buffer  A2  49.5
+   3  buffer  A2     1
+   4  dye     A1    50
+   5  dye     A1    50
+   6  dye     A1    50
+   7  dye     A1    25
+```
+
+Each step fills the tip as far as it can while leaving the minimum for each later one. That's why
+step 2 is 49.5 µL: a full tip would leave only 0.5. If no steps fit both limits, as for 55 µL with
+`minimum 30` and `maximum 50`, the plan is refused. So is every plan if the maximum is below the
+minimum.
+
 ## Rounding
 A well's exact share of its source is the volume that it's filled to, before anything is drawn from
 it, divided by its factor. Its sample is that share to the nearest 0.001 µL, and top-ups and diluent
@@ -214,12 +254,13 @@ at the numbers that go into the three tables. They hold for any plate, in any ru
 - No cell is ignored or overruled by another, and no well is added or is off the plate.
 - The plate has at most 1,000,000 wells.
 - Each series starts from the diluent or a declared solution.
-- The capacity, the minimum, the diluent and the solutions are the ones in the settings.
+- The capacity, the minimum, the maximum, the diluent and the solutions are the ones in the
+  settings.
 
-**The transfers.**
+**The transfers,** each taken whole.
 - What goes into each well, less what comes out, is exactly its final volume.
 - Nothing goes into a well after it has been drawn from, and no well gives more than it holds.
-- No well holds more than its capacity at any step.
+- No well ever holds more than its capacity.
 - No transfer is below the minimum.
 - Each well gets its factor's share of its source, to the nearest 0.001 µL with a tie rounded up,
   and the rest is top-ups and diluent. All the diluent is dispensed first. A well gets at most one
@@ -230,6 +271,15 @@ at the numbers that go into the three tables. They hold for any plate, in any ru
 - Nothing goes into a well that isn't on the map, or comes from anywhere but that well's source, its
   additives and the diluent.
 - Each starting solution's total is exactly what the transfers take from it.
+
+**The steps,** which are the lines of the Transfers table.
+- No step is above the maximum or below the minimum.
+- A transfer's steps come together in its place, have its source and its well, and add up to it.
+- They're as few as possible, so with no maximum there's just one. Each fills the tip, unless all
+  the later ones are down to the minimum.
+- The steps move just what the whole transfers do, into and out of each well and from each solution.
+- Nothing goes into a well after a step has drawn from it, and after each step every well holds
+  from nothing to its capacity.
 
 **The wells.**
 - A well's volumes in and out are the sums of its transfers.
@@ -245,10 +295,11 @@ at the numbers that go into the three tables. They hold for any plate, in any ru
   each well filled once and every well but a blank getting some of its source. A blank or a factor
   above 1 also has to get some diluent, unless top-ups take its place, and a top-up that takes up a
   difference has to reach the minimum. So a well that feeds no other can't have a final volume of 0.
+  With a maximum, each transfer also has to have some steps within both limits.
 - A refusal is about the last well, in the order of filling, that can't be made, and has the volume
   that really breaks the limit. It gives the first of that well's faults, taking additives by name:
-  an overflow, no room, too little sample, top-up or diluent, a sample that's more than 1% off, and
-  an additive that is.
+  an overflow, no room, too little sample, top-up or diluent, one of those that can't be split, a
+  sample that's more than 1% off, and an additive that is.
 
 **The command,** once its command line is accepted:
 - It only prints to standard output after a plan has been accepted. A refusal exits with 1, and
@@ -268,11 +319,12 @@ at the numbers that go into the three tables. They hold for any plate, in any ru
 - Writing the report and the messages: which number goes in which column, "final uL" as "in" less
   "out", and how numbers and wells' names are spelled.
 
-Two tests type random maps of up to 20 wells, one with up to three additives and one with none, as
-several grids in two files, with ranges, four solutions, bare arrows and rows after Z. They compare
-the transfers and their order, or the refusal, with a model's. They also carry out each printed plan
-on a simulated plate, and compare every number with what they find there. Another tries every way to
-put arrows in four wells, and scripts fill 1,000,000, with an additive and without.
+Three tests type random maps of up to 20 wells, one with up to three additives, one with none and
+one with a maximum, as several grids in two files, with ranges, four solutions, bare arrows and rows
+after Z. They compare the steps and their order, or the refusal, with a model's. They also carry out
+each printed plan on a simulated plate, and compare every number with what they find there. A fourth
+checks that a maximum leaves the other two tables as they are. Another tries every way to put arrows
+in four wells, and scripts fill 1,000,000: plainly, with an additive and with a maximum.
 
 ## What's checked at run time
 It isn't proved that the command never crashes. Arithmetic, indexes and lookups that the compiler

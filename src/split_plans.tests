@@ -205,6 +205,26 @@ test "a full tip never leaves a step below the minimum" with scenarios {
   })
 }
 
+test "the README's example gives its steps" with scenarios {
+  transfers = """
+    Transfers
+    step  from    to    uL
+       1  buffer  A2    50
+       2  buffer  A2  49.5
+       3  buffer  A2     1
+       4  dye     A1    50
+       5  dye     A1    50
+       6  dye     A1    50
+       7  dye     A1    25
+    """
+
+  with_tool(() => {
+    grids = "samples; 1 2; A dye buffer; volumes; 1 2; A 175 100.5"
+    ran = run_grids("capacity 200; minimum 1; maximum 50", grids)
+    expect ran.stdout.cut_text("\n\n").0 == transfers
+  })
+}
+
 test "a transfer with no steps within both limits is refused" with scenarios {
   with_tool(() => {
     (from, grids) = each(
