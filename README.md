@@ -241,8 +241,12 @@ several steps along can be more than 1% from the concentration that its factors 
 table gives the concentration that the transfers really make.
 
 ## What's proved
-The proofs begin once each file's lines have been sorted into settings and grids of words, and end
-at the numbers that go into the three tables. They hold for any plate, in any run that finishes.
+These rules hold for any plate, in any run that finishes. They're about the plan that's worked out
+from your settings and grids. Reading those from the text, and putting the plan into the printed
+tables and messages, are only tested.
+
+The two 1% rules judge each well as if its source were exactly right. Along a series, a sample or an
+additive can end up more than 1% from the concentration that you asked for.
 
 **The maps.** If they're accepted:
 - Each well has the source, the factor and the final volume that were typed for it, in any grid and
@@ -257,7 +261,7 @@ at the numbers that go into the three tables. They hold for any plate, in any ru
 - The capacity, the minimum, the maximum, the diluent and the solutions are the ones in the
   settings.
 
-**The transfers,** each taken whole.
+**The transfers,** before any is split into steps.
 - What goes into each well, less what comes out, is exactly its final volume.
 - Nothing goes into a well after it has been drawn from, and no well gives more than it holds.
 - No well ever holds more than its capacity.
@@ -266,40 +270,47 @@ at the numbers that go into the three tables. They hold for any plate, in any ru
   and the rest is top-ups and diluent. All the diluent is dispensed first. A well gets at most one
   sample, after its top-ups.
 - Each well's sample is within 1% of its exact share.
-- Each top-up is the volume that "Rounding" gives. With what's carried in, going by the source's
-  factor, each additive is within 1% of its share.
+- Each top-up is the volume that "Rounding" gives.
+- Each additive is within 1% of its share, counting its top-up and what its arrow carries in.
 - Nothing goes into a well that isn't on the map, or comes from anywhere but that well's source, its
   additives and the diluent.
 - Each starting solution's total is exactly what the transfers take from it.
 
-**The steps,** which are the lines of the Transfers table.
+**The steps** that the transfers are split into.
 - No step is above the maximum or below the minimum.
 - A transfer's steps come together in its place, have its source and its well, and add up to it.
 - They're as few as possible, so with no maximum there's just one. Each fills the tip, unless all
   the later ones are down to the minimum.
 - The steps move just what the whole transfers do, into and out of each well and from each solution.
-- Nothing goes into a well after a step has drawn from it, and after each step every well holds
-  from nothing to its capacity.
+- Nothing goes into a well after a step has drawn from it. No step overflows a well, or takes more
+  than it holds.
 
 **The wells.**
 - A well's volumes in and out are the sums of its transfers.
 - A well that gets a sample holds its source's solution, in the same unit. Its concentration is its
-  source's, times the share of the well that the transfer makes up, cut off after 18 digits at each
-  step of a series. No other well is said to hold a sample.
+  source's, times the share of the well that the sample makes up. No other well is said to hold a
+  sample.
 - A well is said to hold its own additives and no others. Each one's concentration is what its
-  top-up and the sample from the source make together, cut off in the same way.
-- Rounding a concentration to six digits gives the nearest, with a tie rounded up.
+  top-up and the sample from the source make together.
+- Each well's concentrations are cut off after 18 digits. Rounding one to six gives the nearest,
+  with a tie rounded up.
 
 **Refusals.**
-- A plan is only refused if no amounts of sample, top-ups and diluent would meet these rules, with
-  each well filled once and every well but a blank getting some of its source. A blank or a factor
-  above 1 also has to get some diluent, unless top-ups take its place, and a top-up that takes up a
-  difference has to reach the minimum. So a well that feeds no other can't have a final volume of 0.
-  With a maximum, each transfer also has to have some steps within both limits.
-- A refusal is about the last well, in the order of filling, that can't be made, and has the volume
-  that really breaks the limit. It gives the first of that well's faults, taking additives by name:
-  an overflow, no room, too little sample, top-up or diluent, one of those that can't be split, a
-  sample that's more than 1% off, and an additive that is.
+- A plan is only refused if some well, filled once with the volumes that "Rounding" gives, has one
+  of the faults below. Other volumes aren't tried, so a sample of 0.999 µL is refused at `minimum 1`
+  although 1 µL would be within 1%.
+- A refusal is about the last such well in the order of filling, and any volume in it is the one
+  that breaks the limit. It gives that well's first fault in this order, taking additives by name:
+  1. The well would overflow.
+  2. It has no room for its sample and top-ups.
+  3. Its sample, a top-up or its diluent is below the minimum.
+  4. One of those can't be split into steps within both limits.
+  5. Its sample is more than 1% off.
+  6. An additive is more than 1% off.
+- A volume of 0 is below the minimum too, if the well needs that liquid. Every well but a blank
+  needs a sample. A blank, or a well with a factor above 1, needs diluent unless top-ups take its
+  place. A top-up that takes up a difference is still needed. So a well that feeds no other can't
+  have a final volume of 0.
 
 **The command,** once its command line is accepted:
 - It only prints to standard output after a plan has been accepted. A refusal exits with 1, and
@@ -316,8 +327,9 @@ at the numbers that go into the three tables. They hold for any plate, in any ru
 - The order of the wells, apart from each coming after its source, and the order of the totals.
 - That all the top-ups come before any sample, one additive at a time by name, and the order and
   units of the additives' lines.
-- Writing the report and the messages: which number goes in which column, "final uL" as "in" less
-  "out", and how numbers and wells' names are spelled.
+- Writing the report and the messages: that Transfers lists every step in order, that the other two
+  tables are made from the same plan and leave nothing out, which number goes in which column,
+  "final uL" as "in" less "out", and how numbers and wells' names are spelled.
 
 Three tests type random maps of up to 20 wells, one with up to three additives, one with none and
 one with a maximum, as several grids in two files, with ranges, four solutions, bare arrows and rows
