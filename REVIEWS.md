@@ -39,3 +39,42 @@ is first.
 6. **Two rules about look-alikes stop short of rare characters.** `A1` followed by U+2800, the blank
    Braille pattern, is accepted as a name, and looks like the well A1 in the plan. With full-width
    digits, `solution dye 1 ５００/mL` is read as 1.
+
+## 2027-01-07, a second look at the same code (9126262)
+**No bug found.** I looked where the review above didn't, and didn't repeat its six questions.
+
+### What I tried
+- 4,000 full plates of 96 to 1,536 wells, against a model in exact fractions that isn't committed.
+  They had branching series, shuffled rows and columns, additives, a maximum, and names such as
+  `samples`, `1-3` and `緩衝液`. In the 3,643 plans, every step, its order, every total and the
+  tables' widths agreed. So did the concentrations, but for item 3 below. I didn't check the 357
+  refusals.
+- About 60,000 damaged copies of the examples, each as two files in both orders, against a reader
+  of my own. We agreed on which 47,639 had a mistake, and any file and line named was at fault.
+  None crashed, and the order of the files changed no plan or refusal.
+- The command line: `-`, `--`, options, a folder, odd file names, closed streams and 20,000 files.
+- A terminal, non-blocking pipes, a writer or a reader that waits 130 s, signals while reading and
+  writing, a limit on the output's size, and a file that's replaced or rewritten during the run.
+- Text from spreadsheets and editors: tabs, commas, repeated columns, headings that are commented
+  out, NUL, Ctrl-Z and two million combining marks.
+- A million wells as one series that winds up the plate and as one circle of arrows, and a million
+  different solutions, as samples and as additives (at most 12 s and 1.7 GB).
+
+### For the owner to decide
+README.md allows each of these. The worst is first. The inputs follow `plate 8x12`, `capacity 300`,
+`minimum 1`, `diluent buffer` and `solution dye 100 uM`.
+
+1. **A point between thousands is read as a decimal point.** Someone who writes a thousand as `1.000`
+   gets undiluted dye from `dye/1.000`, and no dilution from `>1.000`, with exit 0. Likewise,
+   `solution cells 250.000 /mL` is 250 /mL. Only the plan's numbers show it, whereas `dye/1,000` is a
+   mistake. If customers write numbers that way, should a factor or a concentration that ends in
+   `.000` be a mistake too?
+2. **A top-up that isn't needed can refuse a plan.** Take `solution gent 160 mg/L`, the samples
+   `dye/4 >3.162278`, the additives `gent/10 gent/31.6`, and final volumes of 100. It's refused with
+   "A2 needs 0.002 uL from gent", though without that top-up A2 would be only 0.07% low. With
+   `gent/31.7` it's 0.24% high, and is accepted. Should a top-up below the minimum be left out, if the
+   well is within 1% without it?
+3. **A concentration that's exactly halfway can be rounded down.** `dye/3 >3`, with final volumes of
+   120 and 80, makes 11.11125 uM in A2. It's shown as 11.1112, since A1's is first cut off after 18
+   digits. This came up in 20 of the plans above. It's harmless, but someone who checks the sixth
+   digit by README.md's "a tie rounded up" will expect 11.1113.
