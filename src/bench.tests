@@ -1,8 +1,11 @@
 // Types random maps, runs the command, and carries out what it printed on a simulated plate. The
 // model here is written from the spec, and calls nothing of the program's but main.
+import big
 import server/scenarios { CommandResult, run_command, write_file }
 import ./main
-import ./random_maps { Block, Drawing, Setup, Spot, Stock, Tip, additives, draw, microliters }
+import ./random_maps {
+  Block, Cell, Drawing, Setup, Spot, Stock, Tip, additives, draw, draw_series, microliters,
+}
 
 // Returns a well's factor, in tenths.
 fn tenths(map: Drawing, spot: Spot) -> Int {
@@ -170,13 +173,64 @@ fn problem(map: Drawing, spot: Spot) -> Text? {
   none
 }
 
+// Returns a well's sample, if it has one, and then its additives.
+fn held_in(map: Drawing, spot: Spot) -> List<Stock> {
+  [map.start(spot)].filter(stock => stock is not :water) + additives_in(map, spot)
+}
+
+// Returns the factors that were typed for a solution in a well, in tenths.
+fn factors_for(map: Drawing, spot: Spot, stock: Stock) -> List<Int> {
+  if map.level(spot, stock) is some(level) { return [level.tenths] }
+  series_to(map, spot).map(step => tenths(map, step))
+}
+
+// How much of a well is one starting solution, exactly.
+data Fraction { top: big.Integer, bottom: big.Integer }
+
+fn whole(number: Int) -> big.Integer { big.Integer.from_int(number) }
+
+fn is_over_a_percent_off(made: Fraction, factors: [Int]) -> Bool {
+  var top = copy made.top, bottom = copy made.bottom
+  for factor in factors {
+    top = top.mul(whole(factor))
+    bottom = bottom.mul(whole(10))
+  }
+
+  top.sub(bottom).abs().mul(whole(100)).compare(bottom) > 0
+}
+
+// Returns the first well and solution that end more than 1% from what was typed.
+fn first_drift(map: Drawing) -> (Spot, Stock)? {
+  var made = Map<(Spot, Stock), Fraction>()
+  for spot in fill_order(map) {
+    (total, sample) = needs(map, spot)
+    top_ups = parts(map, spot).top_ups
+    for stock in held_in(map, spot) {
+      is_pure = map.cells[spot].content == :stock(stock)
+      var from = Fraction { top: whole(if is_pure { 1 } else { 0 }), bottom: whole(1) }
+      if map.cells[spot].source(spot) is some(source) and made.get((source, stock)) is some(held) {
+        from = held
+      }
+
+      top = from.top.mul(whole(sample)).add(from.bottom.mul(whole(top_ups.get(stock) else 0)))
+      own = Fraction { top, bottom: from.bottom.mul(whole(total)) }
+      if is_over_a_percent_off(own, factors_for(map, spot, stock)) { return (spot, stock) }
+      made[(spot, stock)] = own
+    }
+  }
+
+  none
+}
+
 fn expected_refusal(map: Drawing) -> Text? {
   for spot in fill_order(map).reversed() {
     reason = problem(map, spot) else continue
     return "platemap: refused: {map.name(spot)} {reason}\n"
   }
 
-  none
+  (spot, stock) = try first_drift(map)
+  "platemap: refused: {map.name(spot)} would end more than 1% off "
+    + "its concentration of {stock.word}\n"
 }
 
 // Returns the words of each row of a printed table, without its two lines of headings.
@@ -248,8 +302,14 @@ fn check_plan(output: Str, map: Drawing) {
     expect vessel.received - vessel.given == map.final_volume(map.cells[spot])
 
     // A well holds its series' solution and its own additives, and nothing else.
-    held = [map.start(spot)].filter(stock => stock is not :water) + additives_in(map, spot)
+    held = held_in(map, spot)
     expect Set.of(vessel.holds.keys()) == Set.of(held)
+    for stock in held {
+      var asked = stock.concentration
+      for factor in factors_for(map, spot, stock) { asked /= F64(factor) / 10.0 }
+      expect (vessel.holds[stock] / asked - 1.0).abs() < 0.01 + 1e-12  // Floats aren't exact.
+    }
+
     expect wells[index].size == max(held.size, 1)
     for line, row in wells[index] {
       check_well_row(row, map.name(spot), vessel, held.get(line) else :water)
@@ -348,6 +408,25 @@ test "the same holds with a maximum" (setup: Setup, tip: Tip, first: Block, more
 
     // This keeps the instrument, whose minimum may get in the way of a full tip.
     if expected_refusal(map) is not none { check_command(Drawing { ..with_room(map), setup }) }
+  })
+}
+
+// Rounding adds up along a series of small volumes. Only its first well is given levels, so that
+// the arrows carry in much of each additive.
+fn long_series(setup: Setup, first: Cell, more: [Cell]) -> Drawing {
+  var map = made_easier(draw_series(setup, [first] + more.first_items(2)))
+  map.setup.instrument = :fine
+  for _, edit cell in map.cells { cell.levels = [none; 3] }
+  map.cells[(0, 0)] = with_room(draw_series(setup, [first])).cells[(0, 0)]
+  map
+}
+
+test "the same holds along a long series" (setup: Setup, first: Cell, more: List<Cell>)
+    with scenarios {
+  map = long_series(setup, first, more)
+  scenarios.run(main.main, autostart: false, () => {
+    check_command(map)
+    check_command(without_additives(map))
   })
 }
 

@@ -14,11 +14,12 @@ pub table Area | plate: Str | rows: Str       | first_column: Int {
   past_zz      | "704x1000" | "ZY ZZ AAA AAB" | 98
 }
 
-// Final volumes are divided by the instrument's scale. On the tiny one, rounding matters.
+// Final volumes are divided by the instrument's scale. On the last two, rounding matters.
 pub table Instrument | settings: Str                  | capacity: Int | minimum: Int | scale: Int {
   roomy              | "capacity 2000\nminimum 0.001" | 2_000_000     | 1            | 1
   usual              | "capacity 200\nminimum 1"      | 200_000       | 1_000        | 1
   tight              | "capacity 150\nminimum 5"      | 150_000       | 5_000        | 1
+  fine               | "capacity 20\nminimum 0.001"   | 20_000        | 1            | 150
   tiny               | "capacity 0.2\nminimum 0.002"  | 200           | 2            | 1_000
 }
 
@@ -154,6 +155,29 @@ pub fn draw(setup: Setup, first: Block, more: [Block]) -> Drawing {
   var drawing = Drawing { setup, cells: Map() }
   drawing.add(Block { ..first, cell: Cell { ..first.cell, content: :stock(:dye) } })
   for block in more { drawing.add(block) }
+  drawing
+}
+
+// Draws one series that winds down through every well, and repeats the cells as often as that
+// takes.
+pub fn draw_series(setup: Setup, cells: [Cell]) -> Drawing {
+  var drawing = Drawing { setup, cells: Map() }
+  for at, (row, along) in spots() {
+    (arrow, column) = if row % 2 == 0 {
+      (Arrow.right, along)
+    } else {
+      (Arrow.left, width - 1 - along)
+    }
+
+    content: Content = if at == 0 {
+      :stock(:dye)
+    } else {
+      :arrow(if along == 0 { :down } else { arrow })
+    }
+
+    drawing.cells[(row, column)] = Cell { ..cells[at % cells.size], content }
+  }
+
   drawing
 }
 
