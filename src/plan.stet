@@ -4,6 +4,7 @@ part proofs/plan
 import ./additives { TopUp, is_at_level, top_up_at }
 import ./amounts { Total, Volume, is_close, is_nearest }
 import ./doses { Dose, drawn_from, filled, makes, makes_all, measure, names_last_problem }
+import ./drift { all_end_near }
 import ./layout { Layout, Recipe, Source, is_in_order, suits }
 import ./limits { Limits, is_best_split, is_splittable, is_step }
 import ./wells { Well }
@@ -111,6 +112,20 @@ spec fn has_levels(transfers: [Transfer], well: Well, recipe: Recipe) -> Bool {
   }
 }
 
+// Whether the transfers give each well just what its dose has.
+spec fn deliver(transfers: [Transfer], doses: [Dose], recipes: [(Well, Recipe)]) -> Bool {
+  doses.size == recipes.size
+    and every at, (well, recipe) in recipes { is_delivered(transfers, doses[at], well, recipe) }
+}
+
+spec fn is_delivered(transfers: [Transfer], dose: Dose, well: Well, recipe: Recipe) -> Bool {
+  incoming(transfers, well) == filled(dose)
+    and sample_of(transfers, well, recipe) == dose.sample
+    and every top_up in dose.top_ups {
+      moved(transfers, :solution(top_up.name), well) == top_up.volume
+    }
+}
+
 pub fn make_plan(layout: Layout, limits: Limits, diluent: Str) -> Plan {
   proved require every (_, recipe) in layout.recipes { suits(recipe, diluent) }
   claim if succeeds { result.diluent == diluent and result.limits == limits }
@@ -138,6 +153,15 @@ pub fn make_plan(layout: Layout, limits: Limits, diluent: Str) -> Plan {
   // Each additive gets its top-up, and with what's carried in it's within 1% of its share.
   claim if succeeds {
     every (well, recipe) in layout.recipes { has_levels(result.transfers, well, recipe) }
+  }
+
+  // Each concentration that the transfers make is within 1% of the one that was asked for, however
+  // long its series is.
+  claim if succeeds {
+    any doses: List<Dose> {
+      deliver(result.transfers, doses, layout.recipes)
+        and all_end_near(doses, layout.recipes, layout.recipes.size)
+    }
   }
 
   // Nothing goes into a well that isn't on the map, or comes from anywhere but that well's source,
