@@ -26,6 +26,8 @@
 10. No step moves more than my maximum.
 11. Splitting changes no well's volumes or concentrations, and no total.
 12. Maps without `maximum` have one step for each transfer, however large it is.
+13. Every concentration in a plan is within 1% of the one that I asked for, however long its series,
+    as finely as README.md says that's judged.
 
 ## Other rules that a user would notice
 - All the diluent is dispensed first. Top-ups follow, one additive at a time by name, and samples
@@ -43,7 +45,8 @@
 - A well has one source, any additives, and the plate's one diluent. Two cells that give a well a
   sample, two that give it a volume, or two that give it the same additive are a mistake. Its
   different additives may come from one grid, as when a row is repeated.
-- A well that's drawn from a blank has no sample either, so with additives it has only their lines.
+- A well that's drawn from a blank has no sample either, so only its additives can drift, and with
+  additives it has only their lines.
 - A well is filled once. It's never refilled between draws to avoid an overflow.
 - A final volume may be 0 if the well feeds another. If it feeds none, it's below the minimum.
 - A factor is 1 or more, with up to six decimal places. The diluent can't be given one above 1.
@@ -60,9 +63,10 @@
 - Byte-order marks are skipped at the start of any line, so files can be joined and piped in.
 - A grid ends at the next setting, the next grid or the end of its file.
 - Maps in which no well has a sample are a mistake.
-- Only one mistake or refusal is reported in a run. A refusal names the last well, in the order of
-  filling, that can't be made, since the earlier wells' volumes depend on it. If that well has
-  several faults, it gives the first of these, taking additives by name: an overflow, no room for
-  its sample and top-ups, too little sample, too small a top-up, too little diluent, a sample, a
-  top-up or diluent that can't be split, a sample that's more than 1% off, and an additive that's
-  more than 1% off.
+- Only one mistake or refusal is reported in a run. If wells fail their own checks, the refusal names
+  the last of them in the order of filling, since the earlier wells' volumes depend on it. If that
+  well has several faults, it gives the first of these, taking additives by name: an overflow, no
+  room for its sample and top-ups, too little sample, too small a top-up, too little diluent, a
+  sample, a top-up or diluent that can't be split, a sample that's more than 1% off, and an additive
+  that's more than 1% off.
+- A well that ends empty still has to be within 1% of its concentrations.

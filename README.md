@@ -236,17 +236,23 @@ well gets no diluent. Its largest top-up takes up the difference, or the first b
 After that, the plan is refused if the sample and top-ups don't fit, a transfer is below the
 minimum, or what's carried and the top-up come to more than 1% above or below the share.
 
-Each well is judged on its own step, and errors aren't added up along a series. So a well that's
-several steps along can be more than 1% from the concentration that its factors ask for. The Wells
-table gives the concentration that the transfers really make.
+Those checks judge each well as if its source were exactly right, but errors add up along a series.
+So if every well passes them, each concentration that the transfers really make is compared with the
+one that you asked for. For a sample, that's its solution's divided by every factor along its
+series. For an additive, it's its solution's divided by the well's factor for it. If one is more
+than 1% above or below, the plan is refused. The message names the first such well in the order of
+filling, taking its sample and then its additives by name:
+
+    refused: A3 would end more than 1% off its concentration of dye
+
+Exactly 1% is always accepted. The comparison keeps 18 decimal places, so a concentration may also
+pass if it's beyond 1% by up to 4 parts in 10^18 for each well in use. Even with 1,000,000 wells,
+nothing over 1.0000000004% passes. The Wells table gives the concentration that the transfers make.
 
 ## What's proved
 These rules hold for any plate, in any run that finishes. They're about the plan that's worked out
 from your settings and grids. Reading those from the text, and putting the plan into the printed
 tables and messages, are only tested.
-
-The two 1% rules judge each well as if its source were exactly right. Along a series, a sample or an
-additive can end up more than 1% from the concentration that you asked for.
 
 **The maps.** If they're accepted:
 - Each well has the source, the factor and the final volume that were typed for it, in any grid and
@@ -272,6 +278,8 @@ additive can end up more than 1% from the concentration that you asked for.
 - Each well's sample is within 1% of its exact share.
 - Each top-up is the volume that "Rounding" gives.
 - Each additive is within 1% of its share, counting its top-up and what its arrow carries in.
+- Each concentration that they make, of a sample or an additive, is within 1% of the one that you
+  asked for, however long its series, give or take the 4 parts in 10^18 for each well.
 - Nothing goes into a well that isn't on the map, or comes from anywhere but that well's source, its
   additives and the diluent.
 - Each starting solution's total is exactly what the transfers take from it.
@@ -296,17 +304,20 @@ additive can end up more than 1% from the concentration that you asked for.
   with a tie rounded up.
 
 **Refusals.**
-- A plan is only refused if some well, filled once with the volumes that "Rounding" gives, has one
-  of the faults below. Other volumes aren't tried, so a sample of 0.999 µL is refused at `minimum 1`
-  although 1 µL would be within 1%.
-- A refusal is about the last such well in the order of filling, and any volume in it is the one
-  that breaks the limit. It gives that well's first fault in this order, taking additives by name:
+- A plan is only refused if, with each well filled once with the volumes that "Rounding" gives, it
+  has one of the faults below. Other volumes aren't tried, so a sample of 0.999 µL is refused at
+  `minimum 1` although 1 µL would be within 1%.
+- If any well has a fault of its own, the refusal is about the last such well in the order of
+  filling, and any volume in it is the one that breaks the limit. It gives that well's first fault
+  in this order, taking additives by name:
   1. The well would overflow.
   2. It has no room for its sample and top-ups.
   3. Its sample, a top-up or its diluent is below the minimum.
   4. One of those can't be split into steps within both limits.
   5. Its sample is more than 1% off.
   6. An additive is more than 1% off.
+- If none has, a plan is refused for a concentration that would end more than 1% off. The one that's
+  named really would, by exact arithmetic, and all those before it are within the limit above.
 - A volume of 0 is below the minimum too, if the well needs that liquid. Every well but a blank
   needs a sample. A blank, or a well with a factor above 1, needs diluent unless top-ups take its
   place. A top-up that takes up a difference is still needed. So a well that feeds no other can't
@@ -331,12 +342,13 @@ additive can end up more than 1% from the concentration that you asked for.
   tables are made from the same plan and leave nothing out, which number goes in which column,
   "final uL" as "in" less "out", and how numbers and wells' names are spelled.
 
-Three tests type random maps of up to 20 wells, one with up to three additives, one with none and
-one with a maximum, as several grids in two files, with ranges, four solutions, bare arrows and rows
-after Z. They compare the steps and their order, or the refusal, with a model's. They also carry out
-each printed plan on a simulated plate, and compare every number with what they find there. A fourth
-checks that a maximum leaves the other two tables as they are. Another tries every way to put arrows
-in four wells, and scripts fill 1,000,000: plainly, with an additive and with a maximum.
+Several tests type random maps of up to 20 wells: with up to three additives, with none, with a
+maximum, and as one long series of small volumes. They type them as several grids in two files, with
+ranges, four solutions, bare arrows and rows after Z. They compare the steps and their order, or the
+refusal, with a model's. They also carry out each printed plan on a simulated plate, and compare
+every number with what they find there. One checks that a maximum leaves the other two tables as
+they are. Another tries every way to put arrows in four wells, and scripts fill 1,000,000: plainly,
+with an additive and with a maximum.
 
 ## What's checked at run time
 It isn't proved that the command never crashes. Arithmetic, indexes and lookups that the compiler

@@ -20,6 +20,7 @@ pub type Refusal =
   | cannot_split_diluent(Dose)
   | off_dilution(Dose)
   | off_level(Dose, additive: Text)
+  | drifted(well: Well, solution: Text)
 
 pub spec fn filled(dose: Dose) -> Int {
   dose.sample + dose.top_ups.sum(top_up => top_up.volume) + dose.diluent
@@ -176,6 +177,7 @@ spec fn is_reason(
           and not has_level(dose, recipe, at)
           and every earlier in 0..at { has_level(dose, recipe, earlier) }
       }
+    :drifted(_, _) => false  // One well alone is never the reason.
   }
 }
 
@@ -197,9 +199,9 @@ pub spec fn names_last_problem(
 pub fn measure(layout: Layout, limits: Limits) -> List<Dose> {
   claim if succeeds { makes_all(result, layout.recipes, limits) }
 
-  // It only refuses a layout that no doses could make.
-  claim if fails {
-    every other: List<Dose> { not makes_all(other, layout.recipes, limits) }
+  // It only refuses a layout that no doses could make, and there's only one way to make any other.
+  claim every other: List<Dose> {
+    if makes_all(other, layout.recipes, limits) { succeeds and result == other }
   }
 
   claim if fails refusal { names_last_problem(refusal, layout.recipes, limits) }

@@ -67,7 +67,7 @@ test "a sample is judged by what its well holds before it's drawn from" {
   expect split([("A1", "dye", 100, 100), ("A2", "A1", 2, 100)]) fails :off_dilution(_)
 }
 
-test "errors aren't added up along a series" {
+test "each well is measured as if its source were exactly right" {
   // Each step is 1% too weak.
   expect split([("A1", "dye", 3, 67), ("A2", "A1", 3, 67), ("A3", "A2", 3, 100)])
     == [(33, 67), (33, 67), (33, 67)]

@@ -1,19 +1,18 @@
 // How far each concentration ends from the one that was asked for, once the errors of all the wells
 // in its series have added up.
+part proofs/drift
+
 import ./additives { Additive }
-import ./doses { Dose, filled }
-import ./layout { Recipe }
+import ./amounts { Volume }
+import ./doses { Dose, Refusal, filled }
+import ./layout { Layout, Recipe, Source, lists, series_start }
+import ./strength {
+  Fraction, Level, absent, Strength, full_strength, is_far, is_near, mixed, times,
+}
 import ./wells { Well }
 
-spec data Fraction { top: Int, bottom: Int }
-
-spec fn times(fraction: Fraction, top: Int, bottom: Int) -> Fraction {
-  Fraction { top: fraction.top * top, bottom: fraction.bottom * bottom }
-}
-
-// A strength is the concentration that's made over the one that's asked for. This is that of a
-// well's sample, if it has one, after `count` doses. Each well along the series multiplies it by
-// the part of that well that's sample, and by its factor.
+// The strength of a well's sample, if it has one, after `count` doses. Each well along the series
+// multiplies it by the part of that well that's sample, and by its factor.
 spec fn sample_strength(
   doses: [Dose],
   recipes: [(Well, Recipe)],
@@ -23,8 +22,8 @@ spec fn sample_strength(
   if not 0 < count <= min(doses.size, recipes.size) { return none }
   (dose, (last, recipe)) = (doses[count - 1], recipes[count - 1])
   if last != well { return sample_strength(doses, recipes, count - 1, well) }
-  if recipe.is_blank { return none }
   in_source = match recipe.source {
+    :solution(_) if recipe.is_blank => return none
     :solution(_) => Fraction { top: 1, bottom: 1 }
     :well(source) => try sample_strength(doses, recipes, count - 1, source)
   }
@@ -54,13 +53,6 @@ spec fn additive_part(
   mixed(in_source, dose.sample, top_up.volume, filled(dose))
 }
 
-spec fn mixed(in_source: Fraction, sample: Int, top_up: Int, mixture: Int) -> Fraction {
-  Fraction {
-    top: sample * in_source.top + top_up * in_source.bottom,
-    bottom: mixture * in_source.bottom,
-  }
-}
-
 // The strength of one of the additives of the well at this position.
 spec fn additive_strength(
   doses: [Dose],
@@ -76,13 +68,6 @@ spec fn additive_strength(
   )
 }
 
-// Whether a strength is within 1% of 1, give or take 4 parts in 10^18 for each well on the map.
-spec fn is_near(strength: Fraction, wells: Int) -> Bool {
-  strength.bottom > 0
-    and (strength.top - strength.bottom).abs() * 1_000_000_000_000_000_000
-      <= strength.bottom * (10_000_000_000_000_000 + 4 * wells)
-}
-
 // Whether the well at this position ends near its concentrations of its sample and of these
 // additives.
 spec fn ends_near(
@@ -92,9 +77,9 @@ spec fn ends_near(
   well: Well,
   additives: [Additive],
 ) -> Bool {
-  (if sample_strength(doses, recipes, at + 1, well) is some(own) { is_near(own, recipes.size) })
+  (if sample_strength(doses, recipes, at + 1, well) is some(own) { is_near(own, at + 1) })
     and every additive in additives {
-      is_near(additive_strength(doses, recipes, at, well, additive), recipes.size)
+      is_near(additive_strength(doses, recipes, at, well, additive), at + 1)
     }
 }
 
@@ -103,4 +88,96 @@ pub spec fn all_end_near(doses: [Dose], recipes: [(Well, Recipe)], count: Int) -
   every at, (well, recipe) in recipes {
     if at < count { ends_near(doses, recipes, at, well, recipe.additives) }
   }
+}
+
+// Whether a refusal names the first concentration that's more than 1% off, taking each well's
+// sample and then its additives.
+pub spec fn names_first_drift(refusal: Refusal, doses: [Dose], recipes: [(Well, Recipe)]) -> Bool {
+  :drifted(named, solution) = refusal else return false
+  any at, (well, recipe) in recipes {
+    is_sample = series_start(recipes, well) == solution
+      and sample_strength(doses, recipes, at + 1, well) is some(own)
+      and is_far(own)
+    is_additive = any position, additive in recipe.additives {
+      additive.name == solution
+        and is_far(additive_strength(doses, recipes, at, well, additive))
+        and ends_near(doses, recipes, at, well, recipe.additives[..position])
+    }
+
+    well == named and all_end_near(doses, recipes, at) and (is_sample or is_additive)
+  }
+}
+
+type Levels = Map<(Well, Text), Level>
+
+// Refuses doses that would leave a concentration more than 1% from the one that was asked for.
+pub fn check_drift(layout: Layout, doses: [Dose]) {
+  spec recipes = layout.recipes
+  proved require doses.size == recipes.size
+    and every at, (_, recipe) in recipes { has_top_ups_for(doses[at], recipe) }
+  claim if succeeds { all_end_near(doses, recipes, recipes.size) }
+  claim if fails refusal { names_first_drift(refusal, doses, recipes) }
+
+  var samples = Map<Well, Strength>(), levels = Levels()
+  for at, (well, recipe) in layout.recipes {
+    invariant all_end_near(doses, recipes, at)
+    invariant are_samples_after(samples, doses, recipes, at)
+    invariant every other, _ in samples { lists(recipes[..at], other) }
+    invariant every key, _ in levels { lists(recipes[..at], key.0) }
+    invariant every other: Well {
+      every name: Text { is_level_after(levels, doses, recipes, at, other, name) }
+    }
+
+    dose = doses[at]
+    mixture = Volume(dose.sample + dose.top_ups.sum(top_up => top_up.volume) + dose.diluent)
+    in_source: Strength? = match recipe.source {
+      :solution(_) => if recipe.is_blank { none } else { full_strength }
+      :well(source) => samples.get(source)
+    }
+
+    if in_source is some(strength) {
+      samples[well] = strength.diluted(dose.sample, mixture, recipe.factor)
+        else fail Refusal.drifted(well, layout.series_starts()[well])
+    }
+
+    prove are_samples_after(samples, doses, recipes, at + 1)
+    for position, additive in recipe.additives {
+      invariant ends_near(doses, recipes, at, well, recipe.additives[..position])
+      invariant every key, _ in levels {
+        lists(recipes[..at], key.0)
+          or key.0 == well and any done in recipe.additives[..position] { done.name == key.1 }
+      }
+
+      invariant every other: Well {
+        every name: Text {
+          if other != well { is_level_after(levels, doses, recipes, at, other, name) }
+        }
+      }
+
+      invariant every done in recipe.additives[..position] {
+        is_level_after(levels, doses, recipes, at + 1, well, done.name)
+      }
+
+      carried = level_in(levels, recipe.source, additive.name)
+      top_up = dose.top_ups[position].volume
+      prove dose.top_ups.first_where(own => own.name == additive.name) == dose.top_ups[position]
+      spec in_sample = if recipe.source is :well(source) {
+        additive_part(doses, recipes, at, source, additive.name)
+      } else {
+        Fraction { top: 0, bottom: 1 }
+      }
+
+      prove carried.stands_for(in_sample, at)
+      prove additive_part(doses, recipes, at + 1, well, additive.name)
+        == mixed(in_sample, dose.sample, top_up, mixture)
+      strength = carried.topped_up(dose.sample, top_up, mixture, additive.factor)
+        else fail Refusal.drifted(well, additive.name)
+      levels[(well, additive.name)] = Level { strength, factor: additive.factor }
+    }
+  }
+}
+
+fn level_in(levels: Levels, source: Source, name: Text) -> Level {
+  :well(well) = source else return absent
+  levels.get((well, name)) else absent
 }

@@ -4,7 +4,7 @@ part proofs/plan
 import ./additives { TopUp, is_at_level, top_up_at }
 import ./amounts { Total, Volume, is_close, is_nearest }
 import ./doses { Dose, drawn_from, filled, makes, makes_all, measure, names_last_problem }
-import ./drift { all_end_near }
+import ./drift { all_end_near, check_drift, names_first_drift }
 import ./layout { Layout, Recipe, Source, is_in_order, suits }
 import ./limits { Limits, is_best_split, is_splittable, is_step }
 import ./wells { Well }
@@ -190,15 +190,23 @@ pub fn make_plan(layout: Layout, limits: Limits, diluent: Str) -> Plan {
     }
   }
 
-  // It only refuses a layout that no doses could make.
-  claim if fails {
-    every other: List<Dose> { not makes_all(other, layout.recipes, limits) }
+  // If any doses could make each well, it only refuses them for a fault of the plan as a whole.
+  claim if fails refusal {
+    every doses: List<Dose> {
+      if makes_all(doses, layout.recipes, limits) {
+        names_first_drift(refusal, doses, layout.recipes)
+      }
+    }
   }
 
-  // A refusal names the last well that can't be made, and the volume that it really needs.
-  claim if fails refusal { names_last_problem(refusal, layout.recipes, limits) }
+  // If none could, it names the last well that can't be made, and the volume that it really needs.
+  claim if fails refusal {
+    names_last_problem(refusal, layout.recipes, limits)
+      or any doses: List<Dose> { makes_all(doses, layout.recipes, limits) }
+  }
 
   measured = measure(layout, limits)
+  check_drift(layout, measured)
   prove every at, (well, recipe) in layout.recipes {
     is_sound(measured[at], :solution(diluent))
   } by {
@@ -244,6 +252,22 @@ pub fn make_plan(layout: Layout, limits: Limits, diluent: Str) -> Plan {
       diluent,
     )
   }
+
+  prove every at, (well, recipe) in layout.recipes {
+    is_delivered(transfers, measured[at], well, recipe)
+  } by {
+    well_gets_its_dose(
+      transfers,
+      measured[at],
+      well,
+      recipe,
+      drawn_from(measured[at + 1..], well),
+      limits,
+      diluent,
+    )
+  }
+
+  prove deliver(transfers, measured, layout.recipes)
 
   Plan { diluent, limits, transfers, totals: solution_totals(transfers) }
 }

@@ -88,6 +88,8 @@ pub fn refusal_text(refusal: Refusal, experiment: Experiment) -> Text {
       + "from {dose.source.name()}, which is more than 1% off its dilution"
     :off_level(dose, additive) =>
       "{dose.well.name()} would be more than 1% off its level of {additive}"
+    :drifted(well, solution) =>
+      "{well.name()} would end more than 1% off its concentration of {solution}"
   }
 }
 

@@ -29,3 +29,49 @@ test "an additive can't drift along a series" with scenarios {
     expect run_grids("0.001", grids) == drifted("A3", "cells")
   })
 }
+
+// A1 gets 0.1 uL of dye in 0.301 or 0.299, so its own error has no end as a decimal.
+test "a sample may end exactly 1% off in either direction, and no more" with scenarios {
+  (left, exact, beyond) = each(("0.251", "2.9799", "2.979899"), ("0.249", "3.0199", "3.019901"))
+  grids = "volumes; 1 2; A {left} 0.15; samples; 1 2; A dye/3 >"
+  with_tool(() => {
+    expect run_grids("0.001", grids + exact).exit_code == 0
+    expect run_grids("0.001", grids + beyond) == drifted("A2", "dye")
+  })
+}
+
+test "so may an additive" with scenarios {
+  (left, exact, beyond) = each(("0.251", "8.9397", "8.939699"), ("0.249", "9.0597", "9.059701"))
+  grids = "samples; 1 2; A buffer >3; volumes; 1 2; A {left} 0.15; additives; 1 2; A dye/3 dye/"
+  with_tool(() => {
+    expect run_grids("0.001", grids + exact).exit_code == 0
+    expect run_grids("0.001", grids + beyond) == drifted("A2", "dye")
+  })
+}
+
+test "a series of blanks has no sample to drift" with scenarios {
+  with_tool(() => {
+    grids = "samples; 1 2-12; A buffer >2; volumes; 1-11 12; A 0.05 0.101"
+    expect run_grids("0.001", grids).exit_code == 0
+  })
+}
+
+test "a drift is named at the first well to be filled, its sample and then its additives"
+    with scenarios {
+  // The series runs to the left, and all that's in it ends 2% high in A2 and 3% high in A1.
+  grids = "solution a; solution B; volumes; 1 2-4; A 0.101 0.05; "
+    + "additives; 1 2 3 4; A a/80.8 a/40.4 a/20.2 a/10.1; A B/80.8 B/40.4 B/20.2 B/10.1; "
+    + "samples; 1-3 4; A <2 "
+  with_tool(() => {
+    expect run_grids("0.001", grids + "dye/101") == drifted("A2", "dye")
+    expect run_grids("0.001", grids + "buffer") == drifted("A2", "B")
+  })
+}
+
+test "a well that fails its own checks is named before any drift" with scenarios {
+  with_tool(() => {
+    grids = "samples; 1 2-3; A dye >2; B dye .; volumes; 1 2 3; A 0.05 0.05 0.101; B 301 . ."
+    expect run_grids("0.001", grids).stderr
+      == "platemap: refused: B1 has to be filled to 301 uL, and a well holds 300 uL\n"
+  })
+}
