@@ -258,3 +258,11 @@ test "a top-up that the difference takes to 0 or less is below the minimum" with
       == failed(1, "refused: A1 needs less than 0.001 uL from a, and the smallest transfer is 1 uL")
   })
 }
+
+test "a file that's cut off in its grid of additives gives no plan without them" with scenarios {
+  with_tool(() => {
+    grids = "samples; 1 2; A dye/10 >2; volumes; 1-2; A 100; additives; 1-2;"
+    expect run_grids(grids, capacity: 300)
+      == failed(2, "stdin:13: this grid of additives has no rows")
+  })
+}
