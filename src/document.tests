@@ -154,3 +154,40 @@ test "a setting ends a grid" {
   expect mistake_in("samples\n1\nminimum 1\nA dye")
     == "map:4: 'A' isn't a setting, 'samples', 'volumes' or 'additives'"
 }
+
+// A grid's word, and as many lines of its column numbers and two rows as `lines` says.
+data Typed { kind: GridKind, lines: Lines, has_comment: Bool, after: After }
+
+type Lines = Int where 0 <= it <= 3
+type After = nothing | setting | end_of_file
+
+test "grids are read just if each has a row, whatever ends it" (grids: List<Typed>) {
+  var files: List<Text> = [""], expected: Text? = none
+  for at, grid in grids {
+    edit text = files[files.size - 1]
+    if grid.lines < 2 and expected is none {
+      expected = "map:{text.count("\n") + 1}: this grid of {grid.kind.name} has no rows"
+    }
+
+    text.add("{grid.kind.name}\n")
+    for line in ["1 2", "A . .", "B 5 ."].first_items(grid.lines) { text.add("{line}\n") }
+    if grid.has_comment { text.add("\n# C 5 5\n") }
+    match grid.after {
+      :nothing => {}
+      :setting => text.add("solution s{at}\n")
+      :end_of_file => files.push("")
+    }
+  }
+
+  var document = Document {}
+  for text in files {
+    document.add_file("map", text) catch mistake {
+      expect mistake.text() == expected
+      return
+    }
+  }
+
+  expect expected is none
+  expect document.grids.map(grid => (grid.kind, grid.rows.size))
+    == grids.map(grid => (grid.kind, grid.lines - 1))
+}
