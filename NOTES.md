@@ -61,7 +61,8 @@
 - A line ends with LF, CR LF or CR, or with a word processor's break: VT, FF, NEL, U+2028 or U+2029.
 - A file needn't end with a line break.
 - Byte-order marks are skipped at the start of any line, so files can be joined and piped in.
-- A grid ends at the next setting, the next grid or the end of its file.
+- A grid ends at the next setting, the next grid or the end of its file. If it has no rows by then,
+  with or without its column numbers, that's a mistake at the line of its first word.
 - Maps in which no well has a sample are a mistake.
 - Only one mistake or refusal is reported in a run. If wells fail their own checks, the refusal names
   the last of them in the order of filling, since the earlier wells' volumes depend on it. If that

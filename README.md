@@ -96,8 +96,9 @@ that size takes about 800 MB of memory, and about 600 MB more for each additive 
 well. Each step that splitting adds takes about 260 bytes.
 
 A grid is a line that says `samples`, `volumes` or `additives`, a line of column numbers, and then
-rows that each begin with a letter. A row needs a cell for every column. You can have several grids
-of each kind, and each well in use needs one sample and one final volume.
+rows that each begin with a letter. It needs at least one row, even if that's only dots, and a row
+needs a cell for every column. You can have several grids of each kind, and each well in use needs
+one sample and one final volume.
 
 | Cell | Meaning |
 |-|-|

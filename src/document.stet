@@ -39,8 +39,18 @@ table Setting | usage: Str {
   solution    | "solution NAME [CONCENTRATION UNIT]"
 }
 
+// The word that begins a grid.
+data Heading { kind: GridKind, place: Place }
+
 // What a line is, if it doesn't begin with a keyword.
-type Expecting = nothing | columns(GridKind) | row
+type Expecting = nothing | columns(Heading) | first_row(Heading) | row
+
+// A grid with no rows has probably been cut off, and the plan would silently lack what it held.
+fn Expecting.end_grid(self) {
+  if self is :columns(heading) | :first_row(heading) {
+    fail heading.place.mistake("this grid of {heading.kind.name} has no rows")
+  }
+}
 
 // Adds one file's settings and grids.
 pub fn Document.add_file(edit self, file: Str, text: Str) {
@@ -53,22 +63,30 @@ pub fn Document.add_file(edit self, file: Str, text: Str) {
     words = words_before_comment(without_byte_order_marks(line))
     first = words.first() else continue
     if Setting.from_name(first) is some(setting) {
+      expecting.end_grid()
       @add_setting(setting, words[1..], place)
       expecting = :nothing
     } else if GridKind.from_name(first) is some(kind) {
+      expecting.end_grid()
       if words.size > 1 { fail place.mistake("'{first}' goes on a line of its own") }
-      expecting = :columns(kind)
+      expecting = :columns(Heading { kind, place })
     } else {
       match expecting {
         :nothing =>
           fail place.mistake("'{first}' isn't a setting, 'samples', 'volumes' or 'additives'")
-        :columns(kind) => @grids.push(Grid { kind, place, columns: read_columns(words, place) })
-        :row => @grids[@grids.size - 1].add_row(first, words[1..], place)
+        :columns(heading) => {
+          @grids.push(Grid { kind: heading.kind, place, columns: read_columns(words, place) })
+          expecting = :first_row(heading)
+        }
+        :first_row(_) | :row => {
+          @grids[@grids.size - 1].add_row(first, words[1..], place)
+          expecting = :row
+        }
       }
-
-      expecting = :row
     }
   }
+
+  expecting.end_grid()
 }
 
 // A comment runs to the end of its line, so a line ending that's missed here would hide wells.

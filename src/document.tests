@@ -151,8 +151,8 @@ test "a range has two ends, in order" {
 }
 
 test "a setting ends a grid" {
-  expect mistake_in("samples\n1\nminimum 1\nA dye")
-    == "map:4: 'A' isn't a setting, 'samples', 'volumes' or 'additives'"
+  expect mistake_in("samples\n1\nB dye\nminimum 1\nA dye")
+    == "map:5: 'A' isn't a setting, 'samples', 'volumes' or 'additives'"
 }
 
 // A grid's word, and as many lines of its column numbers and two rows as `lines` says.
