@@ -210,6 +210,15 @@ test "a misspelled 'additives' is told all three kinds of grid" with scenarios {
   })
 }
 
+test "a thousand that's written as 1.000 isn't read as 1" with scenarios {
+  with_tool(() => {
+    expect run_grids("1", "samples; 1; A dye/1.000; volumes; 1; A 100")
+      == failed(2, "stdin:8: '1.000' could mean two numbers: write 1 or 1000")
+    expect run_grids("1", "solution cells 250.000 /mL; samples; 1; A cells; volumes; 1; A 100")
+      == failed(2, "stdin:6: '250.000' could mean two numbers: write 250 or 250000")
+  })
+}
+
 // Changes one byte of a valid input, or cuts the input off there.
 test "damaged input doesn't hang or crash the program" (position: u16, new_byte: u8?) {
   var input = concat([instrument, curve])
