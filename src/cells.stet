@@ -20,14 +20,19 @@ spec fn after_arrow(word: Str, direction: Direction) -> [u8]? {
   }
 }
 
+// Whether a word is this factor, and couldn't be whole thousands with a point between them.
+spec fn spells_factor(word: [u8], factor: Factor) -> Bool {
+  parse_factor(word) == factor and not word.ends_with(".000")
+}
+
 // Whether a word is a way to write this entry.
 pub spec fn spells(word: Str, entry: Entry) -> Bool {
   match entry {
     :arrow(direction, factor) => after_arrow(word, direction) is some(rest)
-      and if factor is some(own) { parse_factor(rest) == own } else { rest.size == 0 }
+      and if factor is some(own) { spells_factor(rest, own) } else { rest.size == 0 }
     :solution(name, factor) => (every direction: Direction { after_arrow(word, direction) is none })
       and if word.find('/') is some(slash) {
-        name == word[..slash] and parse_factor(word[slash + 1..]) == factor
+        name == word[..slash] and spells_factor(word[slash + 1..], factor)
       } else {
         name == word and factor == 1
       }

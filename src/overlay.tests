@@ -216,3 +216,40 @@ test "a well needs a level of each additive that its source has" {
   expect with_additives("1 2-3; A . cells/2; A Gent/4 Gent/4")
     == "setup:10: A1 draws from A2, so it needs a level of cells too"
 }
+
+// Reads maps that have the number in place of N. In `maps`, a semicolon ends a line.
+fn with_number(maps: Str, number: Str) -> Experiment {
+  var read = Document {}
+  read.add_file("map", maps.replace("N", number).replace(";", "\n"))
+  read.add_file("setup", settings)
+  combine(read)
+}
+
+type Whole = Int where 1 <= it <= 999_999_999
+
+test "only a factor or a concentration that could be whole thousands is turned away" (
+  whole: Whole,
+) {
+  volumes = "volumes; 1-2; A 1"
+  (maps, line) = each(
+    ("samples; 1-2; A dye/N; {volumes}", 3),
+    ("samples; 1 2; A dye >N; {volumes}", 3),
+    ("samples; 1 2; A ←N dye; {volumes}", 3),
+    ("dilution N; samples; 1 2; A dye >; {volumes}", 1),
+    ("additives; 1; A dye/N; samples; 1-2; A water; {volumes}", 3),
+    ("solution cells N /mL; samples; 1-2; A cells; {volumes}", 1),
+  )
+
+  expect combined(maps.replace("N", "{whole}.000"))
+    == "map:{line}: '{whole}.000' could mean two numbers: write {whole} or {whole * 1000}"
+  expect with_number(maps, "{whole * 1000}") == with_number(maps, "{whole}.000e3")
+  for digits in ["", "0", "00", "0000", "500", "001", "5000"] {
+    expect with_number(maps, "{whole}.{digits}")
+      == with_number(maps, "{whole}{digits}e-{digits.size}")
+  }
+}
+
+test "a volume may end in .000" (whole: Whole) {
+  maps = "maximum N; samples; 1; A dye; volumes; 1; A N"
+  expect with_number(maps, "{whole}.000") == with_number(maps, "{whole}")
+}
