@@ -80,6 +80,10 @@ serum       6.667
 Maps are UTF-8 text, and case matters. A word that begins with `#` starts a comment. Volumes are in
 microliters, with up to three decimal places.
 
+A point is always a decimal point, and never separates thousands. A factor or a solution's
+concentration that ends in `.000` is a mistake, so for `1.000` write `1` or `1000`. Only that ending
+is caught: `2.500` is two and a half, and a volume of `1.000` is 1 µL.
+
 | Setting | Meaning |
 |-|-|
 | `plate 8x12` | The rows and columns of the plate. Rows after Z are AA, AB and so on. |
@@ -258,7 +262,7 @@ tables and messages, are only tested.
 **The maps.** If they're accepted:
 - Each well has the source, the factor and the final volume that were typed for it, in any grid and
   under any range. An arrow draws from the neighbor behind it, and takes `dilution` only if it has
-  no factor of its own.
+  no factor of its own. No cell's factor ends in `.000`.
 - Each well has just the additives that were typed for it, at their factors, and they include all
   of its source's. Each is a declared solution, and isn't the one that the well's series starts
   from.
@@ -334,7 +338,7 @@ tables and messages, are only tested.
 - Sorting the text into settings and grids, with their comments, labels, names, units and line
   endings.
 - Reading numbers. The proofs read a volume or a factor with the same functions as the code does,
-  and share its test of whether a well is on the plate.
+  and share its test of whether a well is on the plate. Catching `.000` in a setting is only tested.
 - That maps with no mistake are accepted, and that those with one get the right message.
 - The order of the wells, apart from each coming after its source, and the order of the totals.
 - That all the top-ups come before any sample, one additive at a time by name, and the order and

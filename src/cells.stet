@@ -1,6 +1,7 @@
 // The words that a grid's cells hold.
 import unicode
 import ./amounts { Factor, Volume, parse_factor, parse_volume }
+import ./concentration { Concentration, parse_concentration }
 import ./mistake { Place }
 import ./wells { Direction }
 
@@ -55,9 +56,26 @@ pub fn read_entry(word: Str, place: Place) -> Entry {
 }
 
 pub fn read_factor(word: Str, place: Place) -> Factor {
-  parse_factor(word) else fail place.mistake(
+  factor = parse_factor(word) else fail place.mistake(
     "'{word}' isn't a dilution factor: expected 1 or more, with at most 6 decimal places"
   )
+
+  check_not_thousands(word, place)
+  factor
+}
+
+pub fn read_concentration(word: Str, place: Place) -> Concentration {
+  concentration = parse_concentration(word)
+    else fail place.mistake("'{word}' isn't a concentration, such as 100, 0.5 or 2e6")
+  check_not_thousands(word, place)
+  concentration
+}
+
+// Many people write a thousand as 1.000.
+fn check_not_thousands(number: Str, place: Place) {
+  if number.strip_suffix(".000") is some(whole) {
+    fail place.mistake("'{number}' could mean two numbers: write {whole} or {whole}000")
+  }
 }
 
 pub fn read_volume(word: Str, place: Place) -> Volume {

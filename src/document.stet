@@ -1,8 +1,8 @@
 // Reads the text of the maps into settings and grids, which aren't yet checked against each other.
 import unicode
 import ./amounts { Factor, Volume }
-import ./cells { read_factor, read_name, read_unit, read_volume }
-import ./concentration { Sample, parse_concentration, undiluted }
+import ./cells { read_concentration, read_factor, read_name, read_unit, read_volume }
+import ./concentration { Sample, undiluted }
 import ./limits { Maximum, Minimum }
 import ./mistake { Place }
 import ./wells { Ordinal, Plate, max_wells, parse_ordinal, parse_row }
@@ -120,8 +120,7 @@ fn Document.add_setting(edit self, setting: Setting, values: [Str], place: Place
     (:solution, [name]) =>
       @add_solution(Sample { solution: name, concentration: undiluted, unit: "x" }, place)
     (:solution, [name, number, unit]) => {
-      concentration = parse_concentration(number)
-        else fail place.mistake("'{number}' isn't a concentration, such as 100, 0.5 or 2e6")
+      concentration = read_concentration(number, place)
       @add_solution(Sample { solution: name, concentration, unit: read_unit(unit, place) }, place)
     }
     else => fail place.mistake("expected '{setting.usage}'")
