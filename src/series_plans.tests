@@ -75,3 +75,48 @@ test "a well that fails its own checks is named before any drift" with scenarios
       == "platemap: refused: B1 has to be filled to 301 uL, and a well holds 300 uL\n"
   })
 }
+
+test "a top-up below the minimum is left out if its well is within 1% without it" with scenarios {
+  planned = """
+    Transfers
+    step  from    to      uL
+       1  buffer  A1  85.555
+       2  buffer  A2  68.377
+       3  buffer  B1      60
+       4  gent    A1  13.162
+       5  dye     A1  32.906
+       6  A1      A2  31.623
+       7  dye     B1      40
+       8  B1      B2      50
+
+    Wells
+    well  holds  concentration    in uL  out uL  final uL
+    A1    dye       25.0002 uM  131.623  31.623       100
+    A1    gent    15.9996 mg/L  131.623  31.623       100
+    A2    dye       7.90581 uM      100       0       100
+    A2    gent    5.05956 mg/L      100       0       100
+    B1    dye            40 uM      100      50        50
+    B2    dye            40 uM       50       0        50
+
+    Starting solutions
+    solution       uL
+    buffer    213.932
+    gent       13.162
+    dye        72.906
+
+    """
+
+  with_tool(() => {
+    grids = "solution gent 160 mg/L; samples; 1 2; A dye/4 >3.162278; B dye/2.500 >1.0; "
+      + "additives; 1 2; A gent/10 gent/31.6; additives; 1-2; B .; volumes; 1-2; A 100; B 50.000"
+    expect run_grids("1", grids) == CommandResult { stdout: planned }
+  })
+}
+
+test "top-ups that are left out can't add up to more than 1%" with scenarios {
+  with_tool(() => {
+    grids = "solution gent 160 mg/L; samples; 1 2-3; A dye/4 >2; "
+      + "additives; 1 2 3; A gent/10 gent/19.85 gent/39.4; volumes; 1-3; A 100"
+    expect run_grids("1", grids) == drifted("A3", "gent")
+  })
+}
