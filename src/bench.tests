@@ -4,7 +4,8 @@ import big
 import server/scenarios { CommandResult, run_command, write_file }
 import ./main
 import ./random_maps {
-  Block, Cell, Drawing, Setup, Spot, Stock, Tip, additives, draw, draw_series, microliters,
+  Block, Cell, Drawing, Rounding, Setup, Spot, Stock, Tip, additives, draw, draw_series,
+  microliters,
 }
 
 // Returns a well's factor, in tenths.
@@ -36,9 +37,9 @@ fn source_name(map: Drawing, spot: Spot) -> Text {
 // Returns an additive's share of a well, what's carried in, and the denominator of both.
 fn share_and_carried(map: Drawing, spot: Spot, additive: Stock) -> (Int, Int, Int) {
   (total, sample) = needs(map, spot)
-  own = map.level(spot, additive)?.tenths else panic("the well has it")
+  own = map.level(spot, additive) else panic("the well has it")
   if map.cells[spot].source(spot) is some(source) and map.level(source, additive) is some(level) {
-    return (10 * total * level.tenths, 10 * sample * own, own * level.tenths)
+    return (10 * total * level, 10 * sample * own, own * level)
   }
 
   (10 * total, 0, own)
@@ -58,7 +59,8 @@ fn parts(map: Drawing, spot: Spot) -> Parts {
   for additive in additives_in(map, spot) {
     (wanted, carried, denominator) = share_and_carried(map, spot, additive)
     top_up = (2 * (wanted - carried) + denominator).floor_div(2 * denominator)
-    if top_up > 0 { top_ups[additive] = top_up }
+    is_needless = top_up < map.setup.instrument.minimum and 100 * (carried - wanted).abs() <= wanted
+    if top_up > 0 and not is_needless { top_ups[additive] = top_up }
   }
 
   rest = total - (sample else 0) - top_ups.values().sum()
@@ -180,7 +182,7 @@ fn held_in(map: Drawing, spot: Spot) -> List<Stock> {
 
 // Returns the factors that were typed for a solution in a well, in tenths.
 fn factors_for(map: Drawing, spot: Spot, stock: Stock) -> List<Int> {
-  if map.level(spot, stock) is some(level) { return [level.tenths] }
+  if map.level(spot, stock) is some(level) { return [level] }
   series_to(map, spot).map(step => tenths(map, step))
 }
 
@@ -428,6 +430,17 @@ test "the same holds along a long series" (setup: Setup, first: Cell, more: List
     check_command(map)
     check_command(without_additives(map))
   })
+}
+
+test "the same holds with additives that are diluted along with the sample" (
+  setup: Setup,
+  rounding: Rounding,
+  first: Cell,
+  more: List<Cell>,
+) with scenarios {
+  var map = Drawing { ..long_series(setup, first, more), setup, rounding }
+  map.cells.retain((spot, _) => spot.0 == 0)
+  scenarios.run(main.main, autostart: false, () => check_command(map))
 }
 
 test "splitting leaves the other two tables as they are" (

@@ -46,14 +46,23 @@ pub table Stock | word: Str | setting: Str               | concentration: F64 | 
 // These may be additives too. They're in order of name, where capitals come first.
 pub const additives: [Stock; 3] = [:zinc, :serum, :virus]
 
-pub table Level | suffix: Str | tenths: Int {
-  tenth         | "/10"       | 100
-  quarter       | "/4"        | 40
-  third         | "/3"        | 30
-  half          | "/2"        | 20
-  odd           | "/8.1"      | 81
-  trace         | "/100"      | 1000
-  whole         | ""          | 10
+pub table Level | tenths: Int {
+  tenth | 100
+  quarter | 40
+  third | 30
+  half | 20
+  odd | 81
+  trace | 1000
+  whole | 10
+}
+
+// An additive that's diluted along with its sample is typed at this much of its exact factor.
+pub table Rounding | thousandths: Int {
+  slightly_down | 999
+  down | 996
+  one_percent_down | 990
+  too_far_down | 989
+  up | 1003
 }
 
 // The liquid moves this many rows down, and this many columns to the right.
@@ -115,7 +124,7 @@ pub data Setup {
   editors: [Editor; 2],
 }
 
-pub data Drawing { setup: Setup, cells: Map<Spot, Cell>, tip: Tip? = none }
+pub data Drawing { setup: Setup, cells: Map<Spot, Cell>, tip: Tip? = none, rounding: Rounding? = none }
 
 // A rectangle of equal cells. `choice` picks one of the places where it fits.
 pub data Block { cell: Cell, choice: Choice, extra_rows: Extra, extra_columns: Extra }
@@ -142,12 +151,20 @@ pub fn Drawing.start(self, spot: Spot) -> Stock {
   @start(cell.source(spot) else panic("it's an arrow"))
 }
 
-// Returns the level that's typed for an additive. So that there's no mistake, a series can't have
-// its own solution, and a well that has no level keeps its source's.
-pub fn Drawing.level(self, spot: Spot, additive: Stock) -> Level? {
+// Returns the factor that's typed for an additive, in tenths. So that there's no mistake, a series
+// can't have its own solution, and a well that has no level keeps its source's or dilutes it.
+pub fn Drawing.level(self, spot: Spot, additive: Stock) -> Int? {
   if @start(spot) == additive { return none }
   cell = @cells[spot]
-  cell.levels[try additives.find(additive)] else @level(try cell.source(spot), additive)
+  if cell.levels[try additives.find(additive)] is some(own) { return own.tenths }
+  in_source = try @level(try cell.source(spot), additive)
+  rounding = @rounding else return in_source
+  diluted = in_source * (cell.dilution else @setup.dilution).tenths * rounding.thousandths / 10_000
+  if 10 <= diluted <= 10_000_000 { diluted } else { in_source }
+}
+
+fn level_word(additive: Stock, tenths: Int) -> Text {
+  if tenths == 10 { additive.word } else { "{additive.word}/{F64(tenths) / 10.0}" }
 }
 
 // Adds each block where it makes sense. The first one starts a series.
@@ -293,7 +310,7 @@ pub fn Drawing.typed(self) -> List<Text> {
     if @cells.all((spot, _) => @level(spot, additive) is none) { continue }
     grid = @grid(
       style,
-      (spot, _) => @level(spot, additive).map(level => additive.word + level.suffix) else ".",
+      (spot, _) => @level(spot, additive).map(tenths => level_word(additive, tenths)) else ".",
     )
     files[style.file].add("additives\n{grid}\n")
   }
