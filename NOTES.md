@@ -28,6 +28,7 @@
 12. Maps without `maximum` have one step for each transfer, however large it is.
 13. Every concentration in a plan is within 1% of the one that I asked for, however long its series,
     as finely as README.md says that's judged.
+14. A top-up is only left out where the well is within 1% without it.
 
 ## Other rules that a user would notice
 - All the diluent is dispensed first. Top-ups follow, one additive at a time by name, and samples
@@ -38,8 +39,9 @@
 - A well may be filled exactly to its capacity, and a transfer may be exactly the minimum.
 - A transfer above the maximum takes as few steps as possible, one straight after another. Each is
   as large as it can be while leaving the minimum for each later one.
-- A top-up that comes to 0 or less by taking up the difference is refused, as needing "less than
-  0.001 uL".
+- Whether a top-up is left out is decided before any takes up a difference, and as if its source
+  were exactly at its level. One that falls below the minimum by taking up the difference is refused,
+  as needing "less than 0.001 uL" if it comes to 0 or less.
 - The minimum is compared with the rounded volume. It applies to diluent too, even if its volume
   would round to nothing, unless the well's top-ups take its place.
 - A well has one source, any additives, and the plate's one diluent. Two cells that give a well a

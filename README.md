@@ -234,9 +234,11 @@ Exactly 1% is accepted.
 An additive's share is the same volume divided by the additive's factor. An arrow carries in the
 sample divided by the source's factor for that additive. The top-up, from the starting solution, is
 the share less what's carried, to the nearest 0.001 µL with a tie rounded up. It's left out if
-that's 0 or less.
+that's 0 or less. It's also left out if it's below the minimum, and what's carried in is already
+within 1% of the share. So an additive that's diluted along with the sample can have its levels
+rounded, as in `gent/10` and then `gent/31.6` under `>3.162278`.
 
-If a well has top-ups, and the rest is within 0.001 µL for each of them of zero, either way, the
+If a well still has top-ups, and the rest is within 0.001 µL for each of them of zero, either way, the
 well gets no diluent. Its largest top-up takes up the difference, or the first by name in a tie.
 After that, the plan is refused if the sample and top-ups don't fit, a transfer is below the
 minimum, or what's carried and the top-up come to more than 1% above or below the share.
@@ -281,7 +283,7 @@ tables and messages, are only tested.
   and the rest is top-ups and diluent. All the diluent is dispensed first. A well gets at most one
   sample, after its top-ups.
 - Each well's sample is within 1% of its exact share.
-- Each top-up is the volume that "Rounding" gives.
+- Each top-up is the volume that "Rounding" gives, and is left out just where that says.
 - Each additive is within 1% of its share, counting its top-up and what its arrow carries in.
 - Each concentration that they make, of a sample or an additive, is within 1% of the one that you
   asked for, however long its series, give or take the 4 parts in 10^18 for each well.
@@ -348,12 +350,12 @@ tables and messages, are only tested.
   "final uL" as "in" less "out", and how numbers and wells' names are spelled.
 
 Several tests type random maps of up to 20 wells: with up to three additives, with none, with a
-maximum, and as one long series of small volumes. They type them as several grids in two files, with
-ranges, four solutions, bare arrows and rows after Z. They compare the steps and their order, or the
-refusal, with a model's. They also carry out each printed plan on a simulated plate, and compare
-every number with what they find there. One checks that a maximum leaves the other two tables as
-they are. Another tries every way to put arrows in four wells, and scripts fill 1,000,000: plainly,
-with an additive and with a maximum.
+maximum, with rounded levels, and as one long series of small volumes. They type them as several
+grids in two files, with ranges, four solutions, bare arrows and rows after Z. They compare the
+steps and their order, or the refusal, with a model's. They also carry out each printed plan on a
+simulated plate, and compare every number with what they find there. One checks that a maximum
+leaves the other two tables as they are. Another tries every way to put arrows in four wells, and
+scripts fill 1,000,000: plainly, with an additive and with a maximum.
 
 ## What's checked at run time
 It isn't proved that the command never crashes. Arithmetic, indexes and lookups that the compiler

@@ -41,27 +41,43 @@ pub spec fn is_at_level(additive: Additive, top_up: Int, sample: Int, mixture: I
   99 * scaled_share(additive, mixture) <= 100 * held <= 101 * scaled_share(additive, mixture)
 }
 
+// The shortfall, or 0 if that's below the minimum and the well is within 1% without it.
+spec fn needed(additive: Additive, sample: Int, mixture: Int, minimum: Int) -> Int {
+  opaque
+
+  claim result >= 0
+
+  own = shortfall(additive, sample, mixture)
+  if own < minimum and is_at_level(additive, 0, sample, mixture) { 0 } else { own }
+}
+
 // What the sample and the top-ups come to, before any takes up a difference.
-pub spec fn wanted(additives: [Additive], sample: Int, mixture: Int) -> Int {
-  sample + additives.sum(additive => shortfall(additive, sample, mixture))
+pub spec fn wanted(additives: [Additive], sample: Int, mixture: Int, minimum: Int) -> Int {
+  sample + additives.sum(additive => needed(additive, sample, mixture, minimum))
 }
 
 // Whether there are top-ups, and they're within a nanoliter each of filling the well.
-pub spec fn nearly_fill(additives: [Additive], sample: Int, mixture: Int) -> Bool {
-  count = additives.count(additive => shortfall(additive, sample, mixture) > 0)
-  count > 0 and -count <= mixture - wanted(additives, sample, mixture) <= count
+pub spec fn nearly_fill(additives: [Additive], sample: Int, mixture: Int, minimum: Int) -> Bool {
+  count = additives.count(additive => needed(additive, sample, mixture, minimum) > 0)
+  count > 0 and -count <= mixture - wanted(additives, sample, mixture, minimum) <= count
 }
 
 // What the additive at this position is topped up by.
-pub spec fn top_up_at(additives: [Additive], at: Int, sample: Int, mixture: Int) -> Int {
+pub spec fn top_up_at(
+  additives: [Additive],
+  at: Int,
+  sample: Int,
+  mixture: Int,
+  minimum: Int,
+) -> Int {
   additive = additives.get(at) else return 0
-  own = shortfall(additive, sample, mixture)
+  own = needed(additive, sample, mixture, minimum)
   is_largest = every position, other in additives {
-    (shortfall(other, sample, mixture), at) <= (own, position)
+    (needed(other, sample, mixture, minimum), at) <= (own, position)
   }
 
-  if is_largest and nearly_fill(additives, sample, mixture) {
-    own + mixture - wanted(additives, sample, mixture)
+  if is_largest and nearly_fill(additives, sample, mixture, minimum) {
+    own + mixture - wanted(additives, sample, mixture, minimum)
   } else {
     own
   }
@@ -72,43 +88,60 @@ pub spec fn are_top_ups(
   additives: [Additive],
   sample: Int,
   mixture: Int,
+  minimum: Int,
 ) -> Bool {
   top_ups.size == additives.size and every at, top_up in top_ups {
     top_up.name == additives[at].name
-      and top_up.volume == top_up_at(additives, at, sample, mixture)
-      and top_up.is_left_out == (shortfall(additives[at], sample, mixture) == 0)
+      and top_up.volume == top_up_at(additives, at, sample, mixture, minimum)
+      and top_up.is_left_out == (needed(additives[at], sample, mixture, minimum) == 0)
   }
 }
 
 // Returns a top-up for each additive, and the rest of the mixture. That's below 0 if they don't
 // fit.
-pub fn top_up_all(additives: [Additive], sample: Volume, mixture: Volume) -> (List<TopUp>, i128) {
-  claim are_top_ups(result.0, additives, sample, mixture)
-  claim nearly_fill(additives, sample, mixture)
+pub fn top_up_all(
+  additives: [Additive],
+  sample: Volume,
+  mixture: Volume,
+  minimum: Volume,
+) -> (List<TopUp>, i128) {
+  claim are_top_ups(result.0, additives, sample, mixture, minimum)
+  claim nearly_fill(additives, sample, mixture, minimum)
     == (result.1 == 0 and any top_up in result.0 { not top_up.is_left_out })
   claim sample + result.0.sum(top_up => top_up.volume) + result.1 == mixture
   claim result.1
-    == if nearly_fill(additives, sample, mixture) {
+    == if nearly_fill(additives, sample, mixture, minimum) {
       0
     } else {
-      mixture - wanted(additives, sample, mixture)
+      mixture - wanted(additives, sample, mixture, minimum)
     }
 
   var top_ups = additives.map(additive => {
-    volume = additive.top_up(sample, mixture)
+    volume = additive.needed_top_up(sample, mixture, minimum)
     TopUp { name: additive.name, volume, is_left_out: volume == 0 }
   })
 
   rest = mixture - sample - top_ups.sum(top_up => i128(top_up.volume))
   count = top_ups.count(top_up => not top_up.is_left_out)
-  prove every at, top_up in top_ups { top_up.volume == shortfall(additives[at], sample, mixture) }
-  prove rest == mixture - wanted(additives, sample, mixture)
-  prove nearly_fill(additives, sample, mixture) == (count > 0 and -count <= rest <= count)
+  prove every at, top_up in top_ups {
+    top_up.volume == needed(additives[at], sample, mixture, minimum)
+  }
+
+  prove rest == mixture - wanted(additives, sample, mixture, minimum)
+  prove nearly_fill(additives, sample, mixture, minimum) == (count > 0 and -count <= rest <= count)
   if count == 0 or rest.abs() > count { return (top_ups, rest) }
 
   largest = top_ups.find_max_by(top_up => top_up.volume) else panic("there's a top-up")
   top_ups[largest].volume += Int(rest)
   (top_ups, 0)
+}
+
+// Returns the top-up, or 0 if it's too small to make and what's carried in is close enough.
+fn Additive.needed_top_up(self, sample: Volume, mixture: Volume, minimum: Volume) -> Volume {
+  claim result == needed(self, sample, mixture, minimum)
+
+  volume = @top_up(sample, mixture)
+  if volume < minimum and not @is_off_level(0, sample, mixture) { 0 } else { volume }
 }
 
 // Returns what has to be added to a mixture that has this much sample, or 0 if nothing does.

@@ -25,6 +25,13 @@ test "a level may be exactly 1% off in either direction, and no more" {
   expect cells(each<Factor>(3.959999, 4.040001), 2).is_off_level(0, 50, 100)
 }
 
+test "a top-up is only left out if it's below the minimum, and within 1% of the share" {
+  expect cells(4, 2).needed_top_up(1980, 4000, 11) == 0  // 990 is carried in, of 1000.
+  expect cells(4, 2).needed_top_up(1980, 4000, 10) == 10
+  expect cells(4, 2.000001).needed_top_up(1980, 4000, 11) == 10
+  expect cells(400).needed_top_up(1980, 4000, 11) == 10
+}
+
 test "the largest volumes and factors don't overflow" {
   (most, weakest) = (Int.max_value(), Factor(9_223_372_036_854.775807))
   expect cells(1).top_up(0, most) == most
@@ -36,7 +43,7 @@ test "the largest volumes and factors don't overflow" {
 
 // Returns the top-ups for additives that have these factors, and the rest.
 fn fitted(factors: [Factor], sample: Volume, mixture: Volume) -> (List<Int>, i128) {
-  (top_ups, rest) = top_up_all(factors.map(factor => cells(factor)), sample, mixture)
+  (top_ups, rest) = top_up_all(factors.map(factor => cells(factor)), sample, mixture, 1)
   (top_ups.map(top_up => top_up.volume), rest)
 }
 

@@ -35,12 +35,12 @@ spec fn is_sample_for(sample: Int, recipe: Recipe, mixture: Int) -> Bool {
 }
 
 // Whether a dose is what its recipe asks for, if `drawn` is later taken from the well.
-spec fn follows(dose: Dose, well: Well, recipe: Recipe, drawn: Int) -> Bool {
+spec fn follows(dose: Dose, well: Well, recipe: Recipe, drawn: Int, limits: Limits) -> Bool {
   dose.well == well
     and dose.source == recipe.source
     and filled(dose) - drawn == recipe.final_volume
     and is_sample_for(dose.sample, recipe, filled(dose))
-    and are_top_ups(dose.top_ups, recipe.additives, dose.sample, filled(dose))
+    and are_top_ups(dose.top_ups, recipe.additives, dose.sample, filled(dose), limits.minimum)
 }
 
 spec fn has_enough_sample(dose: Dose, recipe: Recipe, limits: Limits) -> Bool {
@@ -53,7 +53,7 @@ spec fn are_large_enough(top_ups: [TopUp], limits: Limits) -> Bool {
 
 spec fn has_enough_diluent(dose: Dose, recipe: Recipe, limits: Limits) -> Bool {
   gets_diluent = (recipe.is_blank or recipe.factor > 1)
-    and not nearly_fill(recipe.additives, dose.sample, filled(dose))
+    and not nearly_fill(recipe.additives, dose.sample, filled(dose), limits.minimum)
   if gets_diluent { dose.diluent >= limits.minimum } else { dose.diluent == 0 }
 }
 
@@ -92,7 +92,7 @@ spec fn has_level(dose: Dose, recipe: Recipe, at: Int) -> Bool {
 
 // Whether a dose follows its recipe, keeps within the limits, and isn't spoiled by rounding.
 pub spec fn makes(dose: Dose, well: Well, recipe: Recipe, drawn: Int, limits: Limits) -> Bool {
-  follows(dose, well, recipe, drawn)
+  follows(dose, well, recipe, drawn, limits)
     and is_within_limits(dose, recipe, limits)
     and is_at_dilution(dose, recipe)
     and every at in 0..recipe.additives.size { has_level(dose, recipe, at) }
@@ -151,25 +151,25 @@ spec fn is_reason(
       and mixture == recipe.final_volume + drawn <= limits.capacity
       and any sample: Volume {
         is_sample_for(sample, recipe, mixture)
-          and needed == wanted(recipe.additives, sample, mixture) > mixture
-          and not nearly_fill(recipe.additives, sample, mixture)
+          and needed == wanted(recipe.additives, sample, mixture, limits.minimum) > mixture
+          and not nearly_fill(recipe.additives, sample, mixture, limits.minimum)
       }
     :too_little_sample(dose) | :too_little_top_up(dose, _) | :too_little_diluent(dose) => follows(
-      dose, well, recipe, drawn,
+      dose, well, recipe, drawn, limits,
     )
       and filled(dose) <= limits.capacity
       and is_first_too_little(refusal, dose, recipe, limits)
     :cannot_split_sample(dose) | :cannot_split_top_up(dose, _) | :cannot_split_diluent(dose) =>
-      follows(dose, well, recipe, drawn)
+      follows(dose, well, recipe, drawn, limits)
         and filled(dose) <= limits.capacity
         and reaches_minimums(dose, recipe, limits)
         and is_first_without_steps(refusal, dose, limits)
 
     // Rounding is only blamed if nothing else is wrong with the well.
-    :off_dilution(dose) => follows(dose, well, recipe, drawn)
+    :off_dilution(dose) => follows(dose, well, recipe, drawn, limits)
       and is_within_limits(dose, recipe, limits)
       and not is_at_dilution(dose, recipe)
-    :off_level(dose, name) => follows(dose, well, recipe, drawn)
+    :off_level(dose, name) => follows(dose, well, recipe, drawn, limits)
       and is_within_limits(dose, recipe, limits)
       and is_at_dilution(dose, recipe)
       and any at, additive in recipe.additives {
@@ -240,16 +240,16 @@ fn measure_well(well: Well, recipe: Recipe, needed: Total, limits: Limits) -> Do
   if needed > limits.capacity { fail Refusal.overflow(well, needed) }
   mixture = Volume(needed)
   sample = if recipe.is_blank { 0 } else { sample_in(mixture, recipe.factor) }
-  (top_ups, rest) = top_up_all(recipe.additives, sample, mixture)
+  (top_ups, rest) = top_up_all(recipe.additives, sample, mixture, limits.minimum)
   prove every other: Dose {
-    if follows(other, well, recipe, drawn) { other.diluent == rest }
+    if follows(other, well, recipe, drawn, limits) { other.diluent == rest }
   }
 
   if rest < 0 { fail Refusal.no_room(well, mixture - rest, mixture) }
 
   dose = Dose { well, source: recipe.source, sample, top_ups, diluent: Volume(rest) }
   prove every other: Dose {
-    if follows(other, well, recipe, drawn) { other == dose }
+    if follows(other, well, recipe, drawn, limits) { other == dose }
   }
 
   check_minimums(dose, recipe, limits)
@@ -270,7 +270,7 @@ fn measure_well(well: Well, recipe: Recipe, needed: Total, limits: Limits) -> Do
 }
 
 fn check_minimums(dose: Dose, recipe: Recipe, limits: Limits) {
-  proved require nearly_fill(recipe.additives, dose.sample, filled(dose))
+  proved require nearly_fill(recipe.additives, dose.sample, filled(dose), limits.minimum)
     == (dose.diluent == 0 and any top_up in dose.top_ups { not top_up.is_left_out })
   proved require recipe.is_blank or recipe.factor > 1 or dose.diluent == 0
   claim succeeds == reaches_minimums(dose, recipe, limits)

@@ -174,3 +174,21 @@ test "splitting is judged after the minimums, and before rounding" {
   expect alone("dye", 30, [], minimum: 3, maximum: 3) fails :cannot_split_diluent(_)
   expect alone("dye", 30, [], minimum: 3, maximum: 4) fails :off_dilution(_)
 }
+
+test "a top-up is left out before any takes up a difference" {
+  // A2's share of a is 252, and 250 is carried in.
+  rows: [(Str, Str, Factor, Volume)] = [("A1", "dye", 4, 500), ("A2", "A1", 2, 1000)]
+  levels: [(Str, Str, Factor)] = [("A1", "a", 2), ("A2", "a", 3.968)]
+  expect topped_up(rows, levels, minimum: 2)[1] == (500, [2], 498)
+  expect topped_up(rows, levels, minimum: 3)[1] == (500, [0], 500)
+
+  // Only b counts as a top-up, so it takes up a difference of 1 and not one of 2.
+  expect topped_up(rows, levels + [("A2", "b", 2.004)], minimum: 3)[1] == (500, [0, 500], 0)
+  expect topped_up(rows, levels + [("A2", "b", 2.008)], minimum: 3) fails :too_little_diluent(_)
+}
+
+test "a top-up that only falls below the minimum by taking up a difference is refused" {
+  rows: [(Str, Str, Factor, Volume)] = [("A1", "dye", 4, 0), ("A2", "A1", 1.002, 1000)]
+  levels: [(Str, Str, Factor)] = [("A1", "a", 2), ("A2", "a", 1.992)]
+  expect topped_up(rows, levels, minimum: 3) fails :too_little_top_up(_, TopUp { volume: 2, .. })
+}

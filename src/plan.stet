@@ -103,11 +103,11 @@ spec fn is_diluted(transfers: [Transfer], well: Well, recipe: Recipe, diluent: S
       or is_nearest(sample, mixture, recipe.factor) and is_close(sample, mixture, recipe.factor))
 }
 
-spec fn has_levels(transfers: [Transfer], well: Well, recipe: Recipe) -> Bool {
+spec fn has_levels(transfers: [Transfer], well: Well, recipe: Recipe, limits: Limits) -> Bool {
   (sample, mixture) = (sample_of(transfers, well, recipe), incoming(transfers, well))
   every at, additive in recipe.additives {
     top_up = moved(transfers, :solution(additive.name), well)
-    top_up == top_up_at(recipe.additives, at, sample, mixture)
+    top_up == top_up_at(recipe.additives, at, sample, mixture, limits.minimum)
       and is_at_level(additive, top_up, sample, mixture)
   }
 }
@@ -152,7 +152,7 @@ pub fn make_plan(layout: Layout, limits: Limits, diluent: Str) -> Plan {
 
   // Each additive gets its top-up, and with what's carried in it's within 1% of its share.
   claim if succeeds {
-    every (well, recipe) in layout.recipes { has_levels(result.transfers, well, recipe) }
+    every (well, recipe) in layout.recipes { has_levels(result.transfers, well, recipe, limits) }
   }
 
   // Each concentration that the transfers make is within 1% of the one that was asked for, however
@@ -240,7 +240,7 @@ pub fn make_plan(layout: Layout, limits: Limits, diluent: Str) -> Plan {
   }
 
   prove every at, (well, recipe) in layout.recipes {
-    is_diluted(transfers, well, recipe, diluent) and has_levels(transfers, well, recipe)
+    is_diluted(transfers, well, recipe, diluent) and has_levels(transfers, well, recipe, limits)
   } by {
     well_gets_its_dose(
       transfers,

@@ -47,22 +47,22 @@ pub table Stock | word: Str | setting: Str               | concentration: F64 | 
 pub const additives: [Stock; 3] = [:zinc, :serum, :virus]
 
 pub table Level | tenths: Int {
-  tenth | 100
-  quarter | 40
-  third | 30
-  half | 20
-  odd | 81
-  trace | 1000
-  whole | 10
+  tenth         | 100
+  quarter       | 40
+  third         | 30
+  half          | 20
+  odd           | 81
+  trace         | 1000
+  whole         | 10
 }
 
 // An additive that's diluted along with its sample is typed at this much of its exact factor.
 pub table Rounding | thousandths: Int {
-  slightly_down | 999
-  down | 996
+  slightly_down    | 999
+  down             | 996
   one_percent_down | 990
-  too_far_down | 989
-  up | 1003
+  too_far_down     | 989
+  up               | 1003
 }
 
 // The liquid moves this many rows down, and this many columns to the right.
@@ -124,7 +124,12 @@ pub data Setup {
   editors: [Editor; 2],
 }
 
-pub data Drawing { setup: Setup, cells: Map<Spot, Cell>, tip: Tip? = none, rounding: Rounding? = none }
+pub data Drawing {
+  setup: Setup,
+  cells: Map<Spot, Cell>,
+  tip: Tip? = none,
+  rounding: Rounding? = none,
+}
 
 // A rectangle of equal cells. `choice` picks one of the places where it fits.
 pub data Block { cell: Cell, choice: Choice, extra_rows: Extra, extra_columns: Extra }

@@ -107,7 +107,7 @@ proof fn well_gets_its_dose(
   }
 
   claim is_diluted(transfers, well, recipe, diluent)
-  claim has_levels(transfers, well, recipe)
+  claim has_levels(transfers, well, recipe, limits)
   claim is_delivered(transfers, dose, well, recipe)
 
   only_one_top_up_counts(dose, well, recipe, drawn, limits, diluent)
