@@ -161,6 +161,23 @@ test "a slip in the plate's size is a mistake, and doesn't use up the memory" {
   expect outcome == "map:1: a plate can have at most 1000000 wells"
 }
 
+test "a tiny maximum is refused, and doesn't use up the memory" {
+  map = "plate 8x12\ncapacity 200\nminimum 0.001\nmaximum 0.001\ndiluent buffer\n"
+    + "samples\n1-12\nA-H buffer\nvolumes\n1-12\nA-H 200\n"
+  var maps = Document {}
+  maps.add_file("map", map)
+  experiment = combine(maps)
+  outcome = tasks.isolated(limits: tasks.Limits { memory: 1 << 26 }, () => {
+    planned = make_plan(experiment.layout, experiment.limits, experiment.diluent) catch refusal {
+      return refusal_text(refusal, experiment)
+    }
+
+    plan_text(planned, experiment)
+  })
+
+  expect outcome == "splitting would add more than 5000000 steps"
+}
+
 test "a plate may have a million wells and no more, however few are in use" with scenarios {
   with_tool(() => {
     settings = "capacity 200\nminimum 1\ndiluent buffer\nsolution dye 100 uM\n"
