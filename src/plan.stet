@@ -301,6 +301,9 @@ pub fn Plan.steps(self) -> List<Transfer> {
   // No step is above the maximum, or below the minimum.
   claim every step in result { is_step(step.volume, @limits) }
 
+  // However small the maximum is, the steps can't outgrow the map by more than this.
+  claim result.size <= @transfers.size + 5_000_000
+
   // Splitting changes nothing that a well gets or gives, or that's taken from a starting solution.
   claim moves_the_same(result, @transfers)
 
