@@ -1,12 +1,7 @@
 # Notes
 
 ## Open questions about the spec
-1. What if full tips would leave a last step below the minimum? Rule 4 outranks filling the tip, so
-   for now the steps before it give up just enough. With `minimum 1` and `maximum 50`, 100.5 µL goes
-   as 50, 49.5 and 1. If no steps fit both limits, as for 55 µL with `minimum 30` and `maximum 50`,
-   the plan is refused.
-2. Should a maximum below the minimum be a mistake? It isn't among those that the ticket lists, so
-   for now it's read, and every plan is then refused (exit 1).
+There are none.
 
 ## Rules that must always hold
 1. Every well ends with exactly the volume that I asked for: what goes in, less what comes out.
@@ -18,9 +13,9 @@
 6. The total of each starting solution is exactly what the transfers take from it.
 7. Each well's sample is within 1% of its exact share: the volume that the well is filled to, before
    anything is drawn from it, divided by its factor.
-8. A plan that keeps to these rules, with its top-ups worked out as README.md says, and puts
-   something in each of its wells, is never refused on a plate of up to 1,000,000 wells. One that's
-   refused gives me no transfers to run.
+8. A plan that keeps to all these rules, including 13 and 15, with its top-ups worked out as
+   README.md says, and puts something in each of its wells, is never refused on a plate of up to
+   1,000,000 wells. One that's refused gives me no transfers to run.
 9. A well holds just the additives that I wrote for it, each within 1% of its share, counting what
    its arrow carries in.
 10. No step moves more than my maximum.
@@ -29,6 +24,7 @@
 13. Every concentration in a plan is within 1% of the one that I asked for, however long its series,
     as finely as README.md says that's judged.
 14. A top-up is only left out where the well is within 1% without it.
+15. Splitting adds at most 5,000,000 steps to a plan's whole transfers.
 
 ## Other rules that a user would notice
 - All the diluent is dispensed first. Top-ups follow, one additive at a time by name, and samples
@@ -38,7 +34,8 @@
 - Totals include no dead volume.
 - A well may be filled exactly to its capacity, and a transfer may be exactly the minimum.
 - A transfer above the maximum takes as few steps as possible, one straight after another. Each is
-  as large as it can be while leaving the minimum for each later one.
+  as large as it can be while leaving the minimum for each later one. If no steps fit both
+  limits, or the maximum is below the minimum, the plan is refused.
 - Whether a top-up is left out is decided before any takes up a difference, and as if its source
   were exactly at its level. One that falls below the minimum by taking up the difference is refused,
   as needing "less than 0.001 uL" if it comes to 0 or less.

@@ -69,7 +69,7 @@ serum       6.667
 | Exit code | Meaning |
 |-|-|
 | 0 | The plan was printed. |
-| 1 | The plan is refused: a well would overflow or have no room for its additives, a transfer would be below the minimum or can't be split, or a sample or an additive would be more than 1% off. |
+| 1 | The plan is refused: a well would overflow or have no room for its additives, a transfer would be below the minimum or can't be split, a sample or an additive would be more than 1% off, or splitting would add too many steps. |
 | 2 | A map or the command line has a mistake, or a file can't be read. |
 | 3 | The plan couldn't be written in full. |
 | 101 | The command crashed. |
@@ -225,6 +225,11 @@ step 2 is 49.5 µL: a full tip would leave only 0.5. If no steps fit both limits
 `minimum 30` and `maximum 50`, the plan is refused. So is every plan if the maximum is below the
 minimum.
 
+Splitting may add up to 5,000,000 steps to the plan's whole transfers. A plan that passes every other
+check and needs more is refused:
+
+    refused: splitting would add more than 5000000 steps
+
 ## Rounding
 A well's exact share of its source is the volume that it's filled to, before anything is drawn from
 it, divided by its factor. Its sample is that share to the nearest 0.001 µL, and top-ups and diluent
@@ -296,6 +301,7 @@ tables and messages, are only tested.
 - A transfer's steps come together in its place, have its source and its well, and add up to it.
 - They're as few as possible, so with no maximum there's just one. Each fills the tip, unless all
   the later ones are down to the minimum.
+- There are at most 5,000,000 more steps than transfers.
 - The steps move just what the whole transfers do, into and out of each well and from each solution.
 - Nothing goes into a well after a step has drawn from it. No step overflows a well, or takes more
   than it holds.
@@ -325,6 +331,8 @@ tables and messages, are only tested.
   6. An additive is more than 1% off.
 - If none has, a plan is refused for a concentration that would end more than 1% off. The one that's
   named really would, by exact arithmetic, and all those before it are within the limit above.
+- If there's no such concentration either, it's only refused if splitting would really add more than
+  5,000,000 steps.
 - A volume of 0 is below the minimum too, if the well needs that liquid. Every well but a blank
   needs a sample. A blank, or a well with a factor above 1, needs diluent unless top-ups take its
   place. A top-up that takes up a difference is still needed. So a well that feeds no other can't
@@ -355,7 +363,8 @@ grids in two files, with ranges, four solutions, bare arrows and rows after Z. T
 steps and their order, or the refusal, with a model's. They also carry out each printed plan on a
 simulated plate, and compare every number with what they find there. One checks that a maximum
 leaves the other two tables as they are. Another tries every way to put arrows in four wells, and
-scripts fill 1,000,000: plainly, with an additive and with a maximum.
+scripts fill 1,000,000: plainly, with an additive and with a maximum. One more prints the most steps
+that splitting may add.
 
 ## What's checked at run time
 It isn't proved that the command never crashes. Arithmetic, indexes and lookups that the compiler

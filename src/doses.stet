@@ -21,6 +21,7 @@ pub type Refusal =
   | off_dilution(Dose)
   | off_level(Dose, additive: Text)
   | drifted(well: Well, solution: Text)
+  | too_many_steps
 
 pub spec fn filled(dose: Dose) -> Int {
   dose.sample + dose.top_ups.sum(top_up => top_up.volume) + dose.diluent
@@ -177,7 +178,7 @@ spec fn is_reason(
           and not has_level(dose, recipe, at)
           and every earlier in 0..at { has_level(dose, recipe, earlier) }
       }
-    :drifted(_, _) => false  // One well alone is never the reason.
+    :drifted(_, _) | :too_many_steps => false  // These are faults of the plan as a whole.
   }
 }
 

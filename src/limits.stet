@@ -7,6 +7,9 @@ pub data Limits { capacity: Volume, minimum: Minimum, maximum: Maximum? = none }
 pub type Minimum = Volume where it > 0
 pub type Maximum = Volume where it > 0
 
+// The most steps that splitting may add to a plan's whole transfers.
+pub const max_added_steps = 5_000_000
+
 pub spec fn is_step(volume: Int, limits: Limits) -> Bool {
   volume >= limits.minimum and if limits.maximum is some(most) { volume <= most }
 }
@@ -52,10 +55,25 @@ pub fn Limits.can_split(self, volume: Volume) -> Bool {
   count <= volume / @minimum
 }
 
+// How many steps a volume takes after its first.
+pub spec fn steps_after_first(volume: Int, limits: Limits) -> Int {
+  most = limits.maximum else return 0
+  max(volume - 1, 0) / most
+}
+
+// Returns how many steps splitting a transfer adds, without making them.
+pub fn Limits.added_steps(self, volume: Volume) -> Int {
+  claim result == steps_after_first(volume, self)
+
+  most = @maximum else return 0
+  max(volume.ceil_div(most) - 1, 0)
+}
+
 // Returns the volume of each of a transfer's steps.
 pub fn Limits.split(self, volume: Volume) -> List<Volume> {
   proved require volume >= @minimum and is_splittable(volume, self)
   claim is_best_split(result, volume, self)
+  claim result.size == 1 + steps_after_first(volume, self)
 
   most = @maximum else return [volume]
   count = volume.ceil_div(most)

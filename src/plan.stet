@@ -3,10 +3,12 @@ part proofs/plan
 
 import ./additives { TopUp, is_at_level, top_up_at }
 import ./amounts { Total, Volume, is_close, is_nearest }
-import ./doses { Dose, drawn_from, filled, makes, makes_all, measure, names_last_problem }
+import ./doses { Dose, Refusal, drawn_from, filled, makes, makes_all, measure, names_last_problem }
 import ./drift { all_end_near, check_drift, names_first_drift }
 import ./layout { Layout, Recipe, Source, is_in_order, suits }
-import ./limits { Limits, is_best_split, is_splittable, is_step }
+import ./limits {
+  Limits, is_best_split, is_splittable, is_step, max_added_steps, steps_after_first,
+}
 import ./wells { Well }
 
 pub data Transfer { from: Source, to: Well, volume: Volume, is_top_up: Bool = false }
@@ -29,6 +31,9 @@ pub type Plan {
     transfer.volume >= @limits.minimum and is_splittable(transfer.volume, @limits)
   }
 
+  // However small the maximum is, there's a limit to how many steps that takes.
+  claim steps_added(@transfers, @limits) <= 5_000_000
+
   // No well is given more than it can hold, or gives more than it's given.
   claim every well: Well {
     outgoing(@transfers, :well(well)) <= incoming(@transfers, well) <= @limits.capacity
@@ -48,6 +53,10 @@ pub spec fn moved(transfers: [Transfer], from: Source, to: Well) -> Int {
   } else {
     0
   })
+}
+
+spec fn steps_added(transfers: [Transfer], limits: Limits) -> Int {
+  transfers.sum(transfer => steps_after_first(transfer.volume, limits))
 }
 
 // What a well holds after these transfers.
@@ -126,6 +135,24 @@ spec fn is_delivered(transfers: [Transfer], dose: Dose, well: Well, recipe: Reci
     }
 }
 
+spec fn steps_added_to(dose: Dose, limits: Limits) -> Int {
+  steps_after_first(dose.sample, limits)
+    + dose.top_ups.sum(top_up => steps_after_first(top_up.volume, limits))
+    + steps_after_first(dose.diluent, limits)
+}
+
+// Whether a refusal is true of the doses taken together, and is about their first fault.
+spec fn names_fault_of_all(
+  refusal: Refusal,
+  doses: [Dose],
+  recipes: [(Well, Recipe)],
+  limits: Limits,
+) -> Bool {
+  if refusal is not :too_many_steps { return names_first_drift(refusal, doses, recipes) }
+  all_end_near(doses, recipes, recipes.size)
+    and doses.sum(dose => steps_added_to(dose, limits)) > 5_000_000
+}
+
 pub fn make_plan(layout: Layout, limits: Limits, diluent: Str) -> Plan {
   proved require every (_, recipe) in layout.recipes { suits(recipe, diluent) }
   claim if succeeds { result.diluent == diluent and result.limits == limits }
@@ -194,7 +221,7 @@ pub fn make_plan(layout: Layout, limits: Limits, diluent: Str) -> Plan {
   claim if fails refusal {
     every doses: List<Dose> {
       if makes_all(doses, layout.recipes, limits) {
-        names_first_drift(refusal, doses, layout.recipes)
+        names_fault_of_all(refusal, doses, layout.recipes, limits)
       }
     }
   }
@@ -221,6 +248,7 @@ pub fn make_plan(layout: Layout, limits: Limits, diluent: Str) -> Plan {
   }
 
   transfers = schedule(measured, diluent)
+  check_added_steps(transfers, limits)
   prove every at, (well, recipe) in layout.recipes {
     level(transfers, well) == recipe.final_volume
   } by {
@@ -272,6 +300,14 @@ pub fn make_plan(layout: Layout, limits: Limits, diluent: Str) -> Plan {
   Plan { diluent, limits, transfers, totals: solution_totals(transfers) }
 }
 
+fn check_added_steps(transfers: [Transfer], limits: Limits) {
+  claim fails == (steps_added(transfers, limits) > 5_000_000)
+  claim if fails refusal { refusal == :too_many_steps }
+
+  added = transfers.sum(transfer => i128(limits.added_steps(transfer.volume)))
+  if added > max_added_steps { fail Refusal.too_many_steps }
+}
+
 // Whether the steps are those of each transfer in turn, and differ from it only in their volumes.
 spec fn are_steps_for(steps: [Transfer], transfers: [Transfer], limits: Limits) -> Bool {
   last = transfers.last() else return steps.is_empty()
@@ -318,6 +354,7 @@ pub fn Plan.steps(self) -> List<Transfer> {
     // The steps so far are those of the transfers so far.
     invariant are_steps_for(steps, @transfers[..at], @limits)
     invariant moves_the_same(steps, @transfers[..at])
+    invariant steps.size == at + steps_added(@transfers[..at], @limits)
     invariant fills_before_drawing(steps)
     invariant every step in steps {
       any earlier in @transfers[..at] { earlier.from == step.from }
@@ -342,7 +379,7 @@ pub fn Plan.steps(self) -> List<Transfer> {
 fn steps_of(transfer: Transfer, limits: Limits) -> List<Transfer> {
   proved require transfer.volume >= limits.minimum and is_splittable(transfer.volume, limits)
   claim is_best_split(result.map(step => step.volume), transfer.volume, limits)
-  claim result.size > 0
+  claim result.size > 0 and result.size == 1 + steps_after_first(transfer.volume, limits)
   claim every step in result {
     is_same_route(step, transfer) and is_step(step.volume, limits)
   }
@@ -368,6 +405,10 @@ fn schedule(measured: [Dose], diluent: Str) -> List<Transfer> {
   claim every well: Well { incoming(result, well) == dosed(measured, well) }
   claim every well: Well { topped_up(result, well) == dosed_top_ups(measured, well) }
   claim every well: Well { outgoing(result, :well(well)) == drawn_from(measured, well) }
+  claim every limits: Limits {
+    steps_added(result, limits) == measured.sum(dose => steps_added_to(dose, limits))
+  }
+
   claim every transfer in result {
     any dose in measured { is_part_of(transfer, dose, :solution(diluent)) }
   }
@@ -393,6 +434,11 @@ fn schedule(measured: [Dose], diluent: Str) -> List<Transfer> {
 
     invariant every well: Well {
       incoming(top_ups, well) == dosed_top_ups(measured[..at], well)
+    }
+
+    invariant every limits: Limits {
+      steps_added(first, limits) + steps_added(top_ups, limits) + steps_added(later, limits)
+        == measured[..at].sum(earlier => steps_added_to(earlier, limits))
     }
 
     invariant every transfer in first { transfer.from == bottle and not transfer.is_top_up }
@@ -458,6 +504,10 @@ fn schedule(measured: [Dose], diluent: Str) -> List<Transfer> {
   }
 
   prove every well: Well { incoming(top_ups, well) == incoming(unsorted, well) }
+  prove every limits: Limits {
+    steps_added(top_ups, limits) == steps_added(unsorted, limits)
+  }
+
   first + top_ups + later
 }
 
@@ -478,6 +528,12 @@ fn add_top_ups(edit transfers: List<Transfer>, dose: Dose) {
     incoming(transfers, well)
       == incoming(old transfers, well)
         + if well == dose.well { dose.top_ups.sum(top_up => top_up.volume) } else { 0 }
+  }
+
+  claim every limits: Limits {
+    steps_added(transfers, limits)
+      == steps_added(old transfers, limits)
+        + dose.top_ups.sum(top_up => steps_after_first(top_up.volume, limits))
   }
 
   claim every transfer in transfers {

@@ -76,3 +76,32 @@ test "a transfer's steps come together in its place, and change no total" {
       + "dye A1 40, dye A1 40, dye A1 20, A1 A2 40, A1 A2 10"
   expect plan.totals == make_plan(layout, roomy, "water").totals
 }
+
+test "splitting may add 5,000,000 steps to the diluent, top-ups and samples, and no more" {
+  // A1's sample, top-up and diluent add 1,249,999, 999,999 and 2,749,999, and A2 has the last 3.
+  limits = Limits { capacity: 50_000_000, minimum: 1, maximum: 10 }
+  (full, levels): ((Str, Str, amounts.Factor, Volume), [(Str, Str, amounts.Factor)]) =
+    (("A1", "dye", 4, 50_000_000), [("A1", "cells", 5)])
+  expect make_plan(layout_of([full, ("A2", "dye", 1, 40)], levels), limits, "water").transfers.size
+    == 4
+  expect make_plan(
+    layout_of([full, ("A2", "dye", 1, 41)], levels),
+    limits,
+    "water",
+  ) fails :too_many_steps
+}
+
+test "steps too many to add up are refused" {
+  most = Int.max_value()
+  layout = layout_of([("A1", "dye", 1, most), ("A2", "dye", 1, most), ("A3", "dye", 1, 5)])
+  limits = Limits { capacity: most, minimum: 1, maximum: 1 }
+  expect make_plan(layout, limits, "water") fails :too_many_steps
+}
+
+test "too many steps is the last reason to refuse a plan" {
+  // Each step of the series is 1% too weak.
+  layout = layout_of([("A1", "water", 1, 6_000_000), ("B1", "dye", 3, 67), ("B2", "B1", 3, 100)])
+  limits = Limits { capacity: 6_000_000, minimum: 1, maximum: 1 }
+  expect make_plan(layout, limits, "water") fails :drifted(_, "dye")
+  expect make_plan(layout, Limits { ..limits, capacity: 100 }, "water") fails :overflow(_, _)
+}

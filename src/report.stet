@@ -4,7 +4,7 @@ import ./amounts { microliters }
 import ./concentration { Concentration }
 import ./contents { Flow, additives_in_wells, flows_in_wells, samples_in_wells }
 import ./doses { Refusal }
-import ./limits { Limits }
+import ./limits { Limits, max_added_steps }
 import ./overlay { Experiment }
 import ./plan { Plan }
 import ./wells { Well }
@@ -90,6 +90,7 @@ pub fn refusal_text(refusal: Refusal, experiment: Experiment) -> Text {
       "{dose.well.name()} would be more than 1% off its level of {additive}"
     :drifted(well, solution) =>
       "{well.name()} would end more than 1% off its concentration of {solution}"
+    :too_many_steps => "splitting would add more than {max_added_steps} steps"
   }
 }
 
