@@ -160,16 +160,7 @@ pub fn check_drift(layout: Layout, doses: [Dose]) {
 
       carried = level_in(levels, recipe.source, additive.name)
       top_up = dose.top_ups[position].volume
-      prove dose.top_ups.first_where(own => own.name == additive.name) == dose.top_ups[position]
-      spec in_sample = if recipe.source is :well(source) {
-        additive_part(doses, recipes, at, source, additive.name)
-      } else {
-        Fraction { top: 0, bottom: 1 }
-      }
-
-      prove carried.stands_for(in_sample, at)
-      prove additive_part(doses, recipes, at + 1, well, additive.name)
-        == mixed(in_sample, dose.sample, top_up, mixture)
+      proof additive_is_mixed(levels, doses, recipes, at, position)
       strength = carried.topped_up(dose.sample, top_up, mixture, additive.factor)
         else fail Refusal.drifted(well, additive.name)
       levels[(well, additive.name)] = Level { strength, factor: additive.factor }

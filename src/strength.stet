@@ -109,25 +109,7 @@ pub fn Level.topped_up(
 
   carried = brought(@strength.parts, sample, mixture, @factor, factor)
   added = brought(one, top_up, mixture, 1, factor)
-  prove every part: Fraction {
-    if @stands_for(part, @strength.wells) {
-      is_cut_from(
-        carried + added,
-        times(mixed(part, sample, top_up, mixture), factor.units, 1_000_000),
-        @strength.wells,
-      )
-    }
-  } by {
-    if @stands_for(part, @strength.wells) {
-      bring(self, part, sample, mixture, factor, carried)
-      spec kept = one - 3 * @strength.wells
-      prove added * mixture * 1_000_000 * part.bottom <= one * top_up * factor.units * part.bottom
-      prove kept * top_up * factor.units <= one * top_up * factor.units
-      prove kept * top_up * factor.units * part.bottom
-        < (added + 1) * mixture * 1_000_000 * part.bottom
-    }
-  }
-
+  proof topping_up_cuts_little(self, sample, top_up, mixture, factor, carried, added)
   judged(carried + added, @strength.wells)
 }
 
@@ -152,20 +134,28 @@ fn judged(parts: i128, earlier: Size) -> Strength? {
       }
     }
   } by {
-    if is_cut_from(parts, exact, earlier) and earlier < wells {
-      passing_is_near(strength, exact, wells)
-    }
+    passing_is_near(strength, exact, wells)
   }
 
   strength
 }
 
-// Returns the parts that a volume brings to a mixture, rounded down.
+spec fn is_brought(
+  got: Int,
+  parts: Int,
+  volume: Int,
+  mixture: Int,
+  from: Factor,
+  to: Factor,
+) -> Bool {
+  got * mixture * from.units <= parts * volume * to.units < (got + 1) * mixture * from.units
+}
+
+// Returns the parts that a volume brings to a mixture, rounded down. `from` is the factor that's
+// asked for where the volume comes from, and `to` is the mixture's.
 fn brought(parts: Parts, volume: Volume, mixture: Volume, from: Factor, to: Factor) -> i128 {
   require 0 < mixture, volume <= mixture
-  claim result * mixture * from.units
-    <= parts * volume * to.units
-    < (result + 1) * mixture * from.units
+  claim is_brought(result, parts, volume, mixture, from, to)
 
   // Multiplying all three could overflow an i128, so the quotient and remainder go separately.
   dissolved = i128(parts) * volume

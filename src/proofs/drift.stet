@@ -1,4 +1,4 @@
-// The terms that only the proof of the check for drift uses.
+// The terms and the lemma that only the proof of check_drift uses.
 part of drift
 
 // Whether these are the strengths of all the samples after `count` doses.
@@ -36,4 +36,39 @@ spec fn has_top_ups_for(dose: Dose, recipe: Recipe) -> Bool {
     dose.top_ups[at].name == additive.name
       and every earlier in recipe.additives[..at] { earlier.name != additive.name }
   }
+}
+
+// An additive's part of a well is made from its top-up and the level that's looked up in its
+// source.
+proof fn additive_is_mixed(
+  levels: Levels,
+  doses: [Dose],
+  recipes: [(Well, Recipe)],
+  at: Int,
+  position: Int,
+) {
+  require 0 <= at < recipes.size == doses.size
+
+  spec dose = doses[at]
+  spec recipe = recipes[at].1
+
+  require has_top_ups_for(dose, recipe), 0 <= position < recipe.additives.size
+
+  spec name = recipe.additives[position].name
+
+  require if recipe.source is :well(source) {
+    is_level_after(levels, doses, recipes, at, source, name)
+  }
+
+  spec in_sample = if recipe.source is :well(source) {
+    additive_part(doses, recipes, at, source, name)
+  } else {
+    Fraction { top: 0, bottom: 1 }
+  }
+
+  claim level_in(levels, recipe.source, name).stands_for(in_sample, at)
+  claim additive_part(doses, recipes, at + 1, recipes[at].0, name)
+    == mixed(in_sample, dose.sample, dose.top_ups[position].volume, filled(dose))
+
+  prove dose.top_ups.first_where(own => own.name == name) == dose.top_ups[position]
 }

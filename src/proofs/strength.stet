@@ -1,41 +1,76 @@
 // The lemmas that bound what cutting off a strength can lose.
 part of strength
 
-proof fn bring(
-  level: Level,
-  part: Fraction,
-  volume: Volume,
-  mixture: Volume,
-  to: Factor,
-  got: Int,
-) {
-  spec from = level.factor.units
-  spec parts = level.strength.parts
-  spec kept = one - 3 * level.strength.wells
-
-  require mixture > 0, level.stands_for(part, level.strength.wells)
-  require got * mixture * from <= parts * volume * to.units < (got + 1) * mixture * from
-
-  claim part.top >= 0 and part.bottom > 0
-  claim got * mixture * part.bottom * 1_000_000 <= one * volume * part.top * to.units
-  claim kept * volume * part.top * to.units < (got + 1) * mixture * part.bottom * 1_000_000
-
-  prove got * mixture * from * part.bottom * 1_000_000
-    <= parts * volume * to.units * part.bottom * 1_000_000
-  prove parts * part.bottom * 1_000_000 * volume * to.units
-    <= one * part.top * from * volume * to.units
-  prove kept * part.top * from * volume * to.units
-    <= parts * part.bottom * 1_000_000 * volume * to.units
-  prove parts * volume * to.units * part.bottom * 1_000_000
-    < (got + 1) * mixture * from * part.bottom * 1_000_000
-}
-
 // Whether it's less than 2 parts below what's left of the exact strength after `wells` wells.
 spec fn is_cut_from(parts: Int, exact: Fraction, wells: Int) -> Bool {
   exact.bottom > 0
     and exact.top >= 0
     and parts * exact.bottom <= one * exact.top
     and (one - 3 * wells) * exact.top < (parts + 2) * exact.bottom
+}
+
+// The source's factor, `from`, cancels out of what its sample brings.
+proof fn factor_cancels(
+  got: Int,
+  parts: Int,
+  kept: Int,
+  part: Fraction,
+  up: Int,
+  down: Int,
+  from: Int,
+) {
+  require from > 0, up >= 0, part.bottom > 0
+  require got * down * from <= parts * up < (got + 1) * down * from
+  require kept * part.top * from <= parts * part.bottom <= one * part.top * from
+  claim got * down * part.bottom <= one * part.top * up
+  claim kept * part.top * up < (got + 1) * down * part.bottom
+
+  // Multiplied out, the two requirements have the same middle.
+  prove got * down * from * part.bottom
+    <= parts * up * part.bottom
+    < (got + 1) * down * from * part.bottom
+  prove kept * part.top * from * up <= parts * part.bottom * up <= one * part.top * from * up
+}
+
+// The sample and the top-up each lose less than a part.
+proof fn topping_up_cuts_little(
+  level: Level,
+  sample: Volume,
+  top_up: Volume,
+  mixture: Volume,
+  factor: Factor,
+  carried: Int,
+  added: Int,
+) {
+  spec wells = level.strength.wells
+
+  require mixture > 0
+  require is_brought(carried, level.strength.parts, sample, mixture, level.factor, factor)
+  require is_brought(added, one, top_up, mixture, 1, factor)
+
+  claim every part: Fraction {
+    if level.stands_for(part, wells) {
+      is_cut_from(
+        carried + added,
+        times(mixed(part, sample, top_up, mixture), factor.units, 1_000_000),
+        wells,
+      )
+    }
+  } by {
+    factor_cancels(
+      carried,
+      level.strength.parts,
+      one - 3 * wells,
+      times(part, 1, 1_000_000),
+      sample * factor.units,
+      mixture,
+      level.factor.units,
+    )
+    prove added * mixture * 1_000_000 * part.bottom <= one * top_up * factor.units * part.bottom
+    prove (one - 3 * wells) * top_up * factor.units <= one * top_up * factor.units
+    prove (one - 3 * wells) * top_up * factor.units * part.bottom
+      < (added + 1) * mixture * 1_000_000 * part.bottom
+  }
 }
 
 // A strength that passes is large enough for what was just cut off to be a small share of it.
@@ -51,7 +86,5 @@ proof fn passing_is_near(strength: Strength, exact: Fraction, wells: Int) {
   prove 3 * exact.top >= 2 * exact.bottom
   prove kept * exact.top <= strength.parts * exact.bottom
   prove kept * exact.top <= 101 * percent * exact.bottom
-  prove 3 * exact.top <= 4 * exact.bottom
   prove 3 * exact.top * strength.wells <= 4 * exact.bottom * strength.wells
-  prove is_near(exact, strength.wells)
 }
