@@ -69,6 +69,4 @@ proof fn additive_is_mixed(
   claim level_in(levels, recipe.source, name).stands_for(in_sample, at)
   claim additive_part(doses, recipes, at + 1, recipes[at].0, name)
     == mixed(in_sample, dose.sample, dose.top_ups[position].volume, filled(dose))
-
-  prove dose.top_ups.first_where(own => own.name == name) == dose.top_ups[position]
 }

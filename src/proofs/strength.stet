@@ -29,7 +29,6 @@ proof fn factor_cancels(
   prove got * down * from * part.bottom
     <= parts * up * part.bottom
     < (got + 1) * down * from * part.bottom
-  prove kept * part.top * from * up <= parts * part.bottom * up <= one * part.top * from * up
 }
 
 // The sample and the top-up each lose less than a part.
@@ -66,10 +65,6 @@ proof fn topping_up_cuts_little(
       mixture,
       level.factor.units,
     )
-    prove added * mixture * 1_000_000 * part.bottom <= one * top_up * factor.units * part.bottom
-    prove (one - 3 * wells) * top_up * factor.units <= one * top_up * factor.units
-    prove (one - 3 * wells) * top_up * factor.units * part.bottom
-      < (added + 1) * mixture * 1_000_000 * part.bottom
   }
 }
 
@@ -82,7 +77,6 @@ proof fn passing_is_near(strength: Strength, exact: Fraction, wells: Int) {
 
   claim is_verdict_on(strength, exact, wells)
 
-  prove 99 * kept * exact.bottom <= 100 * one * exact.top
   prove 3 * exact.top >= 2 * exact.bottom
   prove kept * exact.top <= strength.parts * exact.bottom
   prove kept * exact.top <= 101 * percent * exact.bottom
