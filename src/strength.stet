@@ -70,6 +70,17 @@ pub fn Strength.diluted(self, sample: Volume, mixture: Volume, factor: Factor) -
     if @stands_for(exact, @wells) {
       is_cut_from(parts, times(exact, sample * factor.units, mixture * 1_000_000), @wells)
     }
+  } by {
+    // A sample is asked to be the whole of where it comes from, so that factor is 1.
+    factor_cancels(
+      parts,
+      @parts,
+      one - 3 * @wells,
+      exact,
+      sample * factor.units,
+      mixture * 1_000_000,
+      1,
+    )
   }
 
   judged(parts, @wells)
