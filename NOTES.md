@@ -34,11 +34,10 @@ There are none.
 - Totals include no dead volume.
 - A well may be filled exactly to its capacity, and a transfer may be exactly the minimum.
 - A transfer above the maximum takes as few steps as possible, one straight after another. Each is
-  as large as it can be while leaving the minimum for each later one. If no steps fit both
-  limits, or the maximum is below the minimum, the plan is refused.
+  as large as it can be while leaving the minimum for each later one.
 - Whether a top-up is left out is decided before any takes up a difference, and as if its source
-  were exactly at its level. One that falls below the minimum by taking up the difference is refused,
-  as needing "less than 0.001 uL" if it comes to 0 or less.
+  were exactly at its level. One that falls below the minimum by taking up the difference is
+  refused, as needing "less than 0.001 uL" if it comes to 0 or less.
 - The minimum is compared with the rounded volume. It applies to diluent too, even if its volume
   would round to nothing, unless the well's top-ups take its place.
 - A well has one source, any additives, and the plate's one diluent. Two cells that give a well a
@@ -63,10 +62,10 @@ There are none.
 - A grid ends at the next setting, the next grid or the end of its file. If it has no rows by then,
   with or without its column numbers, that's a mistake at the line of its first word.
 - Maps in which no well has a sample are a mistake.
-- Only one mistake or refusal is reported in a run. If wells fail their own checks, the refusal names
-  the last of them in the order of filling, since the earlier wells' volumes depend on it. If that
-  well has several faults, it gives the first of these, taking additives by name: an overflow, no
-  room for its sample and top-ups, too little sample, too small a top-up, too little diluent, a
+- Only one mistake or refusal is reported in a run. If wells fail their own checks, the refusal
+  names the last of them in the order of filling, since the earlier wells' volumes depend on it. If
+  that well has several faults, it gives the first of these, taking additives by name: an overflow,
+  no room for its sample and top-ups, too little sample, too small a top-up, too little diluent, a
   sample, a top-up or diluent that can't be split, a sample that's more than 1% off, and an additive
   that's more than 1% off.
 - A well that ends empty still has to be within 1% of its concentrations.

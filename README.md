@@ -225,8 +225,8 @@ step 2 is 49.5 µL: a full tip would leave only 0.5. If no steps fit both limits
 `minimum 30` and `maximum 50`, the plan is refused. So is every plan if the maximum is below the
 minimum.
 
-Splitting may add up to 5,000,000 steps to the plan's whole transfers. A plan that passes every other
-check and needs more is refused:
+Splitting may add up to 5,000,000 steps to the plan's whole transfers. A plan that passes every
+other check and needs more is refused:
 
     refused: splitting would add more than 5000000 steps
 
@@ -243,8 +243,8 @@ that's 0 or less. It's also left out if it's below the minimum, and what's carri
 within 1% of the share. So an additive that's diluted along with the sample can have its levels
 rounded, as in `gent/10` and then `gent/31.6` under `>3.162278`.
 
-If a well still has top-ups, and the rest is within 0.001 µL for each of them of zero, either way, the
-well gets no diluent. Its largest top-up takes up the difference, or the first by name in a tie.
+If a well still has top-ups, and the rest is within 0.001 µL for each of them of zero, either way,
+the well gets no diluent. Its largest top-up takes up the difference, or the first by name in a tie.
 After that, the plan is refused if the sample and top-ups don't fit, a transfer is below the
 minimum, or what's carried and the top-up come to more than 1% above or below the share.
 
@@ -329,10 +329,10 @@ tables and messages, are only tested.
   4. One of those can't be split into steps within both limits.
   5. Its sample is more than 1% off.
   6. An additive is more than 1% off.
-- If none has, a plan is refused for a concentration that would end more than 1% off. The one that's
-  named really would, by exact arithmetic, and all those before it are within the limit above.
-- If there's no such concentration either, it's only refused if splitting would really add more than
-  5,000,000 steps.
+- Otherwise it's for one of two faults of the plan as a whole:
+  1. A concentration would end more than 1% off. The one that's named really would, by exact
+     arithmetic, and all those before it are within 1%, as finely as that's judged.
+  2. All the concentrations are within 1%, and splitting would add more than 5,000,000 steps.
 - A volume of 0 is below the minimum too, if the well needs that liquid. Every well but a blank
   needs a sample. A blank, or a well with a factor above 1, needs diluent unless top-ups take its
   place. A top-up that takes up a difference is still needed. So a well that feeds no other can't
