@@ -1,30 +1,23 @@
 # Notes
 
-## Open questions about the spec
-There are none.
-
 ## Rules that must always hold
 1. Every well ends with exactly the volume that I asked for: what goes in, less what comes out.
 2. No well is drawn from until everything that goes into it is there.
 3. No well ever holds more than its capacity, even before the next well is drawn from it.
-4. No transfer, and no step of one, is smaller than my instrument's minimum.
-5. Each well is diluted from the source and by the factor that I wrote, and the concentration that
-   I'm told is the one that the transfers make.
-6. The total of each starting solution is exactly what the transfers take from it.
-7. Each well's sample is within 1% of its exact share: the volume that the well is filled to, before
-   anything is drawn from it, divided by its factor.
-8. A plan that keeps to all these rules, including 13 and 15, with its top-ups worked out as
-   README.md says, and puts something in each of its wells, is never refused on a plate of up to
-   1,000,000 wells. One that's refused gives me no transfers to run.
-9. A well holds just the additives that I wrote for it, each within 1% of its share, counting what
-   its arrow carries in.
-10. No step moves more than my maximum.
-11. Splitting changes no well's volumes or concentrations, and no total.
-12. Maps without `maximum` have one step for each transfer, however large it is.
-13. Every concentration in a plan is within 1% of the one that I asked for, however long its series,
-    as finely as README.md says that's judged.
-14. A top-up is only left out where the well is within 1% without it.
-15. Splitting adds at most 5,000,000 steps to a plan's whole transfers.
+4. No step, whether it's a whole transfer or part of one, is below my minimum or above my maximum.
+5. Splitting adds at most 5,000,000 steps to a plan's whole transfers, and changes no well's volumes
+   or concentrations, and no total.
+6. Each well is diluted from the source and by the factor that I wrote, and holds just the additives
+   that I wrote for it.
+7. A well's sample, and each of its additives, is within 1% of its exact share: the volume that the
+   well is filled to, before anything is drawn from it, divided by the factor. That counts what an
+   arrow carries in of an additive, and holds even where a top-up is left out.
+8. Every concentration that I'm told is the one that the transfers make. It's within 1% of the one
+   that I asked for, however long its series, as finely as README.md says that's judged.
+9. The total of each starting solution is exactly what the transfers take from it.
+10. A plan that keeps to all these rules, with its top-ups worked out as README.md says, and puts
+    something in each of its wells, is never refused on a plate of up to 1,000,000 wells. One that's
+    refused gives me no transfers to run.
 
 ## Other rules that a user would notice
 - All the diluent is dispensed first. Top-ups follow, one additive at a time by name, and samples
@@ -57,8 +50,8 @@ There are none.
 - A unit is one word that doesn't begin with a digit, so that `1 500/mL` is never read as 1. For
   `2 10^6/mL`, write `2e6 /mL` or `2 x10^6/mL`.
 - A line ends with LF, CR LF or CR, or with a word processor's break: VT, FF, NEL, U+2028 or U+2029.
-- A file needn't end with a line break.
-- Byte-order marks are skipped at the start of any line, so files can be joined and piped in.
+- A file needn't end with a line break, but files can only be joined and piped in if each one does.
+- Byte-order marks are skipped at the start of any line, since it may have begun a joined file.
 - A grid ends at the next setting, the next grid or the end of its file. If it has no rows by then,
   with or without its column numbers, that's a mistake at the line of its first word.
 - Maps in which no well has a sample are a mistake.
