@@ -266,3 +266,13 @@ test "a file that's cut off in its grid of additives gives no plan without them"
       == failed(2, "stdin:13: this grid of additives has no rows")
   })
 }
+
+test "an additive that's given again in another file is told both places" with scenarios {
+  with_tool(() => {
+    grids = "samples; 1-3; A-B dye/4; volumes; 1-3; A-B 100; additives; 2-3; B cells/2;"
+    write_file("map.txt", settings(200) + grids.replace(";", "\n"))
+    write_file("more.txt", "additives\n1-3\nA-B cells/4\n")
+    expect run_command("map.txt more.txt")
+      == failed(2, "more.txt:3: B2 was already given cells at map.txt:15")
+  })
+}

@@ -260,3 +260,93 @@ test "a reader that goes away ends the tool with 141" with scenarios {
     expect process.wait_for_exit(1m) == 141
   })
 }
+
+test "a comment at the end of a named file doesn't run on into the next" with scenarios {
+  planned = """
+    Transfers
+    step  from    to     uL
+       1  buffer  A2     50
+       2  buffer  A2   49.5
+       3  buffer  A2      1
+       4  dye     A1  49.25
+       5  dye     A1      1
+
+    Wells
+    well  holds   concentration  in uL  out uL  final uL
+    A1    dye            100 uM  50.25       0     50.25
+    A2    buffer              -  100.5       0     100.5
+
+    Starting solutions
+    solution     uL
+    buffer    100.5
+    dye       50.25
+
+    """
+
+  with_tool(() => {
+    map = "plate 8x12\ncapacity 200\nminimum 1\ndiluent buffer\nsolution dye 100 uM\n"
+      + "samples\n1 2\nA dye buffer\nvolumes\n1 2\nA 50.25 100.5\n# the end"
+    write_file("map.txt", map)
+    write_file("tips.txt", "maximum 50\n")
+    expect run_command("map.txt tips.txt") == CommandResult { stdout: planned }
+  })
+}
+
+test "a series may branch every way, in a file from a Windows editor" with scenarios {
+  planned = """
+    Transfers
+    step  from    to    uL
+       1  buffer  B2    50
+       2  buffer  B1  22.5
+       3  buffer  A1    30
+       4  buffer  B3    90
+       5  buffer  C1    35
+       6  buffer  C2    20
+       7  dye     B2  12.5
+       8  B2      B1  22.5
+       9  B1      A1    10
+      10  B2      B3    10
+      11  B1      C1    35
+      12  C1      C2    20
+      13  C2      C3    20
+
+    Wells
+    well  holds  concentration  in uL  out uL  final uL
+    A1    dye           2.5 uM     40       0        40
+    B1    dye            10 uM     45      45         0
+    B2    dye            20 uM   62.5    32.5        30
+    B3    dye             2 uM    100       0       100
+    C1    dye             5 uM     70      20        50
+    C2    dye           2.5 uM     40      20        20
+    C3    dye           2.5 uM     20       0        20
+
+    Starting solutions
+    solution     uL
+    buffer    247.5
+    dye        12.5
+
+    """
+
+  with_tool(() => {
+    map = "\u{feff}plate 8x12; capacity 200; minimum 1; diluent buffer; solution dye 100 uM; "
+      + "dilution 2; samples; 1 2 3; A ↑4 . .; B ← dye/5 →10; C v > >1; "
+      + "volumes; 1 2 3; A 40 . .; B 0 30 100; C 50 20 20; "
+    expect run_command("", input: map.replace("; ", "\r\n")) == CommandResult { stdout: planned }
+  })
+}
+
+test "the diluent of a well that an arrow fills has to reach the minimum" with scenarios {
+  with_tool(() => {
+    expect run_grids("1", "samples; 1 2; A dye >1.005; volumes; 1-2; A 100")
+      == failed(1, "refused: A2 needs 0.498 uL from buffer, and the smallest transfer is 1 uL")
+  })
+}
+
+test "a circle of arrows is a mistake, even beside a solution" with scenarios {
+  with_tool(() => {
+    expect run_grids("1", "samples; 1 2 3; A <2 >2 dye; volumes; 1-3; A 50") == failed(
+      2,
+      "stdin:8: the arrow in A1 is in a circle of arrows, with no solution to start from",
+    )
+  })
+}

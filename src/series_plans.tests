@@ -120,3 +120,40 @@ test "top-ups that are left out can't add up to more than 1%" with scenarios {
     expect run_grids("1", grids) == drifted("A3", "gent")
   })
 }
+
+test "the Wells table shows a concentration that ends exactly 1% low" with scenarios {
+  planned = """
+    Transfers
+    step  from    to     uL
+       1  buffer  A1  0.201
+       2  buffer  A2    0.1
+       3  dye     A1    0.1
+       4  A1      A2   0.05
+
+    Wells
+    well  holds  concentration  in uL  out uL  final uL
+    A1    dye       33.2226 uM  0.301    0.05     0.251
+    A2    dye       11.0742 uM   0.15       0      0.15
+
+    Starting solutions
+    solution     uL
+    buffer    0.301
+    dye         0.1
+
+    """
+
+  with_tool(() => {
+    expect run_grids("0.001", "samples; 1 2; A dye/3 >2.9799; volumes; 1 2; A 0.251 0.15")
+      == CommandResult { stdout: planned }
+  })
+}
+
+test "of two additives that drift in a series of blanks, the first by code point is named"
+    with scenarios {
+  with_tool(() => {
+    grids = "solution amp; solution Gent; samples; 1-3 4; A <2 buffer; additives; 1 2 3 4; "
+      + "A amp/80.8 amp/40.4 amp/20.2 amp/10.1; A Gent/80.8 Gent/40.4 Gent/20.2 Gent/10.1; "
+      + "volumes; 1 2-4; A 0.101 0.05"
+    expect run_grids("0.001", grids) == drifted("A2", "Gent")
+  })
+}

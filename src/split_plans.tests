@@ -251,3 +251,15 @@ test "a maximum below the minimum allows no plan" with scenarios {
     )
   })
 }
+
+test "a top-up that can't be split is named, though its well's sample can be" with scenarios {
+  with_tool(() => {
+    grids = "solution cells 2000 /uL; samples; 1; A dye/4; additives; 1; A cells/3; "
+      + "volumes; 1; A 165"
+    expect run_grids("capacity 200; minimum 30; maximum 50", grids) == failed(
+      1,
+      "refused: A1 needs 55 uL from cells, which can't be split into steps "
+        + "of at least 30 uL and at most 50 uL",
+    )
+  })
+}
