@@ -1,4 +1,5 @@
-// How much of an additive a well needs, on top of what its arrow carries in.
+// How much of an additive a well needs, on top of what its arrow carries in. An additive's level is
+// the factor that's asked for it in a well.
 import ./amounts { Factor, Total, Volume }
 
 // A solution that makes up 1 part in `factor` of a well. `source_factor` is its factor in the well
@@ -42,7 +43,7 @@ pub spec fn is_at_level(additive: Additive, top_up: Int, sample: Int, mixture: I
 }
 
 // The shortfall, or 0 if that's below the minimum and the well is within 1% without it.
-spec fn needed(additive: Additive, sample: Int, mixture: Int, minimum: Int) -> Int {
+spec fn needed_top_up(additive: Additive, sample: Int, mixture: Int, minimum: Int) -> Int {
   opaque
 
   claim result >= 0
@@ -53,12 +54,12 @@ spec fn needed(additive: Additive, sample: Int, mixture: Int, minimum: Int) -> I
 
 // What the sample and the top-ups come to, before any takes up a difference.
 pub spec fn wanted(additives: [Additive], sample: Int, mixture: Int, minimum: Int) -> Int {
-  sample + additives.sum(additive => needed(additive, sample, mixture, minimum))
+  sample + additives.sum(additive => needed_top_up(additive, sample, mixture, minimum))
 }
 
 // Whether there are top-ups, and they're within a nanoliter each of filling the well.
 pub spec fn nearly_fill(additives: [Additive], sample: Int, mixture: Int, minimum: Int) -> Bool {
-  count = additives.count(additive => needed(additive, sample, mixture, minimum) > 0)
+  count = additives.count(additive => needed_top_up(additive, sample, mixture, minimum) > 0)
   count > 0 and -count <= mixture - wanted(additives, sample, mixture, minimum) <= count
 }
 
@@ -71,9 +72,9 @@ pub spec fn top_up_at(
   minimum: Int,
 ) -> Int {
   additive = additives.get(at) else return 0
-  own = needed(additive, sample, mixture, minimum)
+  own = needed_top_up(additive, sample, mixture, minimum)
   is_largest = every position, other in additives {
-    (needed(other, sample, mixture, minimum), at) <= (own, position)
+    (needed_top_up(other, sample, mixture, minimum), at) <= (own, position)
   }
 
   if is_largest and nearly_fill(additives, sample, mixture, minimum) {
@@ -93,7 +94,7 @@ pub spec fn are_top_ups(
   top_ups.size == additives.size and every at, top_up in top_ups {
     top_up.name == additives[at].name
       and top_up.volume == top_up_at(additives, at, sample, mixture, minimum)
-      and top_up.is_left_out == (needed(additives[at], sample, mixture, minimum) == 0)
+      and top_up.is_left_out == (needed_top_up(additives[at], sample, mixture, minimum) == 0)
   }
 }
 
@@ -124,7 +125,7 @@ pub fn top_up_all(
   rest = mixture - sample - top_ups.sum(top_up => i128(top_up.volume))
   count = top_ups.count(top_up => not top_up.is_left_out)
   prove every at, top_up in top_ups {
-    top_up.volume == needed(additives[at], sample, mixture, minimum)
+    top_up.volume == needed_top_up(additives[at], sample, mixture, minimum)
   }
 
   prove rest == mixture - wanted(additives, sample, mixture, minimum)
@@ -138,7 +139,7 @@ pub fn top_up_all(
 
 // Returns the top-up, or 0 if it's too small to make and what's carried in is close enough.
 fn Additive.needed_top_up(self, sample: Volume, mixture: Volume, minimum: Volume) -> Volume {
-  claim result == needed(self, sample, mixture, minimum)
+  claim result == needed_top_up(self, sample, mixture, minimum)
 
   volume = @top_up(sample, mixture)
   if volume < minimum and not @is_off_level(0, sample, mixture) { 0 } else { volume }

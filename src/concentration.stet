@@ -1,4 +1,4 @@
-// How strong a sample is, and what diluting does to that.
+// A concentration in its solution's own unit, and what diluting and blending do to it.
 import ./amounts { Volume }
 
 const least_digits = 100_000_000_000_000_000

@@ -55,7 +55,7 @@ fn portion(concentration: Str, volume: Volume) -> Portion {
   Portion { concentration: number(concentration), volume }
 }
 
-test "a blend has what both portions bring, however far apart their strengths are" {
+test "a blend has what both portions bring, however far apart their concentrations are" {
   expect blend(portion("2000", 25), portion("1000", 50), 100).text() == "1000"
   expect blend(portion("2000", 0), portion("3e-40", 50), 100).text() == "1.5e-40"
   expect blend(portion("2000", 1), portion("3e-40", 50), 100).text() == "20"

@@ -1,4 +1,8 @@
 // What the transfers do to each well. The Wells table is printed from this.
+//
+// drift.stet also follows each series, but to judge it and not to show it. What's shown has to be
+// what the transfers make, in the solution's unit, however small it gets. So this reads the
+// finished transfers and no factor, and works in Concentrations, which have an exponent.
 import ./amounts { Volume }
 import ./concentration { Concentration, Portion, Sample, blend }
 import ./layout { Layout, Recipe, Source, lists }
@@ -110,10 +114,10 @@ pub fn samples_in_wells(
 }
 
 // The concentration of each additive in one well, in order of name.
-pub type Levels = Map<Text, Concentration>
+pub type AdditiveConcentrations = Map<Text, Concentration>
 
 // Whether `made` is what a well's top-up of a solution makes, with any that its arrow carries in.
-spec fn is_level_made(
+spec fn is_concentration_made(
   made: Concentration,
   name: Text,
   well: Well,
@@ -129,26 +133,30 @@ spec fn is_level_made(
 }
 
 // Whether a well has just its recipe's additives, at the concentrations that the transfers make.
-spec fn has_levels_made(
-  levels: Map<Well, Levels>,
+spec fn has_additives_made(
+  additives: Map<Well, AdditiveConcentrations>,
   well: Well,
   recipe: Recipe,
   transfers: [Transfer],
   solutions: Map<Text, Sample>,
 ) -> Bool {
-  held = levels.get(well) else return recipe.additives.is_empty()
+  held = additives.get(well) else return recipe.additives.is_empty()
   has_same_names = every name: Text {
     held.has(name) == any additive in recipe.additives { additive.name == name }
   }
 
   has_same_names and not recipe.additives.is_empty() and every name, made in held {
-    in_source = level_in(levels, recipe.source, name)
-    is_level_made(made, name, well, recipe.source, transfers, solutions, in_source)
+    in_source = concentration_in_source(additives, recipe.source, name)
+    is_concentration_made(made, name, well, recipe.source, transfers, solutions, in_source)
   }
 }
 
-spec fn level_in(levels: Map<Well, Levels>, source: Source, name: Text) -> Concentration? {
-  if source is :well(well) { levels.get(well)?.get(name) } else { none }
+spec fn concentration_in_source(
+  additives: Map<Well, AdditiveConcentrations>,
+  source: Source,
+  name: Text,
+) -> Concentration? {
+  if source is :well(well) { additives.get(well)?.get(name) } else { none }
 }
 
 // Returns the additives in each well that has any. It too goes by the volumes that are transferred.
@@ -157,43 +165,43 @@ pub fn additives_in_wells(
   transfers: [Transfer],
   flows: Map<Well, Flow>,
   solutions: Map<Text, Sample>,
-) -> Map<Well, Levels> {
+) -> Map<Well, AdditiveConcentrations> {
   proved require every well, flow in flows { flow.received == incoming(transfers, well) }
   claim every (well, recipe) in layout.recipes {
-    has_levels_made(result, well, recipe, transfers, solutions)
+    has_additives_made(result, well, recipe, transfers, solutions)
   }
 
   claim every well, _ in result { lists(layout.recipes, well) }
 
-  var levels = Map<Well, Levels>()
-  if layout.recipes.all(((_, recipe)) => recipe.additives.is_empty()) { return levels }
+  var additives = Map<Well, AdditiveConcentrations>()
+  if layout.recipes.all(((_, recipe)) => recipe.additives.is_empty()) { return additives }
 
   volumes = volumes_moved(transfers)
   for at, (well, recipe) in layout.recipes {
-    invariant every other, _ in levels { lists(layout.recipes[..at], other) }
+    invariant every other, _ in additives { lists(layout.recipes[..at], other) }
     invariant every (other, its) in layout.recipes[..at] {
-      has_levels_made(levels, other, its, transfers, solutions)
+      has_additives_made(additives, other, its, transfers, solutions)
     }
 
     if recipe.additives.is_empty() { continue }
     mixture = flows[well].received
     sample = volumes.get((recipe.source, well)) else 0
-    var held = Levels()
+    var held = AdditiveConcentrations()
     for done, additive in recipe.additives {
       invariant every name: Text {
         held.has(name) == any earlier in recipe.additives[..done] { earlier.name == name }
       }
 
       invariant every name, made in held {
-        in_source = level_in(levels, recipe.source, name)
-        is_level_made(made, name, well, recipe.source, transfers, solutions, in_source)
+        in_source = concentration_in_source(additives, recipe.source, name)
+        is_concentration_made(made, name, well, recipe.source, transfers, solutions, in_source)
       }
 
       name = additive.name
       stock = solutions.get(name)?.concentration else panic("the maps name each solution")
       top_up = volumes.get((:solution(name), well)) else 0
       held[name] = if recipe.source is :well(source)
-          and levels.get(source)?.get(name) is some(carried) {
+          and additives.get(source)?.get(name) is some(carried) {
         strong = Portion { concentration: stock, volume: top_up }
         blend(strong, Portion { concentration: carried, volume: sample }, mixture)
       } else {
@@ -202,10 +210,10 @@ pub fn additives_in_wells(
     }
 
     prove every (_, its) in layout.recipes[..at + 1] { its.source != :well(well) }
-    levels[well] = held
+    additives[well] = held
   }
 
-  levels
+  additives
 }
 
 // Adds up what goes from each source to each well.

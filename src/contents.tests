@@ -46,9 +46,9 @@ test "an additive comes from its top-up, from its arrow, or from both" {
 
   transfers = make_plan(layout, Limits { capacity: 200, minimum: 1 }, "water").transfers
   solutions = Map.of_pairs<Text, Sample>([("cells", cells)])
-  levels = additives_in_wells(layout, transfers, flows_in_wells(transfers), solutions)
+  additives = additives_in_wells(layout, transfers, flows_in_wells(transfers), solutions)
 
   // A4's top-up is rounded from 33 1/3 to 33.
-  expect levels.map((well, held) => "{well.name()} {held["cells"].text()}")
+  expect additives.map((well, held) => "{well.name()} {held["cells"].text()}")
     == ["A2 1000", "A3 500", "A4 662.5"]
 }

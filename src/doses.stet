@@ -10,8 +10,8 @@ import ./wells { Well }
 pub data Dose { well: Well, source: Source, sample: Volume, top_ups: List<TopUp>, diluent: Volume }
 
 pub type Refusal =
-  | overflow(well: Well, needed: Total)
-  | no_room(well: Well, needed: Total, mixture: Volume)
+  | overflow(well: Well, filling: Total)
+  | no_room(well: Well, wanted: Total, mixture: Volume)
   | too_little_sample(Dose)
   | too_little_top_up(Dose, TopUp)
   | too_little_diluent(Dose)
@@ -85,7 +85,7 @@ spec fn is_at_dilution(dose: Dose, recipe: Recipe) -> Bool {
 }
 
 // Whether the additive at this position is within 1% of its share.
-spec fn has_level(dose: Dose, recipe: Recipe, at: Int) -> Bool {
+spec fn is_additive_at_level(dose: Dose, recipe: Recipe, at: Int) -> Bool {
   recipe.additives.get(at) is some(additive)
     and dose.top_ups.get(at) is some(top_up)
     and is_at_level(additive, top_up.volume, dose.sample, filled(dose))
@@ -96,7 +96,7 @@ pub spec fn makes(dose: Dose, well: Well, recipe: Recipe, drawn: Int, limits: Li
   follows(dose, well, recipe, drawn, limits)
     and is_within_limits(dose, recipe, limits)
     and is_at_dilution(dose, recipe)
-    and every at in 0..recipe.additives.size { has_level(dose, recipe, at) }
+    and every at in 0..recipe.additives.size { is_additive_at_level(dose, recipe, at) }
 }
 
 pub spec fn makes_all(doses: [Dose], recipes: [(Well, Recipe)], limits: Limits) -> Bool {
@@ -146,13 +146,13 @@ spec fn is_reason(
   limits: Limits,
 ) -> Bool {
   match refusal {
-    :overflow(named, needed) =>
-      named == well and needed == recipe.final_volume + drawn > limits.capacity
-    :no_room(named, needed, mixture) => named == well
+    :overflow(named, filling) =>
+      named == well and filling == recipe.final_volume + drawn > limits.capacity
+    :no_room(named, total, mixture) => named == well
       and mixture == recipe.final_volume + drawn <= limits.capacity
       and any sample: Volume {
         is_sample_for(sample, recipe, mixture)
-          and needed == wanted(recipe.additives, sample, mixture, limits.minimum) > mixture
+          and total == wanted(recipe.additives, sample, mixture, limits.minimum) > mixture
           and not nearly_fill(recipe.additives, sample, mixture, limits.minimum)
       }
     :too_little_sample(dose) | :too_little_top_up(dose, _) | :too_little_diluent(dose) => follows(
@@ -175,8 +175,8 @@ spec fn is_reason(
       and is_at_dilution(dose, recipe)
       and any at, additive in recipe.additives {
         additive.name == name
-          and not has_level(dose, recipe, at)
-          and every earlier in 0..at { has_level(dose, recipe, earlier) }
+          and not is_additive_at_level(dose, recipe, at)
+          and every earlier in 0..at { is_additive_at_level(dose, recipe, earlier) }
       }
     :drifted(_, _) | :too_many_steps => false  // These are faults of the plan as a whole.
   }
@@ -220,8 +220,8 @@ pub fn measure(layout: Layout, limits: Limits) -> List<Dose> {
       if makes_all(other, layout.recipes, limits) { other[at..] == doses.reversed() }
     }
 
-    needed = recipe.final_volume + (drawn.get(well) else 0)
-    dose = measure_well(well, recipe, needed, limits)
+    filling = recipe.final_volume + (drawn.get(well) else 0)
+    dose = measure_well(well, recipe, filling, limits)
     if recipe.source is :well(source) { drawn.get_or_insert(source, 0) += dose.sample }
     doses.push(dose)
   }
@@ -229,17 +229,17 @@ pub fn measure(layout: Layout, limits: Limits) -> List<Dose> {
   doses.reversed()
 }
 
-// Splits the volume that a well needs, before anything is drawn from it, into its dose.
-fn measure_well(well: Well, recipe: Recipe, needed: Total, limits: Limits) -> Dose {
-  spec drawn = needed - recipe.final_volume
+// Works out a well's dose. `filling` is all that has to go in: what's drawn later, and what stays.
+fn measure_well(well: Well, recipe: Recipe, filling: Total, limits: Limits) -> Dose {
+  spec drawn = filling - recipe.final_volume
   claim if succeeds { makes(result, well, recipe, drawn, limits) }
   claim if fails refusal { is_reason(refusal, well, recipe, drawn, limits) }
   claim every other: Dose {
     if makes(other, well, recipe, drawn, limits) { succeeds and result == other }
   }
 
-  if needed > limits.capacity { fail Refusal.overflow(well, needed) }
-  mixture = Volume(needed)
+  if filling > limits.capacity { fail Refusal.overflow(well, filling) }
+  mixture = Volume(filling)
   sample = if recipe.is_blank { 0 } else { sample_in(mixture, recipe.factor) }
   (top_ups, rest) = top_up_all(recipe.additives, sample, mixture, limits.minimum)
   prove every other: Dose {
@@ -260,7 +260,7 @@ fn measure_well(well: Well, recipe: Recipe, needed: Total, limits: Limits) -> Do
   }
 
   for at, additive in recipe.additives {
-    invariant every earlier in 0..at { has_level(dose, recipe, earlier) }
+    invariant every earlier in 0..at { is_additive_at_level(dose, recipe, earlier) }
 
     if additive.is_off_level(dose.top_ups[at].volume, sample, mixture) {
       fail Refusal.off_level(dose, additive.name)

@@ -1,5 +1,10 @@
 // How far each concentration ends from the one that was asked for, once the errors of all the wells
 // in its series have added up.
+//
+// contents.stet also follows each series, but to show a plan that was accepted. This decides
+// whether there's a plan at all, so it reads the doses. It works in Strengths, which are what's
+// made over what's asked for. They stay close to 1, so that what's cut off in each well has a fixed
+// bound, and a refusal can be proved true of the exact fraction.
 part proofs/drift
 
 import ./additives { Additive }
@@ -7,7 +12,7 @@ import ./amounts { Volume }
 import ./doses { Dose, Refusal, filled }
 import ./layout { Layout, Recipe, Source, lists, series_start }
 import ./strength {
-  Fraction, Level, absent, Strength, full_strength, is_far, is_near, mixed, times,
+  Fraction, AdditiveStrength, no_additive, Strength, full_strength, is_far, is_near, mixed, times,
 }
 import ./wells { Well }
 
@@ -108,7 +113,7 @@ pub spec fn names_first_drift(refusal: Refusal, doses: [Dose], recipes: [(Well, 
   }
 }
 
-type Levels = Map<(Well, Text), Level>
+type AdditiveStrengths = Map<(Well, Text), AdditiveStrength>
 
 // Refuses doses that would leave a concentration more than 1% from the one that was asked for.
 pub fn check_drift(layout: Layout, doses: [Dose]) {
@@ -118,14 +123,16 @@ pub fn check_drift(layout: Layout, doses: [Dose]) {
   claim if succeeds { all_end_near(doses, recipes, recipes.size) }
   claim if fails refusal { names_first_drift(refusal, doses, recipes) }
 
-  var samples = Map<Well, Strength>(), levels = Levels()
+  var samples = Map<Well, Strength>(), additives = AdditiveStrengths()
   for at, (well, recipe) in layout.recipes {
     invariant all_end_near(doses, recipes, at)
     invariant are_samples_after(samples, doses, recipes, at)
     invariant every other, _ in samples { lists(recipes[..at], other) }
-    invariant every key, _ in levels { lists(recipes[..at], key.0) }
+    invariant every key, _ in additives { lists(recipes[..at], key.0) }
     invariant every other: Well {
-      every name: Text { is_level_after(levels, doses, recipes, at, other, name) }
+      every name: Text {
+        is_additive_after(additives, doses, recipes, at, other, name)
+      }
     }
 
     dose = doses[at]
@@ -143,32 +150,38 @@ pub fn check_drift(layout: Layout, doses: [Dose]) {
     prove are_samples_after(samples, doses, recipes, at + 1)
     for position, additive in recipe.additives {
       invariant ends_near(doses, recipes, at, well, recipe.additives[..position])
-      invariant every key, _ in levels {
+      invariant every key, _ in additives {
         lists(recipes[..at], key.0)
           or key.0 == well and any done in recipe.additives[..position] { done.name == key.1 }
       }
 
       invariant every other: Well {
         every name: Text {
-          if other != well { is_level_after(levels, doses, recipes, at, other, name) }
+          if other != well {
+            is_additive_after(additives, doses, recipes, at, other, name)
+          }
         }
       }
 
       invariant every done in recipe.additives[..position] {
-        is_level_after(levels, doses, recipes, at + 1, well, done.name)
+        is_additive_after(additives, doses, recipes, at + 1, well, done.name)
       }
 
-      carried = level_in(levels, recipe.source, additive.name)
+      carried = strength_in_source(additives, recipe.source, additive.name)
       top_up = dose.top_ups[position].volume
-      proof additive_is_mixed(levels, doses, recipes, at, position)
+      proof additive_is_mixed(additives, doses, recipes, at, position)
       strength = carried.topped_up(dose.sample, top_up, mixture, additive.factor)
         else fail Refusal.drifted(well, additive.name)
-      levels[(well, additive.name)] = Level { strength, factor: additive.factor }
+      additives[(well, additive.name)] = AdditiveStrength { strength, factor: additive.factor }
     }
   }
 }
 
-fn level_in(levels: Levels, source: Source, name: Text) -> Level {
-  :well(well) = source else return absent
-  levels.get((well, name)) else absent
+fn strength_in_source(
+  additives: AdditiveStrengths,
+  source: Source,
+  name: Text,
+) -> AdditiveStrength {
+  :well(well) = source else return no_additive
+  additives.get((well, name)) else no_additive
 }

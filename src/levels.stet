@@ -1,6 +1,7 @@
 // Lays the grids of additives over each other, and checks them against the series.
 part of overlay
 
+// The factor that was typed for an additive in a well, and where.
 data Level { factor: Factor, place: Place }
 
 // The additives that were typed for each well, by name.
@@ -21,7 +22,7 @@ fn merge_additives(maps: Document, plate: Plate, samples: Map<Well, Cell>) -> Ty
       invariant were_typed(levels, maps) and misses_none(levels, maps.grids[..done])
       invariant every well: Well {
         every word: Text {
-          if blocks_have(blocks[..at], well, word) { has_level(levels, well, word) }
+          if blocks_have(blocks[..at], well, word) { levels_have(levels, well, word) }
         }
       }
 

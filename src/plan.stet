@@ -60,7 +60,7 @@ spec fn steps_added(transfers: [Transfer], limits: Limits) -> Int {
 }
 
 // What a well holds after these transfers.
-spec fn level(transfers: [Transfer], well: Well) -> Int {
+spec fn volume_held(transfers: [Transfer], well: Well) -> Int {
   incoming(transfers, well) - outgoing(transfers, :well(well))
 }
 
@@ -91,7 +91,7 @@ spec fn is_additive(transfer: Transfer, recipe: Recipe) -> Bool {
   any additive in recipe.additives { transfer.from == :solution(additive.name) }
 }
 
-spec fn topped_up(transfers: [Transfer], well: Well) -> Int {
+spec fn top_ups_into(transfers: [Transfer], well: Well) -> Int {
   transfers.sum(transfer => if transfer.is_top_up and transfer.to == well {
     transfer.volume
   } else {
@@ -107,12 +107,17 @@ spec fn sample_of(transfers: [Transfer], well: Well, recipe: Recipe) -> Int {
 spec fn is_diluted(transfers: [Transfer], well: Well, recipe: Recipe, diluent: Str) -> Bool {
   mixture = incoming(transfers, well)
   sample = sample_of(transfers, well, recipe)
-  sample + topped_up(transfers, well) + moved(transfers, :solution(diluent), well) == mixture
+  sample + top_ups_into(transfers, well) + moved(transfers, :solution(diluent), well) == mixture
     and (recipe.is_blank
       or is_nearest(sample, mixture, recipe.factor) and is_close(sample, mixture, recipe.factor))
 }
 
-spec fn has_levels(transfers: [Transfer], well: Well, recipe: Recipe, limits: Limits) -> Bool {
+spec fn are_additives_at_levels(
+  transfers: [Transfer],
+  well: Well,
+  recipe: Recipe,
+  limits: Limits,
+) -> Bool {
   (sample, mixture) = (sample_of(transfers, well, recipe), incoming(transfers, well))
   every at, additive in recipe.additives {
     top_up = moved(transfers, :solution(additive.name), well)
@@ -159,14 +164,16 @@ pub fn make_plan(layout: Layout, limits: Limits, diluent: Str) -> Plan {
 
   // Each well ends with exactly its final volume.
   claim if succeeds {
-    every (well, recipe) in layout.recipes { level(result.transfers, well) == recipe.final_volume }
+    every (well, recipe) in layout.recipes {
+      volume_held(result.transfers, well) == recipe.final_volume
+    }
   }
 
   // At no step does any well, on the map or not, overflow or give more than it holds.
   claim if succeeds {
     every well: Well {
       every step in 0..=result.transfers.size {
-        0 <= level(result.transfers[..step], well) <= limits.capacity
+        0 <= volume_held(result.transfers[..step], well) <= limits.capacity
       }
     }
   }
@@ -179,7 +186,9 @@ pub fn make_plan(layout: Layout, limits: Limits, diluent: Str) -> Plan {
 
   // Each additive gets its top-up, and with what's carried in it's within 1% of its share.
   claim if succeeds {
-    every (well, recipe) in layout.recipes { has_levels(result.transfers, well, recipe, limits) }
+    every (well, recipe) in layout.recipes {
+      are_additives_at_levels(result.transfers, well, recipe, limits)
+    }
   }
 
   // Each concentration that the transfers make is within 1% of the one that was asked for, however
@@ -250,25 +259,28 @@ pub fn make_plan(layout: Layout, limits: Limits, diluent: Str) -> Plan {
   transfers = schedule(measured, diluent)
   check_added_steps(transfers, limits)
   prove every at, (well, recipe) in layout.recipes {
-    level(transfers, well) == recipe.final_volume
+    volume_held(transfers, well) == recipe.final_volume
   } by {
     each_well_is_dosed_once(measured, at)
   }
 
   prove every well: Well {
-    level(transfers, well) >= 0 and incoming(transfers, well) <= limits.capacity
+    volume_held(transfers, well) >= 0 and incoming(transfers, well) <= limits.capacity
   } by {
     totals_fit(measured, layout.recipes, limits, well)
   }
 
   prove every well: Well {
-    every step in 0..=transfers.size { 0 <= level(transfers[..step], well) <= limits.capacity }
+    every step in 0..=transfers.size {
+      0 <= volume_held(transfers[..step], well) <= limits.capacity
+    }
   } by {
-    level_stays_in_range(transfers, well, step)
+    volume_stays_in_range(transfers, well, step)
   }
 
   prove every at, (well, recipe) in layout.recipes {
-    is_diluted(transfers, well, recipe, diluent) and has_levels(transfers, well, recipe, limits)
+    is_diluted(transfers, well, recipe, diluent)
+      and are_additives_at_levels(transfers, well, recipe, limits)
   } by {
     well_gets_its_dose(
       transfers,
@@ -346,7 +358,7 @@ pub fn Plan.steps(self) -> List<Transfer> {
   // No well is drawn from before its last step is in, and none overflows or runs dry on the way.
   claim fills_before_drawing(result)
   claim every well: Well {
-    every done in 0..=result.size { 0 <= level(result[..done], well) <= @limits.capacity }
+    every done in 0..=result.size { 0 <= volume_held(result[..done], well) <= @limits.capacity }
   }
 
   var steps = List<Transfer>()
@@ -368,9 +380,9 @@ pub fn Plan.steps(self) -> List<Transfer> {
   }
 
   prove every well: Well {
-    every done in 0..=steps.size { 0 <= level(steps[..done], well) <= @limits.capacity }
+    every done in 0..=steps.size { 0 <= volume_held(steps[..done], well) <= @limits.capacity }
   } by {
-    level_stays_in_range(steps, well, done)
+    volume_stays_in_range(steps, well, done)
   }
 
   steps
@@ -403,7 +415,7 @@ fn schedule(measured: [Dose], diluent: Str) -> List<Transfer> {
   }
 
   claim every well: Well { incoming(result, well) == dosed(measured, well) }
-  claim every well: Well { topped_up(result, well) == dosed_top_ups(measured, well) }
+  claim every well: Well { top_ups_into(result, well) == dosed_top_ups(measured, well) }
   claim every well: Well { outgoing(result, :well(well)) == drawn_from(measured, well) }
   claim every limits: Limits {
     steps_added(result, limits) == measured.sum(dose => steps_added_to(dose, limits))
@@ -498,9 +510,9 @@ fn schedule(measured: [Dose], diluent: Str) -> List<Transfer> {
   }
 
   prove every well: Well {
-    topped_up(first, well) == 0
-      and topped_up(later, well) == 0
-      and topped_up(top_ups, well) == incoming(top_ups, well)
+    top_ups_into(first, well) == 0
+      and top_ups_into(later, well) == 0
+      and top_ups_into(top_ups, well) == incoming(top_ups, well)
   }
 
   prove every well: Well { incoming(top_ups, well) == incoming(unsorted, well) }

@@ -34,15 +34,15 @@ fn well_table(plan: Plan, experiment: Experiment) -> Text {
   for well in flows.keys().sorted() {
     flow = flows[well]
     if samples.get(well) is some(sample) {
-      rows.push(well_row(well, sample.solution, strength(sample.concentration, sample.unit), flow))
+      rows.push(well_row(well, sample.solution, with_unit(sample.concentration, sample.unit), flow))
     } else if not additives.has(well) {
       rows.push(well_row(well, plan.diluent, "-", flow))
     }
 
-    levels = additives.get(well) else continue
-    for name, concentration in levels {
+    held = additives.get(well) else continue
+    for name, concentration in held {
       rows.push(
-        well_row(well, name, strength(concentration, experiment.solutions[name].unit), flow)
+        well_row(well, name, with_unit(concentration, experiment.solutions[name].unit), flow)
       )
     }
   }
@@ -62,7 +62,7 @@ fn well_row(well: Well, holds: Str, take concentration: Text, flow: Flow) -> Lis
   ]
 }
 
-fn strength(concentration: Concentration, unit: Str) -> Text { "{concentration.text()} {unit}" }
+fn with_unit(concentration: Concentration, unit: Str) -> Text { "{concentration.text()} {unit}" }
 
 fn total_table(plan: Plan) -> Text {
   var rows: List<List<Text>> = [["solution", "uL"]]
@@ -73,9 +73,9 @@ fn total_table(plan: Plan) -> Text {
 pub fn refusal_text(refusal: Refusal, experiment: Experiment) -> Text {
   limits = experiment.limits
   match refusal {
-    :overflow(well, needed) => "{well.name()} has to be filled to {microliters(needed)} uL, "
+    :overflow(well, filling) => "{well.name()} has to be filled to {microliters(filling)} uL, "
       + "and a well holds {microliters(limits.capacity)} uL"
-    :no_room(well, needed, mixture) => "{well.name()} needs {microliters(needed)} uL "
+    :no_room(well, wanted, mixture) => "{well.name()} needs {microliters(wanted)} uL "
       + "of sample and additives, and is filled to {microliters(mixture)} uL"
     :too_little_sample(dose) => too_little(dose.well, dose.sample, dose.source.name(), limits)
     :too_little_top_up(dose, top_up) => too_little(dose.well, top_up.volume, top_up.name, limits)

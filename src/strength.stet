@@ -87,18 +87,18 @@ pub fn Strength.diluted(self, sample: Volume, mixture: Volume, factor: Factor) -
 }
 
 // An additive's strength in a well, and the factor that's asked for there.
-pub data Level { strength: Strength, factor: Factor }
+pub data AdditiveStrength { strength: Strength, factor: Factor }
 
-pub const absent = Level { strength: Strength { parts: 0, wells: 0 }, factor: 1 }
+pub const no_additive = AdditiveStrength { strength: Strength { parts: 0, wells: 0 }, factor: 1 }
 
-// Whether it's the level of an additive whose starting solution is this part of the well.
-pub spec fn Level.stands_for(self, part: Fraction, wells: Int) -> Bool {
+// Whether it's the strength of an additive whose starting solution is this part of the well.
+pub spec fn AdditiveStrength.stands_for(self, part: Fraction, wells: Int) -> Bool {
   @strength.stands_for(times(part, @factor.units, 1_000_000), wells)
 }
 
-// Returns the strength of an additive in a mixture that has a sample at this level and a top-up, or
-// none if that's more than 1% off.
-pub fn Level.topped_up(
+// Returns the strength of an additive in a mixture that has a top-up and a sample at this strength,
+// or none if that's more than 1% off.
+pub fn AdditiveStrength.topped_up(
   self,
   sample: Volume,
   top_up: Volume,

@@ -4,9 +4,9 @@ test "the largest volumes and factors don't overflow" {
   expect strength.parts == one
   expect strength.diluted(most, most, weakest) is none
 
-  level = Level { strength, factor: weakest }
-  expect level.topped_up(most / 2, 500_000, most, weakest)?.parts == one - 1
-  expect level.topped_up(most, most, most, weakest) is none
+  in_source = AdditiveStrength { strength, factor: weakest }
+  expect in_source.topped_up(most / 2, 500_000, most, weakest)?.parts == one - 1
+  expect in_source.topped_up(most, most, most, weakest) is none
 }
 
 test "errors too small to matter in one well add up in many" {

@@ -29,13 +29,13 @@ awk '
     volume = int($4 * 1000 + 0.5)
     if (volume < 9000) fail("step " $1 " is below the minimum")
     if ($3 in drawn) fail("step " $1 " fills a well that was drawn from")
-    if ((level[$3] += volume) > 100000) fail("step " $1 " overflows")
-    if ($2 != "water" && $2 != "dye") { drawn[$2] = 1; level[$2] -= volume }
+    if ((held[$3] += volume) > 100000) fail("step " $1 " overflows")
+    if ($2 != "water" && $2 != "dye") { drawn[$2] = 1; held[$2] -= volume }
   }
 
   END {
     if (failed) exit 1
-    for (well in level) { wells++; if (level[well] != 90000) fail(well " has the wrong volume") }
+    for (well in held) { wells++; if (held[well] != 90000) fail(well " has the wrong volume") }
     if (wells != 1000000) fail("only " wells " wells were filled")
   }' plan
 

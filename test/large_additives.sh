@@ -26,7 +26,7 @@ awk '
   function fail(why) { print why; failed = 1; exit 1 }
 
   # Only in these columns is a top-up rounded. The others have exactly 500 /uL.
-  BEGIN { level[996] = 500.005; level[997] = 500.006; level[998] = 500.011; level[999] = 500.001 }
+  BEGIN { shown[996] = 500.005; shown[997] = 500.006; shown[998] = 500.011; shown[999] = 500.001 }
 
   NF == 0 { section++ }
 
@@ -38,7 +38,7 @@ awk '
 
   section == 1 && $2 == "cells" {
     column = wells++ % 1000 + 1
-    if ($3 != (column in level ? level[column] : 500)) fail($1 " has the wrong level")
+    if ($3 != (column in shown ? shown[column] : 500)) fail($1 " has the wrong concentration")
     if ($7 != 90) fail($1 " has the wrong volume")
   }
 

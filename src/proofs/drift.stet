@@ -17,15 +17,15 @@ spec fn are_samples_after(
   }
 }
 
-spec fn is_level_after(
-  levels: Levels,
+spec fn is_additive_after(
+  additives: AdditiveStrengths,
   doses: [Dose],
   recipes: [(Well, Recipe)],
   count: Int,
   well: Well,
   name: Text,
 ) -> Bool {
-  (levels.get((well, name)) else absent).stands_for(
+  (additives.get((well, name)) else no_additive).stands_for(
     additive_part(doses, recipes, count, well, name),
     count,
   )
@@ -38,10 +38,10 @@ spec fn has_top_ups_for(dose: Dose, recipe: Recipe) -> Bool {
   }
 }
 
-// An additive's part of a well is made from its top-up and the level that's looked up in its
+// An additive's part of a well is made from its top-up and the strength that's looked up in its
 // source.
 proof fn additive_is_mixed(
-  levels: Levels,
+  additives: AdditiveStrengths,
   doses: [Dose],
   recipes: [(Well, Recipe)],
   at: Int,
@@ -57,7 +57,7 @@ proof fn additive_is_mixed(
   spec name = recipe.additives[position].name
 
   require if recipe.source is :well(source) {
-    is_level_after(levels, doses, recipes, at, source, name)
+    is_additive_after(additives, doses, recipes, at, source, name)
   }
 
   spec in_sample = if recipe.source is :well(source) {
@@ -66,7 +66,7 @@ proof fn additive_is_mixed(
     Fraction { top: 0, bottom: 1 }
   }
 
-  claim level_in(levels, recipe.source, name).stands_for(in_sample, at)
+  claim strength_in_source(additives, recipe.source, name).stands_for(in_sample, at)
   claim additive_part(doses, recipes, at + 1, recipes[at].0, name)
     == mixed(in_sample, dose.sample, dose.top_ups[position].volume, filled(dose))
 }

@@ -70,7 +70,7 @@ spec fn were_typed(levels: TypedLevels, maps: Document) -> Bool {
   }
 }
 
-spec fn has_level(levels: TypedLevels, well: Well, word: Str) -> Bool {
+spec fn levels_have(levels: TypedLevels, well: Well, word: Str) -> Bool {
   any name: Text {
     level_of(levels, well, name) is some(factor) and spells(word, :solution(name, factor))
   }
@@ -79,7 +79,7 @@ spec fn has_level(levels: TypedLevels, well: Well, word: Str) -> Bool {
 spec fn misses_none(levels: TypedLevels, grids: [Grid]) -> Bool {
   every well: Well {
     every word: Text {
-      if is_typed(grids, :additives, well, word) { has_level(levels, well, word) }
+      if is_typed(grids, :additives, well, word) { levels_have(levels, well, word) }
     }
   }
 }

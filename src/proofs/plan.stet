@@ -101,13 +101,13 @@ proof fn well_gets_its_dose(
 ) {
   require makes(dose, well, recipe, drawn, limits), suits(recipe, diluent)
   require incoming(transfers, well) == filled(dose)
-  require topped_up(transfers, well) == dose.top_ups.sum(top_up => top_up.volume)
+  require top_ups_into(transfers, well) == dose.top_ups.sum(top_up => top_up.volume)
   require every source: Source {
     moved(transfers, source, well) == part_from(dose, source, :solution(diluent))
   }
 
   claim is_diluted(transfers, well, recipe, diluent)
-  claim has_levels(transfers, well, recipe, limits)
+  claim are_additives_at_levels(transfers, well, recipe, limits)
   claim is_delivered(transfers, dose, well, recipe)
 
   only_one_top_up_counts(dose, well, recipe, drawn, limits, diluent)
@@ -122,11 +122,13 @@ proof fn totals_fit(measured: [Dose], recipes: [(Well, Recipe)], limits: Limits,
   }
 }
 
-// A well only rises and then only falls, so its level stays between nothing and all that it's
+// A well only rises and then only falls, so its volume stays between nothing and all that it's
 // given.
-proof fn level_stays_in_range(transfers: [Transfer], well: Well, step: Int) {
-  require fills_before_drawing(transfers), level(transfers, well) >= 0, 0 <= step <= transfers.size
-  claim 0 <= level(transfers[..step], well) <= incoming(transfers, well)
+proof fn volume_stays_in_range(transfers: [Transfer], well: Well, step: Int) {
+  require fills_before_drawing(transfers),
+    volume_held(transfers, well) >= 0,
+    0 <= step <= transfers.size
+  claim 0 <= volume_held(transfers[..step], well) <= incoming(transfers, well)
 
   // At each step, either nothing has been drawn yet or nothing more will go in.
   prove outgoing(transfers[..step], :well(well)) == 0 or incoming(transfers[step..], well) == 0

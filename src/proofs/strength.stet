@@ -33,7 +33,7 @@ proof fn factor_cancels(
 
 // The sample and the top-up each lose less than a part.
 proof fn topping_up_cuts_little(
-  level: Level,
+  in_source: AdditiveStrength,
   sample: Volume,
   top_up: Volume,
   mixture: Volume,
@@ -41,14 +41,14 @@ proof fn topping_up_cuts_little(
   carried: Int,
   added: Int,
 ) {
-  spec wells = level.strength.wells
+  spec wells = in_source.strength.wells
 
   require mixture > 0
-  require is_brought(carried, level.strength.parts, sample, mixture, level.factor, factor)
+  require is_brought(carried, in_source.strength.parts, sample, mixture, in_source.factor, factor)
   require is_brought(added, one, top_up, mixture, 1, factor)
 
   claim every part: Fraction {
-    if level.stands_for(part, wells) {
+    if in_source.stands_for(part, wells) {
       is_cut_from(
         carried + added,
         times(mixed(part, sample, top_up, mixture), factor.units, 1_000_000),
@@ -58,12 +58,12 @@ proof fn topping_up_cuts_little(
   } by {
     factor_cancels(
       carried,
-      level.strength.parts,
+      in_source.strength.parts,
       one - 3 * wells,
       times(part, 1, 1_000_000),
       sample * factor.units,
       mixture,
-      level.factor.units,
+      in_source.factor.units,
     )
   }
 }
