@@ -6,7 +6,8 @@
 import ./amounts { Volume }
 import ./concentration { Concentration, Portion, Sample, blend }
 import ./layout { Layout, Recipe, Source, lists }
-import ./plan { Plan, Transfer, incoming, moved, outgoing }
+import ./plan { Plan }
+import ./transfers { Transfer, incoming, moved, outgoing }
 import ./wells { Well }
 
 pub data Flow { received: Volume = 0, given: Volume = 0 }

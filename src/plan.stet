@@ -9,9 +9,12 @@ import ./layout { Layout, Recipe, Source, is_in_order, suits }
 import ./limits {
   Limits, is_best_split, is_splittable, is_step, max_added_steps, steps_after_first,
 }
+import ./step_count { check_added_steps, steps_added, steps_added_to }
+import ./transfers {
+  Transfer, fills_before_drawing, incoming, moved, outgoing, solution_totals, top_ups_into,
+  volume_held, volume_stays_in_range,
+}
 import ./wells { Well }
-
-pub data Transfer { from: Source, to: Well, volume: Volume, is_top_up: Bool = false }
 
 pub type Plan {
   pub readonly diluent: Text,
@@ -39,37 +42,6 @@ pub type Plan {
     outgoing(@transfers, :well(well)) <= incoming(@transfers, well) <= @limits.capacity
   }
 
-pub spec fn incoming(transfers: [Transfer], well: Well) -> Int {
-  transfers.sum(transfer => if transfer.to == well { transfer.volume } else { 0 })
-}
-
-pub spec fn outgoing(transfers: [Transfer], source: Source) -> Int {
-  transfers.sum(transfer => if transfer.from == source { transfer.volume } else { 0 })
-}
-
-pub spec fn moved(transfers: [Transfer], from: Source, to: Well) -> Int {
-  transfers.sum(transfer => if transfer.from == from and transfer.to == to {
-    transfer.volume
-  } else {
-    0
-  })
-}
-
-spec fn steps_added(transfers: [Transfer], limits: Limits) -> Int {
-  transfers.sum(transfer => steps_after_first(transfer.volume, limits))
-}
-
-// What a well holds after these transfers.
-spec fn volume_held(transfers: [Transfer], well: Well) -> Int {
-  incoming(transfers, well) - outgoing(transfers, :well(well))
-}
-
-spec fn fills_before_drawing(transfers: [Transfer]) -> Bool {
-  every step, draw in transfers {
-    every fill in transfers[step..] { draw.from != :well(fill.to) }
-  }
-}
-
 spec fn has_diluent_first(transfers: [Transfer], diluent: Str) -> Bool {
   every step, transfer in transfers {
     if transfer.from == :solution(diluent) {
@@ -89,14 +61,6 @@ spec fn has_one_sample_per_well(transfers: [Transfer], diluent: Str) -> Bool {
 // Whether a transfer is from the starting solution of one of the recipe's additives.
 spec fn is_additive(transfer: Transfer, recipe: Recipe) -> Bool {
   any additive in recipe.additives { transfer.from == :solution(additive.name) }
-}
-
-spec fn top_ups_into(transfers: [Transfer], well: Well) -> Int {
-  transfers.sum(transfer => if transfer.is_top_up and transfer.to == well {
-    transfer.volume
-  } else {
-    0
-  })
 }
 
 // A blank's source is the diluent itself, so it has no sample.
@@ -138,12 +102,6 @@ spec fn is_delivered(transfers: [Transfer], dose: Dose, well: Well, recipe: Reci
     and every top_up in dose.top_ups {
       moved(transfers, :solution(top_up.name), well) == top_up.volume
     }
-}
-
-spec fn steps_added_to(dose: Dose, limits: Limits) -> Int {
-  steps_after_first(dose.sample, limits)
-    + dose.top_ups.sum(top_up => steps_after_first(top_up.volume, limits))
-    + steps_after_first(dose.diluent, limits)
 }
 
 // Whether a refusal is true of the doses taken together, and is about their first fault.
@@ -312,95 +270,6 @@ pub fn make_plan(layout: Layout, limits: Limits, diluent: Str) -> Plan {
   Plan { diluent, limits, transfers, totals: solution_totals(transfers) }
 }
 
-fn check_added_steps(transfers: [Transfer], limits: Limits) {
-  claim fails == (steps_added(transfers, limits) > 5_000_000)
-  claim if fails refusal { refusal == :too_many_steps }
-
-  added = transfers.sum(transfer => i128(limits.added_steps(transfer.volume)))
-  if added > max_added_steps { fail Refusal.too_many_steps }
-}
-
-// Whether the steps are those of each transfer in turn, and differ from it only in their volumes.
-spec fn are_steps_for(steps: [Transfer], transfers: [Transfer], limits: Limits) -> Bool {
-  last = transfers.last() else return steps.is_empty()
-  any start in 0..steps.size {
-    are_steps_for(steps[..start], transfers[..transfers.size - 1], limits)
-      and is_best_split(steps[start..].map(step => step.volume), last.volume, limits)
-      and every step in steps[start..] { is_same_route(step, last) }
-  }
-}
-
-spec fn is_same_route(step: Transfer, transfer: Transfer) -> Bool {
-  step.from == transfer.from and step.to == transfer.to and step.is_top_up == transfer.is_top_up
-}
-
-spec fn moves_the_same(steps: [Transfer], transfers: [Transfer]) -> Bool {
-  (every well: Well { incoming(steps, well) == incoming(transfers, well) })
-    and every source: Source {
-      outgoing(steps, source) == outgoing(transfers, source)
-        and every well: Well { moved(steps, source, well) == moved(transfers, source, well) }
-    }
-}
-
-// Returns what the instrument does: each transfer in its turn, split if it's above the maximum.
-pub fn Plan.steps(self) -> List<Transfer> {
-  claim are_steps_for(result, @transfers, @limits)
-
-  // No step is above the maximum, or below the minimum.
-  claim every step in result { is_step(step.volume, @limits) }
-
-  // However small the maximum is, the steps can't outgrow the map by more than this.
-  claim result.size <= @transfers.size + 5_000_000
-
-  // Splitting changes nothing that a well gets or gives, or that's taken from a starting solution.
-  claim moves_the_same(result, @transfers)
-
-  // No well is drawn from before its last step is in, and none overflows or runs dry on the way.
-  claim fills_before_drawing(result)
-  claim every well: Well {
-    every done in 0..=result.size { 0 <= volume_held(result[..done], well) <= @limits.capacity }
-  }
-
-  var steps = List<Transfer>()
-  for at, transfer in @transfers {
-    // The steps so far are those of the transfers so far.
-    invariant are_steps_for(steps, @transfers[..at], @limits)
-    invariant moves_the_same(steps, @transfers[..at])
-    invariant steps.size == at + steps_added(@transfers[..at], @limits)
-    invariant fills_before_drawing(steps)
-    invariant every step in steps {
-      any earlier in @transfers[..at] { earlier.from == step.from }
-    }
-
-    spec before = steps
-    own = steps_of(transfer, @limits)
-    spec added = own
-    steps.append(own)
-    prove steps[..before.size] == before and steps[before.size..] == added
-  }
-
-  prove every well: Well {
-    every done in 0..=steps.size { 0 <= volume_held(steps[..done], well) <= @limits.capacity }
-  } by {
-    volume_stays_in_range(steps, well, done)
-  }
-
-  steps
-}
-
-fn steps_of(transfer: Transfer, limits: Limits) -> List<Transfer> {
-  proved require transfer.volume >= limits.minimum and is_splittable(transfer.volume, limits)
-  claim is_best_split(result.map(step => step.volume), transfer.volume, limits)
-  claim result.size > 0 and result.size == 1 + steps_after_first(transfer.volume, limits)
-  claim every step in result {
-    is_same_route(step, transfer) and is_step(step.volume, limits)
-  }
-
-  claim moves_the_same(result, [transfer])
-
-  limits.split(transfer.volume).map(volume => Transfer { ..transfer, volume })
-}
-
 // All the diluent goes in first, so that one clean tip can dispense it. Then come the top-ups, one
 // additive at a time, and then the samples.
 fn schedule(measured: [Dose], diluent: Str) -> List<Transfer> {
@@ -557,18 +426,4 @@ fn add_top_ups(edit transfers: List<Transfer>, dose: Dose) {
     from = Source.solution(top_up.name)
     transfers.push(Transfer { from, to: dose.well, volume: top_up.volume, is_top_up: true })
   }
-}
-
-// Lists the solutions in the order in which they're first used.
-fn solution_totals(transfers: [Transfer]) -> Map<Text, Total> {
-  claim every name: Text {
-    (result.get(name) else 0) == outgoing(transfers, :solution(name))
-  }
-
-  var totals = Map<Text, Total>()
-  for transfer in transfers {
-    if transfer.from is :solution(name) { totals.get_or_insert(name, 0) += transfer.volume }
-  }
-
-  totals
 }

@@ -1,20 +1,22 @@
 import ./helpers { layout_of }
+import ./steps { steps_in }
 
 const roomy = Limits { capacity: 1000, minimum: 1 }
 
-fn steps(plan: Plan) -> List<Text> {
-  plan.steps().map(step => "{step.from.name()} {step.to.name()} {step.volume}")
+fn step_texts(plan: Plan) -> List<Text> {
+  steps_in(plan).map(step => "{step.from.name()} {step.to.name()} {step.volume}")
 }
 
 test "the diluent goes first, and then the samples, from the start of each series" {
   layout = layout_of([("A1", "A2", 2, 100), ("A2", "A3", 2, 100), ("A3", "dye", 1, 100)])
-  expect steps(make_plan(layout, roomy, "water"))
+  expect step_texts(make_plan(layout, roomy, "water"))
     == ["water A2 75", "water A1 50", "dye A3 175", "A3 A2 75", "A2 A1 50"]
 }
 
 test "a blank is filled before the tip touches a sample" {
   layout = layout_of([("A1", "dye", 2, 100), ("A2", "water", 1, 100)])
-  expect steps(make_plan(layout, roomy, "water")) == ["water A1 50", "water A2 100", "dye A1 50"]
+  expect step_texts(make_plan(layout, roomy, "water"))
+    == ["water A1 50", "water A2 100", "dye A1 50"]
 }
 
 test "a total counts only what's taken from a starting solution" {
@@ -45,7 +47,7 @@ test "top-ups go between the diluent and the samples, by code point and then in 
       + names.map(name => ("A1", name, amounts.Factor(10))),
   )
 
-  expect steps(make_plan(layout, roomy, "water"))
+  expect step_texts(make_plan(layout, roomy, "water"))
     == ["water A2 20", "water A1 30"]
       + names.flat_map(name => ["{name} A2 20", "{name} A1 5"])
       + ["dye A2 100", "A2 A1 50"]
@@ -56,7 +58,8 @@ test "a top-up that's left out is no step" {
     [("A1", "water", 1, 50), ("A2", "A1", 2, 100)],
     [("A1", "cells", 1), ("A2", "cells", 2)],
   )
-  expect steps(make_plan(layout, roomy, "water")) == ["water A2 50", "cells A1 100", "A1 A2 50"]
+  expect step_texts(make_plan(layout, roomy, "water"))
+    == ["water A2 50", "cells A1 100", "A1 A2 50"]
 }
 
 test "a total counts a solution's top-ups with its samples" {
@@ -71,7 +74,7 @@ test "a transfer's steps come together in its place, and change no total" {
   )
 
   plan = make_plan(layout, Limits { ..roomy, maximum: 40 }, "water")
-  expect steps(plan).join(", ")
+  expect step_texts(plan).join(", ")
     == "water A1 40, water A1 20, water A2 35, cells A1 40, cells A2 15, "
       + "dye A1 40, dye A1 40, dye A1 20, A1 A2 40, A1 A2 10"
   expect plan.totals == make_plan(layout, roomy, "water").totals

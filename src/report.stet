@@ -7,6 +7,7 @@ import ./doses { Refusal }
 import ./limits { Limits, max_added_steps }
 import ./overlay { Experiment }
 import ./plan { Plan }
+import ./steps { steps_in }
 import ./wells { Well }
 
 pub fn plan_text(plan: Plan, experiment: Experiment) -> Text {
@@ -19,7 +20,7 @@ pub fn plan_text(plan: Plan, experiment: Experiment) -> Text {
 
 fn transfer_table(plan: Plan) -> Text {
   var rows: List<List<Text>> = [["step", "from", "to", "uL"]]
-  for index, step in plan.steps() {
+  for index, step in steps_in(plan) {
     rows.push(["{index + 1}", step.from.name(), step.to.name(), microliters(step.volume)])
   }
 

@@ -121,15 +121,3 @@ proof fn totals_fit(measured: [Dose], recipes: [(Well, Recipe)], limits: Limits,
     each_well_is_dosed_once(measured, at)
   }
 }
-
-// A well only rises and then only falls, so its volume stays between nothing and all that it's
-// given.
-proof fn volume_stays_in_range(transfers: [Transfer], well: Well, step: Int) {
-  require fills_before_drawing(transfers),
-    volume_held(transfers, well) >= 0,
-    0 <= step <= transfers.size
-  claim 0 <= volume_held(transfers[..step], well) <= incoming(transfers, well)
-
-  // At each step, either nothing has been drawn yet or nothing more will go in.
-  prove outgoing(transfers[..step], :well(well)) == 0 or incoming(transfers[step..], well) == 0
-}
