@@ -9,6 +9,10 @@ import ./layout { Layout, Recipe, Source, is_in_order, suits }
 import ./limits {
   Limits, is_best_split, is_splittable, is_step, max_added_steps, steps_after_first,
 }
+import ./schedule {
+  dosed, dosed_top_ups, has_diluent_first, has_one_sample_per_well, is_sequenced, is_sound,
+  part_from, schedule, top_up_from,
+}
 import ./step_count { check_added_steps, steps_added, steps_added_to }
 import ./transfers {
   Transfer, fills_before_drawing, incoming, moved, outgoing, solution_totals, top_ups_into,
@@ -41,22 +45,6 @@ pub type Plan {
   claim every well: Well {
     outgoing(@transfers, :well(well)) <= incoming(@transfers, well) <= @limits.capacity
   }
-
-spec fn has_diluent_first(transfers: [Transfer], diluent: Str) -> Bool {
-  every step, transfer in transfers {
-    if transfer.from == :solution(diluent) {
-      every earlier in transfers[..step] { earlier.from == :solution(diluent) }
-    }
-  }
-}
-
-spec fn has_one_sample_per_well(transfers: [Transfer], diluent: Str) -> Bool {
-  every step, transfer in transfers {
-    every earlier in transfers[..step] {
-      earlier.to != transfer.to or earlier.from == :solution(diluent) or earlier.is_top_up
-    }
-  }
-}
 
 // Whether a transfer is from the starting solution of one of the recipe's additives.
 spec fn is_additive(transfer: Transfer, recipe: Recipe) -> Bool {
@@ -268,162 +256,4 @@ pub fn make_plan(layout: Layout, limits: Limits, diluent: Str) -> Plan {
   prove deliver(transfers, measured, layout.recipes)
 
   Plan { diluent, limits, transfers, totals: solution_totals(transfers) }
-}
-
-// All the diluent goes in first, so that one clean tip can dispense it. Then come the top-ups, one
-// additive at a time, and then the samples.
-fn schedule(measured: [Dose], diluent: Str) -> List<Transfer> {
-  proved require is_sequenced(measured)
-  proved require every dose in measured { is_sound(dose, :solution(diluent)) }
-  claim fills_before_drawing(result)
-  claim has_diluent_first(result, diluent) and has_one_sample_per_well(result, diluent)
-  claim every source: Source {
-    every well: Well {
-      moved(result, source, well) == dosed_from(measured, source, well, :solution(diluent))
-    }
-  }
-
-  claim every well: Well { incoming(result, well) == dosed(measured, well) }
-  claim every well: Well { top_ups_into(result, well) == dosed_top_ups(measured, well) }
-  claim every well: Well { outgoing(result, :well(well)) == drawn_from(measured, well) }
-  claim every limits: Limits {
-    steps_added(result, limits) == measured.sum(dose => steps_added_to(dose, limits))
-  }
-
-  claim every transfer in result {
-    any dose in measured { is_part_of(transfer, dose, :solution(diluent)) }
-  }
-
-  bottle = Source.solution(diluent)
-  var first = List<Transfer>(), top_ups = List<Transfer>(), later = List<Transfer>()
-  for at, dose in measured {
-    invariant every well: Well {
-      incoming(first, well) + incoming(top_ups, well) + incoming(later, well)
-        == dosed(measured[..at], well)
-    }
-
-    invariant every well: Well {
-      outgoing(later, :well(well)) == drawn_from(measured[..at], well)
-    }
-
-    invariant every source: Source {
-      every well: Well {
-        moved(first, source, well) + moved(top_ups, source, well) + moved(later, source, well)
-          == dosed_from(measured[..at], source, well, bottle)
-      }
-    }
-
-    invariant every well: Well {
-      incoming(top_ups, well) == dosed_top_ups(measured[..at], well)
-    }
-
-    invariant every limits: Limits {
-      steps_added(first, limits) + steps_added(top_ups, limits) + steps_added(later, limits)
-        == measured[..at].sum(earlier => steps_added_to(earlier, limits))
-    }
-
-    invariant every transfer in first { transfer.from == bottle and not transfer.is_top_up }
-    invariant every transfer in top_ups {
-      transfer.is_top_up and transfer.from is :solution(_) and transfer.from != bottle
-    }
-
-    invariant every transfer in top_ups {
-      any earlier in measured { is_top_up_of(transfer, earlier) }
-    }
-
-    invariant every transfer in later { transfer.from != bottle and not transfer.is_top_up }
-    invariant every transfer in later {
-      any earlier in measured[..at] { earlier.well == transfer.to }
-    }
-
-    invariant has_one_sample_per_well(later, diluent)
-    invariant fills_before_drawing(later)
-    invariant every transfer in later {
-      any earlier in measured[..at] { earlier.source == transfer.from }
-    }
-
-    invariant every transfer in first {
-      any earlier in measured { is_part_of(transfer, earlier, bottle) }
-    }
-
-    invariant every transfer in later {
-      any earlier in measured { is_part_of(transfer, earlier, bottle) }
-    }
-
-    if dose.diluent > 0 {
-      first.push(Transfer { from: bottle, to: dose.well, volume: dose.diluent })
-    }
-
-    add_top_ups(edit top_ups, dose)
-    if dose.sample > 0 {
-      later.push(Transfer { from: dose.source, to: dose.well, volume: dose.sample })
-    }
-  }
-
-  spec unsorted = top_ups
-  top_ups.sort_by(transfer => transfer.from.name())
-
-  // Sorting keeps what the loop showed of the top-ups.
-  prove is_permutation(top_ups, unsorted)
-  prove every transfer in top_ups { unsorted.has(transfer) }
-  prove every transfer in top_ups {
-    transfer.is_top_up and transfer.from is :solution(_) and transfer.from != bottle
-  }
-
-  prove every transfer in top_ups {
-    any dose in measured { is_part_of(transfer, dose, bottle) }
-  }
-
-  prove every well: Well {
-    outgoing(first, :well(well)) == 0 and outgoing(top_ups, :well(well)) == 0
-  }
-
-  prove every well: Well {
-    top_ups_into(first, well) == 0
-      and top_ups_into(later, well) == 0
-      and top_ups_into(top_ups, well) == incoming(top_ups, well)
-  }
-
-  prove every well: Well { incoming(top_ups, well) == incoming(unsorted, well) }
-  prove every limits: Limits {
-    steps_added(top_ups, limits) == steps_added(unsorted, limits)
-  }
-
-  first + top_ups + later
-}
-
-fn add_top_ups(edit transfers: List<Transfer>, dose: Dose) {
-  proved require every top_up in dose.top_ups {
-    if top_up.is_left_out { top_up.volume == 0 }
-  }
-
-  claim every source: Source {
-    every well: Well {
-      moved(transfers, source, well)
-        == moved(old transfers, source, well)
-          + if well == dose.well { top_up_from(dose.top_ups, source) } else { 0 }
-    }
-  }
-
-  claim every well: Well {
-    incoming(transfers, well)
-      == incoming(old transfers, well)
-        + if well == dose.well { dose.top_ups.sum(top_up => top_up.volume) } else { 0 }
-  }
-
-  claim every limits: Limits {
-    steps_added(transfers, limits)
-      == steps_added(old transfers, limits)
-        + dose.top_ups.sum(top_up => steps_after_first(top_up.volume, limits))
-  }
-
-  claim every transfer in transfers {
-    (old transfers).has(transfer) or is_top_up_of(transfer, dose)
-  }
-
-  for top_up in dose.top_ups {
-    if top_up.is_left_out { continue }
-    from = Source.solution(top_up.name)
-    transfers.push(Transfer { from, to: dose.well, volume: top_up.volume, is_top_up: true })
-  }
 }

@@ -1,67 +1,6 @@
 // The lemmas that carry the rules over from each well's dose to the list of transfers.
 part of plan
 
-// What the doses put into a well from one source, where `bottle` is the diluent's.
-spec fn dosed_from(measured: [Dose], source: Source, well: Well, bottle: Source) -> Int {
-  measured.sum(dose => if dose.well == well { part_from(dose, source, bottle) } else { 0 })
-}
-
-spec fn part_from(dose: Dose, source: Source, bottle: Source) -> Int {
-  (if source == dose.source { dose.sample } else { 0 })
-    + (if source == bottle { dose.diluent } else { 0 })
-    + top_up_from(dose.top_ups, source)
-}
-
-spec fn top_up_from(top_ups: [TopUp], source: Source) -> Int {
-  top_ups.sum(top_up => if source == :solution(top_up.name) { top_up.volume } else { 0 })
-}
-
-// Whether a top-up that's left out is empty, and only the dose's diluent comes from `bottle`.
-spec fn is_sound(dose: Dose, bottle: Source) -> Bool {
-  (dose.source != bottle or dose.sample == 0) and every top_up in dose.top_ups {
-    bottle != :solution(top_up.name) and if top_up.is_left_out { top_up.volume == 0 }
-  }
-}
-
-spec fn is_top_up_of(transfer: Transfer, dose: Dose) -> Bool {
-  transfer.is_top_up and transfer.to == dose.well and any top_up in dose.top_ups {
-    transfer.from == :solution(top_up.name)
-      and transfer.volume == top_up.volume
-      and not top_up.is_left_out
-  }
-}
-
-// Whether a transfer is a dose's sample, one of its top-ups or its diluent.
-spec fn is_part_of(transfer: Transfer, dose: Dose, bottle: Source) -> Bool {
-  is_sample = transfer.from == dose.source and transfer.volume == dose.sample > 0
-  is_diluent = transfer.from == bottle and transfer.volume == dose.diluent > 0
-  if transfer.is_top_up { return is_top_up_of(transfer, dose) }
-  transfer.to == dose.well and (is_sample or is_diluent)
-}
-
-// All that the doses put into a well.
-spec fn dosed(measured: [Dose], well: Well) -> Int {
-  measured.sum(dose => if dose.well == well { filled(dose) } else { 0 })
-}
-
-spec fn dosed_top_ups(measured: [Dose], well: Well) -> Int {
-  measured.sum(dose => if dose.well == well {
-    dose.top_ups.sum(top_up => top_up.volume)
-  } else {
-    0
-  })
-}
-
-// No well has two doses, or is drawn from before its dose.
-spec fn is_sequenced(measured: [Dose]) -> Bool {
-  every i in 0..measured.size {
-    every j in 0..measured.size {
-      (i == j or measured[i].well != measured[j].well)
-        and (i < j or measured[j].source != :well(measured[i].well))
-    }
-  }
-}
-
 proof fn each_well_is_dosed_once(measured: [Dose], at: Int) {
   require is_sequenced(measured), 0 <= at < measured.size
 
