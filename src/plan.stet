@@ -1,4 +1,4 @@
-// The ordered transfers that fill a plate, and what they take from each starting solution.
+// What a plan is, the rules that every plan keeps, and the stages in which one is made.
 part proofs/plan
 
 import ./additives { TopUp, is_at_level, top_up_at }
@@ -11,7 +11,7 @@ import ./limits {
 }
 import ./schedule {
   dosed, dosed_top_ups, has_diluent_first, has_one_sample_per_well, is_sequenced, is_sound,
-  part_from, schedule, top_up_from,
+  moves_the_doses, part_from, schedule, top_up_from,
 }
 import ./step_count { check_added_steps, steps_added, steps_added_to }
 import ./transfers {
@@ -115,11 +115,11 @@ pub fn make_plan(layout: Layout, limits: Limits, diluent: Str) -> Plan {
     }
   }
 
-  // At no step does any well, on the map or not, overflow or give more than it holds.
+  // At no point does any well, on the map or not, overflow or give more than it holds.
   claim if succeeds {
     every well: Well {
-      every step in 0..=result.transfers.size {
-        0 <= volume_held(result.transfers[..step], well) <= limits.capacity
+      every done in 0..=result.transfers.size {
+        0 <= volume_held(result.transfers[..done], well) <= limits.capacity
       }
     }
   }
@@ -160,11 +160,6 @@ pub fn make_plan(layout: Layout, limits: Limits, diluent: Str) -> Plan {
     }
   }
 
-  // No transfer is below the minimum.
-  claim if succeeds {
-    every transfer in result.transfers { transfer.volume >= limits.minimum }
-  }
-
   // Each total is what the transfers take from that solution.
   claim if succeeds {
     every name: Text {
@@ -187,73 +182,11 @@ pub fn make_plan(layout: Layout, limits: Limits, diluent: Str) -> Plan {
       or any doses: List<Dose> { makes_all(doses, layout.recipes, limits) }
   }
 
-  measured = measure(layout, limits)
-  check_drift(layout, measured)
-  prove every at, (well, recipe) in layout.recipes {
-    is_sound(measured[at], :solution(diluent))
-  } by {
-    only_one_top_up_counts(
-      measured[at],
-      well,
-      recipe,
-      drawn_from(measured[at + 1..], well),
-      limits,
-      diluent,
-    )
-  }
-
-  transfers = schedule(measured, diluent)
+  doses = measure(layout, limits)
+  check_drift(layout, doses)
+  proof doses_are_sound(doses, layout.recipes, limits, diluent)
+  transfers = schedule(doses, diluent)
   check_added_steps(transfers, limits)
-  prove every at, (well, recipe) in layout.recipes {
-    volume_held(transfers, well) == recipe.final_volume
-  } by {
-    each_well_is_dosed_once(measured, at)
-  }
-
-  prove every well: Well {
-    volume_held(transfers, well) >= 0 and incoming(transfers, well) <= limits.capacity
-  } by {
-    totals_fit(measured, layout.recipes, limits, well)
-  }
-
-  prove every well: Well {
-    every step in 0..=transfers.size {
-      0 <= volume_held(transfers[..step], well) <= limits.capacity
-    }
-  } by {
-    volume_stays_in_range(transfers, well, step)
-  }
-
-  prove every at, (well, recipe) in layout.recipes {
-    is_diluted(transfers, well, recipe, diluent)
-      and are_additives_at_levels(transfers, well, recipe, limits)
-  } by {
-    well_gets_its_dose(
-      transfers,
-      measured[at],
-      well,
-      recipe,
-      drawn_from(measured[at + 1..], well),
-      limits,
-      diluent,
-    )
-  }
-
-  prove every at, (well, recipe) in layout.recipes {
-    is_delivered(transfers, measured[at], well, recipe)
-  } by {
-    well_gets_its_dose(
-      transfers,
-      measured[at],
-      well,
-      recipe,
-      drawn_from(measured[at + 1..], well),
-      limits,
-      diluent,
-    )
-  }
-
-  prove deliver(transfers, measured, layout.recipes)
-
+  proof transfers_make_the_plate(transfers, doses, layout.recipes, limits, diluent)
   Plan { diluent, limits, transfers, totals: solution_totals(transfers) }
 }

@@ -10,23 +10,23 @@ import ./transfers { Transfer, fills_before_drawing, incoming, moved, outgoing, 
 import ./wells { Well }
 
 pub spec fn has_diluent_first(transfers: [Transfer], diluent: Str) -> Bool {
-  every step, transfer in transfers {
+  every at, transfer in transfers {
     if transfer.from == :solution(diluent) {
-      every earlier in transfers[..step] { earlier.from == :solution(diluent) }
+      every earlier in transfers[..at] { earlier.from == :solution(diluent) }
     }
   }
 }
 
 pub spec fn has_one_sample_per_well(transfers: [Transfer], diluent: Str) -> Bool {
-  every step, transfer in transfers {
-    every earlier in transfers[..step] {
+  every at, transfer in transfers {
+    every earlier in transfers[..at] {
       earlier.to != transfer.to or earlier.from == :solution(diluent) or earlier.is_top_up
     }
   }
 }
 
 // What the doses put into a well from one source, where `bottle` is the diluent's.
-pub spec fn dosed_from(doses: [Dose], source: Source, well: Well, bottle: Source) -> Int {
+spec fn dosed_from(doses: [Dose], source: Source, well: Well, bottle: Source) -> Int {
   doses.sum(dose => if dose.well == well { part_from(dose, source, bottle) } else { 0 })
 }
 
@@ -62,7 +62,7 @@ spec fn is_top_up_of(transfer: Transfer, dose: Dose) -> Bool {
 }
 
 // Whether a transfer is a dose's sample, one of its top-ups or its diluent.
-pub spec fn is_part_of(transfer: Transfer, dose: Dose, bottle: Source) -> Bool {
+spec fn is_part_of(transfer: Transfer, dose: Dose, bottle: Source) -> Bool {
   is_sample = transfer.from == dose.source and transfer.volume == dose.sample > 0
   is_diluent = transfer.from == bottle and transfer.volume == dose.diluent > 0
   if transfer.is_top_up { return is_top_up_of(transfer, dose) }
@@ -76,6 +76,18 @@ pub spec fn dosed(doses: [Dose], well: Well) -> Int {
 
 pub spec fn dosed_top_ups(doses: [Dose], well: Well) -> Int {
   doses.sum(dose => if dose.well == well { dose.top_ups.sum(top_up => top_up.volume) } else { 0 })
+}
+
+// Whether each well gets just what its dose has, from each source, and gives what other doses draw.
+pub spec fn moves_the_doses(transfers: [Transfer], doses: [Dose], bottle: Source) -> Bool {
+  every well: Well {
+    incoming(transfers, well) == dosed(doses, well)
+      and top_ups_into(transfers, well) == dosed_top_ups(doses, well)
+      and outgoing(transfers, :well(well)) == drawn_from(doses, well)
+      and every source: Source {
+        moved(transfers, source, well) == dosed_from(doses, source, well, bottle)
+      }
+  }
 }
 
 // No well has two doses, or is drawn from before its dose.
@@ -95,15 +107,7 @@ pub fn schedule(doses: [Dose], diluent: Str) -> List<Transfer> {
   proved require every dose in doses { is_sound(dose, :solution(diluent)) }
   claim fills_before_drawing(result)
   claim has_diluent_first(result, diluent) and has_one_sample_per_well(result, diluent)
-  claim every source: Source {
-    every well: Well {
-      moved(result, source, well) == dosed_from(doses, source, well, :solution(diluent))
-    }
-  }
-
-  claim every well: Well { incoming(result, well) == dosed(doses, well) }
-  claim every well: Well { top_ups_into(result, well) == dosed_top_ups(doses, well) }
-  claim every well: Well { outgoing(result, :well(well)) == drawn_from(doses, well) }
+  claim moves_the_doses(result, doses, :solution(diluent))
   claim every limits: Limits {
     steps_added(result, limits) == doses.sum(dose => steps_added_to(dose, limits))
   }

@@ -35,21 +35,21 @@ pub spec fn volume_held(transfers: [Transfer], well: Well) -> Int {
 }
 
 pub spec fn fills_before_drawing(transfers: [Transfer]) -> Bool {
-  every step, draw in transfers {
-    every fill in transfers[step..] { draw.from != :well(fill.to) }
+  every at, draw in transfers {
+    every fill in transfers[at..] { draw.from != :well(fill.to) }
   }
 }
 
 // A well only rises and then only falls, so its volume stays between nothing and all that it's
 // given.
-pub proof fn volume_stays_in_range(transfers: [Transfer], well: Well, step: Int) {
+pub proof fn volume_stays_in_range(transfers: [Transfer], well: Well, done: Int) {
   require fills_before_drawing(transfers),
     volume_held(transfers, well) >= 0,
-    0 <= step <= transfers.size
-  claim 0 <= volume_held(transfers[..step], well) <= incoming(transfers, well)
+    0 <= done <= transfers.size
+  claim 0 <= volume_held(transfers[..done], well) <= incoming(transfers, well)
 
-  // At each step, either nothing has been drawn yet or nothing more will go in.
-  prove outgoing(transfers[..step], :well(well)) == 0 or incoming(transfers[step..], well) == 0
+  // At each point, either nothing has been drawn yet or nothing more will go in.
+  prove outgoing(transfers[..done], :well(well)) == 0 or incoming(transfers[done..], well) == 0
 }
 
 // Lists the solutions in the order in which they're first used.

@@ -1,13 +1,13 @@
 // The lemmas that carry the rules over from each well's dose to the list of transfers.
 part of plan
 
-proof fn each_well_is_dosed_once(measured: [Dose], at: Int) {
-  require is_sequenced(measured), 0 <= at < measured.size
+proof fn each_well_is_dosed_once(doses: [Dose], at: Int) {
+  require is_sequenced(doses), 0 <= at < doses.size
 
-  spec dose = measured[at]
-  claim dosed(measured, dose.well) == filled(dose)
-  claim dosed_top_ups(measured, dose.well) == dose.top_ups.sum(top_up => top_up.volume)
-  claim drawn_from(measured, dose.well) == drawn_from(measured[at + 1..], dose.well)
+  spec dose = doses[at]
+  claim dosed(doses, dose.well) == filled(dose)
+  claim dosed_top_ups(doses, dose.well) == dose.top_ups.sum(top_up => top_up.volume)
+  claim drawn_from(doses, dose.well) == drawn_from(doses[at + 1..], dose.well)
 }
 
 // Additives have different names, so each has its own top-up and no other.
@@ -52,11 +52,74 @@ proof fn well_gets_its_dose(
   only_one_top_up_counts(dose, well, recipe, drawn, limits, diluent)
 }
 
-proof fn totals_fit(measured: [Dose], recipes: [(Well, Recipe)], limits: Limits, well: Well) {
-  require is_in_order(recipes), makes_all(measured, recipes, limits)
-  claim drawn_from(measured, well) <= dosed(measured, well) <= limits.capacity
+proof fn totals_fit(doses: [Dose], recipes: [(Well, Recipe)], limits: Limits, well: Well) {
+  require is_in_order(recipes), makes_all(doses, recipes, limits)
+  claim drawn_from(doses, well) <= dosed(doses, well) <= limits.capacity
 
-  if recipes.find_where(entry => entry.0 == well) is some(at) {
-    each_well_is_dosed_once(measured, at)
+  if recipes.find_where(entry => entry.0 == well) is some(at) { each_well_is_dosed_once(doses, at) }
+}
+
+proof fn doses_are_sound(doses: [Dose], recipes: [(Well, Recipe)], limits: Limits, diluent: Str) {
+  require makes_all(doses, recipes, limits), every (_, recipe) in recipes { suits(recipe, diluent) }
+  claim every at, (well, recipe) in recipes { is_sound(doses[at], :solution(diluent)) } by {
+    only_one_top_up_counts(
+      doses[at],
+      well,
+      recipe,
+      drawn_from(doses[at + 1..], well),
+      limits,
+      diluent,
+    )
   }
+}
+
+// Transfers that move just what the doses have keep each rule about a well.
+proof fn transfers_make_the_plate(
+  transfers: [Transfer],
+  doses: [Dose],
+  recipes: [(Well, Recipe)],
+  limits: Limits,
+  diluent: Str,
+) {
+  require is_in_order(recipes), every (_, recipe) in recipes { suits(recipe, diluent) }
+  require makes_all(doses, recipes, limits), is_sequenced(doses), fills_before_drawing(transfers)
+  require moves_the_doses(transfers, doses, :solution(diluent))
+
+  claim every at, (well, recipe) in recipes {
+    volume_held(transfers, well) == recipe.final_volume
+  } by {
+    each_well_is_dosed_once(doses, at)
+  }
+
+  claim every well: Well {
+    volume_held(transfers, well) >= 0 and incoming(transfers, well) <= limits.capacity
+  } by {
+    totals_fit(doses, recipes, limits, well)
+  }
+
+  claim every well: Well {
+    every done in 0..=transfers.size {
+      0 <= volume_held(transfers[..done], well) <= limits.capacity
+    }
+  } by {
+    volume_stays_in_range(transfers, well, done)
+  }
+
+  claim every at, (well, recipe) in recipes {
+    is_diluted(transfers, well, recipe, diluent)
+      and are_additives_at_levels(transfers, well, recipe, limits)
+      and is_delivered(transfers, doses[at], well, recipe)
+  } by {
+    well_gets_its_dose(
+      transfers,
+      doses[at],
+      well,
+      recipe,
+      drawn_from(doses[at + 1..], well),
+      limits,
+      diluent,
+    )
+  }
+
+  claim deliver(transfers, doses, recipes)
 }

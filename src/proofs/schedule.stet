@@ -122,37 +122,44 @@ proof fn stages_add_up(
   require is_diluent_stage(diluents, doses, bottle)
   require is_top_up_stage(top_ups, doses), is_sample_stage(samples, doses)
 
+  spec all = diluents + top_ups + samples
+  claim moves_the_doses(all, doses, bottle)
+  claim every limits: Limits {
+    steps_added(all, limits) == doses.sum(dose => steps_added_to(dose, limits))
+  }
+
   claim every transfer in top_ups {
     transfer.is_top_up and transfer.from is :solution(_) and transfer.from != bottle
   }
 
   claim every transfer in samples { transfer.from != bottle }
-  claim every well: Well {
+
+  prove every transfer in top_ups { transfer.is_top_up and transfer.from is :solution(_) }
+  prove every well: Well {
     outgoing(diluents, :well(well)) == 0 and outgoing(top_ups, :well(well)) == 0
   }
 
-  claim every well: Well {
+  prove every well: Well {
     top_ups_into(diluents, well) == 0
       and top_ups_into(samples, well) == 0
       and top_ups_into(top_ups, well) == incoming(top_ups, well)
   }
 
-  claim every source: Source {
+  prove every source: Source {
     every well: Well {
       moved(diluents, source, well) == if source == bottle { incoming(diluents, well) } else { 0 }
     }
   }
 
-  claim every source: Source {
+  prove every source: Source {
     every well: Well {
-      moved(diluents, source, well) + moved(top_ups, source, well) + moved(samples, source, well)
-        == dosed_from(doses, source, well, bottle)
+      moved(all, source, well) == dosed_from(doses, source, well, bottle)
     }
   } by {
     dosed_in_three_stages(doses, source, well, bottle)
   }
 
-  claim every limits: Limits {
+  prove every limits: Limits {
     steps_added(diluents, limits) + steps_added(top_ups, limits) + steps_added(samples, limits)
       == doses.sum(dose => steps_added_to(dose, limits))
   }
