@@ -1,27 +1,19 @@
 // Works backward from the final volumes to what has to go into each well.
+part proofs/doses
+
 import ./additives { TopUp, are_top_ups, is_at_level, nearly_fill, top_up_all, wanted }
 import ./amounts { Total, Volume, is_close, is_nearest, is_off, sample_in }
 import ./layout { Layout, Recipe, Source, is_in_order }
 import ./limits { Limits, is_splittable }
+import ./refusal { Fault, Liquid, Refusal }
 import ./wells { Well }
 
 // What goes into one well: some of its source, unless it's a blank, a top-up for each of its
 // additives, and diluent for the rest.
 pub data Dose { well: Well, source: Source, sample: Volume, top_ups: List<TopUp>, diluent: Volume }
 
-pub type Refusal =
-  | overflow(well: Well, filling: Total)
-  | no_room(well: Well, wanted: Total, mixture: Volume)
-  | too_little_sample(Dose)
-  | too_little_top_up(Dose, TopUp)
-  | too_little_diluent(Dose)
-  | cannot_split_sample(Dose)
-  | cannot_split_top_up(Dose, TopUp)
-  | cannot_split_diluent(Dose)
-  | off_dilution(Dose)
-  | off_level(Dose, additive: Text)
-  | drifted(well: Well, solution: Text)
-  | too_many_steps
+// One of the liquids that a well needs, and how much of it.
+data Ingredient { liquid: Liquid, volume: Int }
 
 pub spec fn filled(dose: Dose) -> Int {
   dose.sample + dose.top_ups.sum(top_up => top_up.volume) + dose.diluent
@@ -52,10 +44,17 @@ spec fn are_large_enough(top_ups: [TopUp], limits: Limits) -> Bool {
   every top_up in top_ups { top_up.is_left_out or top_up.volume >= limits.minimum }
 }
 
-spec fn has_enough_diluent(dose: Dose, recipe: Recipe, limits: Limits) -> Bool {
-  gets_diluent = (recipe.is_blank or recipe.factor > 1)
+spec fn gets_diluent(dose: Dose, recipe: Recipe, limits: Limits) -> Bool {
+  (recipe.is_blank or recipe.factor > 1)
     and not nearly_fill(recipe.additives, dose.sample, filled(dose), limits.minimum)
-  if gets_diluent { dose.diluent >= limits.minimum } else { dose.diluent == 0 }
+}
+
+spec fn has_enough_diluent(dose: Dose, recipe: Recipe, limits: Limits) -> Bool {
+  if gets_diluent(dose, recipe, limits) {
+    dose.diluent >= limits.minimum
+  } else {
+    dose.diluent == 0
+  }
 }
 
 spec fn reaches_minimums(dose: Dose, recipe: Recipe, limits: Limits) -> Bool {
@@ -68,7 +67,7 @@ spec fn are_splittable(top_ups: [TopUp], limits: Limits) -> Bool {
   every top_up in top_ups { is_splittable(top_up.volume, limits) }
 }
 
-spec fn has_steps(dose: Dose, limits: Limits) -> Bool {
+spec fn is_all_splittable(dose: Dose, limits: Limits) -> Bool {
   is_splittable(dose.sample, limits)
     and are_splittable(dose.top_ups, limits)
     and is_splittable(dose.diluent, limits)
@@ -77,7 +76,7 @@ spec fn has_steps(dose: Dose, limits: Limits) -> Bool {
 spec fn is_within_limits(dose: Dose, recipe: Recipe, limits: Limits) -> Bool {
   filled(dose) <= limits.capacity
     and reaches_minimums(dose, recipe, limits)
-    and has_steps(dose, limits)
+    and is_all_splittable(dose, limits)
 }
 
 spec fn is_at_dilution(dose: Dose, recipe: Recipe) -> Bool {
@@ -105,80 +104,60 @@ pub spec fn makes_all(doses: [Dose], recipes: [(Well, Recipe)], limits: Limits) 
   }
 }
 
-// Whether a refusal names the first of a dose's transfers that's below the minimum.
-spec fn is_first_too_little(refusal: Refusal, dose: Dose, recipe: Recipe, limits: Limits) -> Bool {
-  if not has_enough_sample(dose, recipe, limits) { return refusal == :too_little_sample(dose) }
-  if are_large_enough(dose.top_ups, limits) {
-    return refusal == :too_little_diluent(dose)
-      and not has_enough_diluent(dose, recipe, limits)
-      and dose.diluent < limits.minimum
+// The liquids that a well needs, in the order in which they're judged.
+spec fn ingredients(dose: Dose, recipe: Recipe, limits: Limits) -> [Ingredient] {
+  sample = Ingredient { liquid: :sample(dose.source), volume: dose.sample }
+  top_ups = dose.top_ups
+    .filter(top_up => not top_up.is_left_out)
+    .map(top_up => Ingredient { liquid: :top_up(top_up.name), volume: top_up.volume })
+  diluent = Ingredient { liquid: :diluent, volume: dose.diluent }
+  (if recipe.is_blank { [] } else { [sample] })
+    + top_ups
+    + if gets_diluent(dose, recipe, limits) { [diluent] } else { [] }
+}
+
+// Whether this is the first fault of a dose that fits in its well, numbers and all.
+spec fn is_fault_of(fault: Fault, dose: Dose, recipe: Recipe, limits: Limits) -> Bool {
+  all = ingredients(dose, recipe, limits)
+  if not reaches_minimums(dose, recipe, limits) {
+    return fault is :too_little(liquid, volume)
+      and all.first_where(ingredient => ingredient.volume < limits.minimum)
+        == Ingredient { liquid, volume }
   }
 
-  any at, top_up in dose.top_ups {
-    refusal == :too_little_top_up(dose, top_up)
-      and are_large_enough(dose.top_ups[..at], limits)
-      and not top_up.is_left_out
-      and top_up.volume < limits.minimum
+  if not is_all_splittable(dose, limits) {
+    return fault is :cannot_split(liquid, volume)
+      and all.first_where(ingredient => not is_splittable(ingredient.volume, limits))
+        == Ingredient { liquid, volume }
+  }
+
+  // Rounding is only blamed if nothing else is wrong with the well.
+  if not is_at_dilution(dose, recipe) { return fault == :off_dilution(dose.source, dose.sample) }
+  any at, additive in recipe.additives {
+    fault == :off_level(additive.name)
+      and not is_additive_at_level(dose, recipe, at)
+      and every earlier in 0..at { is_additive_at_level(dose, recipe, earlier) }
   }
 }
 
-// Whether a refusal names the first of a dose's transfers that can't be split.
-spec fn is_first_without_steps(refusal: Refusal, dose: Dose, limits: Limits) -> Bool {
-  if not is_splittable(dose.sample, limits) { return refusal == :cannot_split_sample(dose) }
-  if are_splittable(dose.top_ups, limits) {
-    return refusal == :cannot_split_diluent(dose) and not is_splittable(dose.diluent, limits)
-  }
-
-  any at, top_up in dose.top_ups {
-    refusal == :cannot_split_top_up(dose, top_up)
-      and are_splittable(dose.top_ups[..at], limits)
-      and not is_splittable(top_up.volume, limits)
-  }
-}
-
-// Whether a refusal is true of this well, numbers and all, if `drawn` is later taken from it, and
-// is about the well's first fault.
-spec fn is_reason(
-  refusal: Refusal,
-  well: Well,
-  recipe: Recipe,
-  drawn: Int,
-  limits: Limits,
-) -> Bool {
-  match refusal {
-    :overflow(named, filling) =>
-      named == well and filling == recipe.final_volume + drawn > limits.capacity
-    :no_room(named, total, mixture) => named == well
-      and mixture == recipe.final_volume + drawn <= limits.capacity
+// Whether this is a well's first fault, numbers and all, if `drawn` is later taken from it.
+spec fn is_reason(fault: Fault, well: Well, recipe: Recipe, drawn: Int, limits: Limits) -> Bool {
+  match fault {
+    :overflow(filling) => filling == recipe.final_volume + drawn > limits.capacity
+    :no_room(total, mixture) => mixture == recipe.final_volume + drawn <= limits.capacity
       and any sample: Volume {
         is_sample_for(sample, recipe, mixture)
           and total == wanted(recipe.additives, sample, mixture, limits.minimum) > mixture
           and not nearly_fill(recipe.additives, sample, mixture, limits.minimum)
       }
-    :too_little_sample(dose) | :too_little_top_up(dose, _) | :too_little_diluent(dose) => follows(
-      dose, well, recipe, drawn, limits,
-    )
-      and filled(dose) <= limits.capacity
-      and is_first_too_little(refusal, dose, recipe, limits)
-    :cannot_split_sample(dose) | :cannot_split_top_up(dose, _) | :cannot_split_diluent(dose) =>
-      follows(dose, well, recipe, drawn, limits)
-        and filled(dose) <= limits.capacity
-        and reaches_minimums(dose, recipe, limits)
-        and is_first_without_steps(refusal, dose, limits)
-
-    // Rounding is only blamed if nothing else is wrong with the well.
-    :off_dilution(dose) => follows(dose, well, recipe, drawn, limits)
-      and is_within_limits(dose, recipe, limits)
-      and not is_at_dilution(dose, recipe)
-    :off_level(dose, name) => follows(dose, well, recipe, drawn, limits)
-      and is_within_limits(dose, recipe, limits)
-      and is_at_dilution(dose, recipe)
-      and any at, additive in recipe.additives {
-        additive.name == name
-          and not is_additive_at_level(dose, recipe, at)
-          and every earlier in 0..at { is_additive_at_level(dose, recipe, earlier) }
+    :too_little(_, _)
+      | :cannot_split(_, _)
+      | :off_dilution(_, _)
+      | :off_level(_) => any dose: Dose {
+        follows(dose, well, recipe, drawn, limits)
+          and filled(dose) <= limits.capacity
+          and is_fault_of(fault, dose, recipe, limits)
       }
-    :drifted(_, _) | :too_many_steps => false  // These are faults of the plan as a whole.
   }
 }
 
@@ -188,10 +167,11 @@ pub spec fn names_last_problem(
   recipes: [(Well, Recipe)],
   limits: Limits,
 ) -> Bool {
+  :faulty_well(named, fault) = refusal else return false
   any at, (well, recipe) in recipes {
-    any later: List<Dose> {
+    well == named and any later: List<Dose> {
       makes_all(later, recipes[at + 1..], limits)
-        and is_reason(refusal, well, recipe, drawn_from(later, well), limits)
+        and is_reason(fault, well, recipe, drawn_from(later, well), limits)
     }
   }
 }
@@ -221,7 +201,10 @@ pub fn measure(layout: Layout, limits: Limits) -> List<Dose> {
     }
 
     filling = recipe.final_volume + (drawn.get(well) else 0)
-    dose = measure_well(well, recipe, filling, limits)
+    dose = measure_well(well, recipe, filling, limits) catch fault {
+      fail Refusal.faulty_well(well, fault)
+    }
+
     if recipe.source is :well(source) { drawn.get_or_insert(source, 0) += dose.sample }
     doses.push(dose)
   }
@@ -233,12 +216,12 @@ pub fn measure(layout: Layout, limits: Limits) -> List<Dose> {
 fn measure_well(well: Well, recipe: Recipe, filling: Total, limits: Limits) -> Dose {
   spec drawn = filling - recipe.final_volume
   claim if succeeds { makes(result, well, recipe, drawn, limits) }
-  claim if fails refusal { is_reason(refusal, well, recipe, drawn, limits) }
+  claim if fails fault { is_reason(fault, well, recipe, drawn, limits) }
   claim every other: Dose {
     if makes(other, well, recipe, drawn, limits) { succeeds and result == other }
   }
 
-  if filling > limits.capacity { fail Refusal.overflow(well, filling) }
+  if filling > limits.capacity { fail Fault.overflow(filling) }
   mixture = Volume(filling)
   sample = if recipe.is_blank { 0 } else { sample_in(mixture, recipe.factor) }
   (top_ups, rest) = top_up_all(recipe.additives, sample, mixture, limits.minimum)
@@ -246,65 +229,79 @@ fn measure_well(well: Well, recipe: Recipe, filling: Total, limits: Limits) -> D
     if follows(other, well, recipe, drawn, limits) { other.diluent == rest }
   }
 
-  if rest < 0 { fail Refusal.no_room(well, mixture - rest, mixture) }
+  if rest < 0 { fail Fault.no_room(mixture - rest, mixture) }
 
   dose = Dose { well, source: recipe.source, sample, top_ups, diluent: Volume(rest) }
   prove every other: Dose {
     if follows(other, well, recipe, drawn, limits) { other == dose }
   }
 
-  check_minimums(dose, recipe, limits)
-  check_steps(dose, limits)
-  if not recipe.is_blank and is_off(sample, mixture, recipe.factor) {
-    fail Refusal.off_dilution(dose)
+  check_dose(dose, recipe, mixture, limits)
+  dose
+}
+
+// Fails with the first fault of a dose that fits in its well.
+fn check_dose(dose: Dose, recipe: Recipe, mixture: Volume, limits: Limits) {
+  proved require mixture == filled(dose) and dose.top_ups.size == recipe.additives.size
+  proved require has_only_ingredients(dose, recipe, limits)
+  claim succeeds
+    == (reaches_minimums(dose, recipe, limits)
+      and is_all_splittable(dose, limits)
+      and is_at_dilution(dose, recipe)
+      and every at in 0..recipe.additives.size { is_additive_at_level(dose, recipe, at) })
+  claim if fails fault { is_fault_of(fault, dose, recipe, limits) }
+
+  proof ingredients_decide(dose, recipe, limits)
+  too_small = dose.first_ingredient(recipe, limits, volume => volume < limits.minimum)
+  if too_small is some(found) { fail Fault.too_little(found.liquid, found.volume) }
+
+  unsplittable = dose.first_ingredient(recipe, limits, volume => not limits.can_split(volume))
+  if unsplittable is some(found) { fail Fault.cannot_split(found.liquid, found.volume) }
+
+  if not recipe.is_blank and is_off(dose.sample, mixture, recipe.factor) {
+    fail Fault.off_dilution(dose.source, dose.sample)
   }
 
   for at, additive in recipe.additives {
     invariant every earlier in 0..at { is_additive_at_level(dose, recipe, earlier) }
 
-    if additive.is_off_level(dose.top_ups[at].volume, sample, mixture) {
-      fail Refusal.off_level(dose, additive.name)
+    if additive.is_off_level(dose.top_ups[at].volume, dose.sample, mixture) {
+      fail Fault.off_level(additive.name)
     }
   }
-
-  dose
 }
 
-fn check_minimums(dose: Dose, recipe: Recipe, limits: Limits) {
-  proved require nearly_fill(recipe.additives, dose.sample, filled(dose), limits.minimum)
-    == (dose.diluent == 0 and any top_up in dose.top_ups { not top_up.is_left_out })
-  proved require recipe.is_blank or recipe.factor > 1 or dose.diluent == 0
-  claim succeeds == reaches_minimums(dose, recipe, limits)
-  claim if fails refusal { is_first_too_little(refusal, dose, recipe, limits) }
+// Returns the first liquid that the well needs in a wrong volume: its sample, a top-up or diluent.
+fn Dose.first_ingredient(
+  self,
+  recipe: Recipe,
+  limits: Limits,
+  is_wrong: fn(Int) -> Bool,
+) -> Ingredient? {
+  proved require has_only_ingredients(self, recipe, limits)
+  claim result
+    == ingredients(self, recipe, limits).first_where(ingredient => is_wrong(ingredient.volume))
 
-  if not recipe.is_blank and dose.sample < limits.minimum { fail Refusal.too_little_sample(dose) }
-  for top_up in dose.top_ups {
-    if not top_up.is_left_out and top_up.volume < limits.minimum {
-      fail Refusal.too_little_top_up(dose, top_up)
+  if not recipe.is_blank and is_wrong(@sample) {
+    return Ingredient { liquid: :sample(@source), volume: @sample }
+  }
+
+  for top_up in @top_ups {
+    if not top_up.is_left_out and is_wrong(top_up.volume) {
+      return Ingredient { liquid: :top_up(top_up.name), volume: top_up.volume }
     }
   }
 
   // With no top-ups, the factor decides, since the diluent's volume may have rounded to nothing.
-  needs_diluent = if dose.top_ups.all(top_up => top_up.is_left_out) {
+  needs_diluent = if @top_ups.all(top_up => top_up.is_left_out) {
     recipe.is_blank or recipe.factor > 1
   } else {
-    dose.diluent > 0
+    @diluent > 0
   }
 
-  if needs_diluent and dose.diluent < limits.minimum { fail Refusal.too_little_diluent(dose) }
-}
-
-fn check_steps(dose: Dose, limits: Limits) {
-  proved require every top_up in dose.top_ups { top_up.volume >= 0 }
-  claim succeeds == has_steps(dose, limits)
-  claim if fails refusal { is_first_without_steps(refusal, dose, limits) }
-
-  if not limits.can_split(dose.sample) { fail Refusal.cannot_split_sample(dose) }
-  for top_up in dose.top_ups {
-    if not limits.can_split(Volume(top_up.volume)) {
-      fail Refusal.cannot_split_top_up(dose, top_up)
-    }
+  if needs_diluent and is_wrong(@diluent) {
+    Ingredient { liquid: :diluent, volume: @diluent }
+  } else {
+    none
   }
-
-  if not limits.can_split(dose.diluent) { fail Refusal.cannot_split_diluent(dose) }
 }

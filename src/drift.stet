@@ -9,8 +9,9 @@ part proofs/drift
 
 import ./additives { Additive }
 import ./amounts { Volume }
-import ./doses { Dose, Refusal, filled }
+import ./doses { Dose, filled }
 import ./layout { Layout, Recipe, Source, lists, series_start }
+import ./refusal { Refusal }
 import ./strength {
   Fraction, AdditiveStrength, no_additive, Strength, full_strength, is_far, is_near, mixed, times,
 }

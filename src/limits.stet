@@ -41,7 +41,7 @@ pub spec fn is_splittable(volume: Int, limits: Limits) -> Bool {
   any count: Int { is_in_reach(volume, count, limits.minimum, most) }
 }
 
-pub fn Limits.can_split(self, volume: Volume) -> Bool {
+pub fn Limits.can_split(self, volume: Int) -> Bool {
   claim result == is_splittable(volume, self)
 
   // It's never false of a volume that any steps could move.
@@ -50,6 +50,7 @@ pub fn Limits.can_split(self, volume: Volume) -> Bool {
   }
 
   most = @maximum else return true
+  if volume < 0 { return false }
   count = volume.ceil_div(most)
   proof fewest_steps(volume, count, @minimum, most, self)
   count <= volume / @minimum

@@ -3,12 +3,13 @@ part proofs/plan
 
 import ./additives { TopUp, is_at_level, top_up_at }
 import ./amounts { Total, Volume, is_close, is_nearest }
-import ./doses { Dose, Refusal, drawn_from, filled, makes, makes_all, measure, names_last_problem }
+import ./doses { Dose, drawn_from, filled, makes, makes_all, measure, names_last_problem }
 import ./drift { all_end_near, check_drift, names_first_drift }
 import ./layout { Layout, Recipe, Source, is_in_order, suits }
 import ./limits {
   Limits, is_best_split, is_splittable, is_step, max_added_steps, steps_after_first,
 }
+import ./refusal { Refusal }
 import ./schedule {
   dosed, dosed_top_ups, has_diluent_first, has_one_sample_per_well, is_sequenced, is_sound,
   moves_the_doses, part_from, schedule, top_up_from,

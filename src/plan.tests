@@ -106,5 +106,8 @@ test "too many steps is the last reason to refuse a plan" {
   layout = layout_of([("A1", "water", 1, 6_000_000), ("B1", "dye", 3, 67), ("B2", "B1", 3, 100)])
   limits = Limits { capacity: 6_000_000, minimum: 1, maximum: 1 }
   expect make_plan(layout, limits, "water") fails :drifted(_, "dye")
-  expect make_plan(layout, Limits { ..limits, capacity: 100 }, "water") fails :overflow(_, _)
+  expect make_plan(layout, Limits { ..limits, capacity: 100 }, "water") fails :faulty_well(
+    _,
+    :overflow(_),
+  )
 }

@@ -3,10 +3,10 @@ import unicode
 import ./amounts { microliters }
 import ./concentration { Concentration }
 import ./contents { Flow, additives_in_wells, flows_in_wells, samples_in_wells }
-import ./doses { Refusal }
-import ./limits { Limits, max_added_steps }
+import ./limits { max_added_steps }
 import ./overlay { Experiment }
 import ./plan { Plan }
+import ./refusal { Fault, Liquid, Refusal }
 import ./steps { steps_in }
 import ./wells { Well }
 
@@ -72,37 +72,42 @@ fn total_table(plan: Plan) -> Text {
 }
 
 pub fn refusal_text(refusal: Refusal, experiment: Experiment) -> Text {
-  limits = experiment.limits
   match refusal {
-    :overflow(well, filling) => "{well.name()} has to be filled to {microliters(filling)} uL, "
-      + "and a well holds {microliters(limits.capacity)} uL"
-    :no_room(well, wanted, mixture) => "{well.name()} needs {microliters(wanted)} uL "
-      + "of sample and additives, and is filled to {microliters(mixture)} uL"
-    :too_little_sample(dose) => too_little(dose.well, dose.sample, dose.source.name(), limits)
-    :too_little_top_up(dose, top_up) => too_little(dose.well, top_up.volume, top_up.name, limits)
-    :too_little_diluent(dose) => too_little(dose.well, dose.diluent, experiment.diluent, limits)
-    :cannot_split_sample(dose) => cannot_split(dose.well, dose.sample, dose.source.name(), limits)
-    :cannot_split_top_up(dose, top_up) =>
-      cannot_split(dose.well, top_up.volume, top_up.name, limits)
-    :cannot_split_diluent(dose) => cannot_split(dose.well, dose.diluent, experiment.diluent, limits)
-    :off_dilution(dose) => "{dose.well.name()} would get {microliters(dose.sample)} uL "
-      + "from {dose.source.name()}, which is more than 1% off its dilution"
-    :off_level(dose, additive) =>
-      "{dose.well.name()} would be more than 1% off its level of {additive}"
+    :faulty_well(well, fault) => "{well.name()} {fault_text(fault, experiment)}"
     :drifted(well, solution) =>
       "{well.name()} would end more than 1% off its concentration of {solution}"
     :too_many_steps => "splitting would add more than {max_added_steps} steps"
   }
 }
 
-fn too_little(well: Well, volume: Int, source: Str, limits: Limits) -> Text {
-  amount = if volume <= 0 { "less than 0.001" } else { microliters(volume) }
-  "{well.name()} needs {amount} uL from {source}, "
-    + "and the smallest transfer is {microliters(limits.minimum)} uL"
+// Returns the rest of a sentence that begins with the well's name.
+fn fault_text(fault: Fault, experiment: Experiment) -> Text {
+  limits = experiment.limits
+  match fault {
+    :overflow(filling) => "has to be filled to {microliters(filling)} uL, "
+      + "and a well holds {microliters(limits.capacity)} uL"
+    :no_room(wanted, mixture) => "needs {microliters(wanted)} uL of sample and additives, "
+      + "and is filled to {microliters(mixture)} uL"
+    :too_little(liquid, volume) => "needs {transfer_text(liquid, volume, experiment.diluent)}, "
+      + "and the smallest transfer is {microliters(limits.minimum)} uL"
+    :cannot_split(liquid, volume) => {
+      most = limits.maximum else panic("only a maximum splits a transfer")
+      "needs {transfer_text(liquid, volume, experiment.diluent)}, which can't be split into steps "
+        + "of at least {microliters(limits.minimum)} uL and at most {microliters(most)} uL"
+    }
+    :off_dilution(source, sample) => "would get {microliters(sample)} uL from {source.name()}, "
+      + "which is more than 1% off its dilution"
+    :off_level(additive) => "would be more than 1% off its level of {additive}"
+  }
 }
 
-fn cannot_split(well: Well, volume: Int, source: Str, limits: Limits) -> Text {
-  most = limits.maximum else panic("only a maximum splits a transfer")
-  "{well.name()} needs {microliters(volume)} uL from {source}, which can't be split into steps "
-    + "of at least {microliters(limits.minimum)} uL and at most {microliters(most)} uL"
+fn transfer_text(liquid: Liquid, volume: Int, diluent: Str) -> Text {
+  amount = if volume <= 0 { "less than 0.001" } else { microliters(volume) }
+  from: Text = match liquid {
+    :sample(source) => source.name()
+    :top_up(additive) => additive
+    :diluent => diluent
+  }
+
+  "{amount} uL from {from}"
 }

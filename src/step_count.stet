@@ -1,7 +1,8 @@
 // How many steps splitting would add to a plan. They're counted without being made, since a tiny
 // maximum could ask for more than the memory holds.
-import ./doses { Dose, Refusal }
+import ./doses { Dose }
 import ./limits { Limits, max_added_steps, steps_after_first }
+import ./refusal { Refusal }
 import ./transfers { Transfer }
 
 pub spec fn steps_added(transfers: [Transfer], limits: Limits) -> Int {
