@@ -7,83 +7,6 @@ data Level { factor: Factor, place: Place }
 // The additives that were typed for each well, by name.
 type TypedLevels = Map<Well, Map<Text, Level>>
 
-fn merge_additives(maps: Document, plate: Plate, samples: Map<Well, Cell>) -> TypedLevels {
-  claim if succeeds { were_typed(result, maps) and misses_none(result, maps.grids) }
-  claim if succeeds {
-    every well, _ in result { samples.has(well) }
-  }
-
-  var levels = TypedLevels()
-  for done, grid in maps.grids {
-    if grid.kind != :additives { continue }
-    check_on_plate(grid, plate)
-    blocks = blocks_in(grid)
-    for at, block in blocks {
-      invariant were_typed(levels, maps) and misses_none(levels, maps.grids[..done])
-      invariant every well: Well {
-        every word: Text {
-          if blocks_have(blocks[..at], well, word) { levels_have(levels, well, word) }
-        }
-      }
-
-      (name, factor) = read_additive(block, maps)
-      prove every well: Well {
-        if covers(block.rows, well.row) and covers(block.columns, well.column) {
-          blocks_have(blocks, well, block.cell.word)
-            and is_typed(maps.grids, :additives, well, block.cell.word)
-            and is_level_typed(maps.grids, well, name, factor)
-        }
-      }
-
-      add_levels(edit levels, block, name, factor, samples)
-    }
-  }
-
-  levels
-}
-
-// Gives a cell's additive to each well that its labels cover.
-fn add_levels(
-  edit levels: TypedLevels,
-  block: Block,
-  name: Text,
-  factor: Factor,
-  samples: Map<Well, Cell>,
-) {
-  claim if succeeds {
-    every well: Well {
-      is_covered = covers(block.rows, well.row) and covers(block.columns, well.column)
-      gains_level(levels, old levels, well, name, factor, is_covered)
-    }
-  }
-
-  claim every well, _ in levels { (old levels).has(well) or samples.has(well) }
-
-  Block { rows, columns, cell } = block
-  for row in rows.first..=rows.last {
-    for column in columns.first..=columns.last {
-      invariant every well: Well {
-        is_done = rows.first <= well.row
-          and covers(columns, well.column)
-          and (well.row, well.column) < (row, column)
-        gains_level(levels, old levels, well, name, factor, is_done)
-      }
-
-      well = Well { row, column }
-      if not samples.has(well) {
-        fail cell.place.mistake("{well.name()} has an additive but no sample")
-      }
-
-      edit own = levels.get_or_insert(well, Map())
-      if own.get(name) is some(earlier) {
-        fail cell.place.mistake("{well.name()} was already given {name} at {earlier.place.text()}")
-      }
-
-      own[name] = Level { factor, place: cell.place }
-    }
-  }
-}
-
 fn read_additive(block: Block, maps: Document) -> (Text, Factor) {
   claim if succeeds { spells(block.cell.word, :solution(result.0, result.1)) }
   claim if succeeds { maps.solutions.has(result.0) and result.0 != maps.diluent }

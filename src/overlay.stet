@@ -18,6 +18,16 @@ data Cell { word: Text, place: Place }
 // A cell that isn't empty, and the labels of its row and its column.
 data Block { rows: Span, columns: Span, cell: Cell }
 
+// What all the grids together say about each well.
+data Overlay {
+  samples: Map<Well, Cell> = Map(),
+  volumes: Map<Well, Cell> = Map(),
+  levels: TypedLevels = Map(),
+}
+
+// What a cell gives its wells. No well may be given the same layer twice.
+type Layer = samples | volumes | additive(name: Text, factor: Factor)
+
 spec fn covers(label: Span, position: Int) -> Bool { label.first <= position <= label.last }
 
 // Whether the cell at this position in a row has the word, and its labels cover the well.
@@ -183,10 +193,7 @@ pub fn combine(maps: Document) -> Experiment {
   diluent = maps.diluent else fail missing("diluent water")
   check_names(maps.names, plate)
 
-  samples = merge_grids(maps.grids, :samples, plate)
-  volumes = merge_grids(maps.grids, :volumes, plate)
-  check_same_wells(samples, volumes)
-  levels = merge_additives(maps, plate, samples)
+  Overlay { samples, volumes, levels } = merge_grids(maps, plate)
 
   var recipes = Map<Well, Recipe>()
   for well, cell in samples {
@@ -246,48 +253,85 @@ fn check_names(names: Map<Text, Place>, plate: Plate) {
   }
 }
 
-// Collects the cells that aren't empty from all the grids of one kind.
-fn merge_grids(grids: [Grid], kind: GridKind, plate: Plate) -> Map<Well, Cell> {
-  claim if succeeds { is_merge_of(result, grids, kind) }
+// Lays all the grids over each other, one kind at a time.
+fn merge_grids(maps: Document, plate: Plate) -> Overlay {
   claim if succeeds {
-    every well, _ in result { plate.has(well) }
+    is_merge_of(result.samples, maps.grids, :samples)
+      and is_merge_of(result.volumes, maps.grids, :volumes)
   }
 
-  var merged = Map<Well, Cell>()
-  for done, grid in grids {
-    // The grids so far are merged, and the inner loop adds this one a block at a time.
-    invariant is_merge_of(merged, grids[..done], kind)
+  claim if succeeds {
+    were_typed(result.levels, maps) and misses_none(result.levels, maps.grids)
+  }
+
+  claim if succeeds {
+    every well: Well { result.samples.has(well) == result.volumes.has(well) }
+  }
+
+  claim if succeeds {
+    every well, _ in result.levels { result.samples.has(well) }
+  }
+
+  claim if succeeds {
+    every well, _ in result.samples { plate.has(well) }
+  }
+
+  var overlay = Overlay {}
+  overlay.add_grids(maps, :samples, plate)
+  overlay.add_grids(maps, :volumes, plate)
+  check_same_wells(overlay.samples, overlay.volumes)
+  overlay.add_grids(maps, :additives, plate)
+  overlay
+}
+
+fn Overlay.add_grids(edit self, maps: Document, kind: GridKind, plate: Plate) {
+  proved require is_from(self, maps, plate)
+  claim if succeeds {
+    is_from(self, maps, plate) and has_grids(self, maps.grids, kind)
+  }
+
+  claim if succeeds { keeps_other_kinds(self, old self, kind) }
+
+  for done, grid in maps.grids {
+    invariant is_from(self, maps, plate) and keeps_other_kinds(self, old self, kind)
+    invariant has_grids(self, maps.grids[..done], kind)
 
     if grid.kind != kind { continue }
     check_on_plate(grid, plate)
     blocks = blocks_in(grid)
-
     for at, block in blocks {
+      invariant is_from(self, maps, plate) and keeps_other_kinds(self, old self, kind)
+      invariant has_grids(self, maps.grids[..done], kind)
       invariant every well: Well {
         every word: Text {
-          has_word(merged, well, word)
-            == (is_typed(grids[..done], kind, well, word) or blocks_have(blocks[..at], well, word))
+          if blocks_have(blocks[..at], well, word) { has_cell(self, kind, well, word) }
         }
       }
 
-      prove blocks_have(
-        blocks,
-        Well { row: block.rows.last, column: block.columns.last },
-        block.cell.word,
-      )
-      add_block(edit merged, block.rows, block.columns, block.cell)
+      layer = layer_for(kind, block, maps)
+      spec before = self
+      @add_block(layer, block)
+      proof block_was_typed(blocks, at, grid, maps.grids, plate)
+      proof block_is_kept(self, before, kind, layer, block, maps, plate)
     }
   }
+}
 
-  merged
+fn layer_for(kind: GridKind, block: Block, maps: Document) -> Layer {
+  claim if succeeds { is_layer_for(result, kind, block.cell.word, maps) }
+
+  match kind {
+    :samples => :samples
+    :volumes => :volumes
+    :additives => {
+      (name, factor) = read_additive(block, maps)
+      :additive(name, factor)
+    }
+  }
 }
 
 fn blocks_in(grid: Grid) -> List<Block> {
-  claim every well: Well {
-    every word: Text {
-      blocks_have(result, well, word) == any row in grid.rows { row_has(grid, row, well, word) }
-    }
-  }
+  claim are_blocks_of(result, grid)
 
   var blocks = List<Block>()
   for done, row in grid.rows {
@@ -309,35 +353,55 @@ fn blocks_in(grid: Grid) -> List<Block> {
   blocks
 }
 
-// Copies a cell to each well that its labels cover.
-fn add_block(edit merged: Map<Well, Cell>, rows: Span, columns: Span, cell: Cell) {
+// Gives a cell to each well that its labels cover.
+fn Overlay.add_block(edit self, layer: Layer, block: Block) {
   claim if succeeds {
     every well: Well {
-      is_covered = covers(rows, well.row) and covers(columns, well.column)
-      is_updated(merged, old merged, well, cell, is_covered)
+      is_given(self, old self, layer, well, block.cell, block_covers(block, well))
     }
   }
 
-  for row in rows.first..=rows.last {
-    for column in columns.first..=columns.last {
+  for row in block.rows.first..=block.rows.last {
+    for column in block.columns.first..=block.columns.last {
       invariant every well: Well {
-        is_done = rows.first <= well.row
-          and covers(columns, well.column)
-          and (well.row, well.column) < (row, column)
-        is_updated(merged, old merged, well, cell, is_done)
+        is_done = block_covers(block, well) and (well.row, well.column) < (row, column)
+        is_given(self, old self, layer, well, block.cell, is_done)
       }
 
       well = Well { row, column }
-      if merged.get(well) is some(earlier) {
-        fail cell.place.mistake("{well.name()} was already given at {earlier.place.text()}")
+      match layer {
+        :samples => add_cell(edit @samples, well, block.cell)
+        :volumes => add_cell(edit @volumes, well, block.cell)
+        :additive(name, factor) => @add_level(well, name, Level { factor, place: block.cell.place })
       }
-
-      merged[well] = cell
     }
   }
 }
 
+fn add_cell(edit cells: Map<Well, Cell>, well: Well, cell: Cell) {
+  if cells.get(well) is some(earlier) {
+    fail cell.place.mistake("{well.name()} was already given at {earlier.place.text()}")
+  }
+
+  cells[well] = cell
+}
+
+fn Overlay.add_level(edit self, well: Well, name: Text, take level: Level) {
+  if not @samples.has(well) {
+    fail level.place.mistake("{well.name()} has an additive but no sample")
+  }
+
+  edit own = @levels.get_or_insert(well, Map())
+  if own.get(name) is some(earlier) {
+    fail level.place.mistake("{well.name()} was already given {name} at {earlier.place.text()}")
+  }
+
+  own[name] = level
+}
+
 fn check_on_plate(grid: Grid, plate: Plate) {
+  claim if succeeds { is_on_plate(grid, plate) }
+
   if grid.columns.any(column => column.last > plate.columns) {
     fail grid.place.mistake("the plate's last column is {plate.columns}")
   }
