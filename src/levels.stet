@@ -1,4 +1,4 @@
-// Lays the grids of additives over each other, and checks them against the series.
+// The additives that were typed for each well, and whether they fit its series.
 part of overlay
 
 // The factor that was typed for an additive in a well, and where.
@@ -6,6 +6,19 @@ data Level { factor: Factor, place: Place }
 
 // The additives that were typed for each well, by name.
 type TypedLevels = Map<Well, Map<Text, Level>>
+
+fn Overlay.add_level(edit self, well: Well, name: Text, take level: Level) {
+  if not @samples.has(well) {
+    fail level.place.mistake("{well.name()} has an additive but no sample")
+  }
+
+  edit own = @levels.get_or_insert(well, Map())
+  if own.get(name) is some(earlier) {
+    fail level.place.mistake("{well.name()} was already given {name} at {earlier.place.text()}")
+  }
+
+  own[name] = level
+}
 
 fn read_additive(block: Block, maps: Document) -> (Text, Factor) {
   claim if succeeds { spells(block.cell.word, :solution(result.0, result.1)) }

@@ -1,32 +1,19 @@
-// Lays the grids over each other, and checks them against the settings.
-part levels, proofs/overlay
+// Combines the settings and the grids into an experiment, or finds the first mistake in them.
+part grids, levels, recipes, proofs/grids, proofs/recipes
 
 import ./additives { Additive }
 import ./amounts { Factor, parse_volume }
 import ./cells { empty_cell, read_entry, read_volume, spells }
 import ./concentration { Sample }
 import ./document { Document, Grid, GridKind, Row, Span }
-import ./layout { Layout, Recipe, Source, follow_arrows, is_in_order, lists, series_start, suits }
+import ./layout {
+  ArrowError, Layout, Recipe, Source, follow_arrows, is_in_order, lists, series_start, suits,
+}
 import ./limits { Limits }
 import ./mistake { Mistake, Place }
 import ./wells { Direction, Plate, Well, leads_to, parse_well, row_name }
 
 pub data Experiment { layout: Layout, limits: Limits, diluent: Text, solutions: Map<Text, Sample> }
-
-data Cell { word: Text, place: Place }
-
-// A cell that isn't empty, and the labels of its row and its column.
-data Block { rows: Span, columns: Span, cell: Cell }
-
-// What all the grids together say about each well.
-data Overlay {
-  samples: Map<Well, Cell> = Map(),
-  volumes: Map<Well, Cell> = Map(),
-  levels: TypedLevels = Map(),
-}
-
-// What a cell gives its wells. No well may be given the same layer twice.
-type Layer = samples | volumes | additive(name: Text, factor: Factor)
 
 spec fn covers(label: Span, position: Int) -> Bool { label.first <= position <= label.last }
 
@@ -193,45 +180,12 @@ pub fn combine(maps: Document) -> Experiment {
   diluent = maps.diluent else fail missing("diluent water")
   check_names(maps.names, plate)
 
-  Overlay { samples, volumes, levels } = merge_grids(maps, plate)
-
-  var recipes = Map<Well, Recipe>()
-  for well, cell in samples {
-    invariant every other: Well {
-      recipes.has(other) == (samples.has(other) and not _rest.has(other))
-    }
-
-    invariant every other, recipe in recipes { is_recipe_for(recipe, other, maps) }
-    invariant every _, recipe in recipes { is_stocked(recipe.source, recipe.factor, maps) }
-    invariant every _, recipe in recipes {
-      recipe.is_blank == (recipe.source == :solution(diluent))
-    }
-
-    invariant every other, recipe in recipes {
-      are_levels_in(recipe.additives, other, recipe.source, levels)
-    }
-
-    (source, factor) = resolve(cell, well, plate, maps)
-    volume = volumes.get(well) else panic("each sample has a volume")
-    final_volume = read_volume(volume.word, volume.place)
-    is_blank = source is :solution(name) and name == diluent
-    additives = additives_for(well, source, levels)
-    recipes[well] = Recipe { source, factor, final_volume, is_blank, additives }
-  }
-
-  layout = follow_arrows(recipes) catch error {
-    (well, problem) = match error {
-      :from_empty_well(at, source) => (at, "comes from {source.name()}, which has no sample")
-      :circular(at) => (at, "is in a circle of arrows, with no solution to start from")
-    }
-
-    cell = samples.get(well) else panic("an arrow is in a samples grid")
-    fail cell.place.mistake("the arrow in {well.name()} {problem}")
-  }
-
-  check_series(layout, levels, samples)
-  proof additives_are_as_typed(layout.recipes, levels, maps)
-  proof additives_fit_their_series(layout.recipes, levels, maps, diluent)
+  overlay = merge_grids(maps, plate)
+  recipes = make_recipes(overlay, plate, maps, diluent)
+  layout = follow_arrows(recipes) catch error { fail arrow_mistake(error, overlay.samples) }
+  check_series(layout, overlay.levels, overlay.samples)
+  proof additives_are_as_typed(layout.recipes, overlay.levels, maps)
+  proof additives_fit_their_series(layout.recipes, overlay.levels, maps, diluent)
   limits = Limits { capacity, minimum, maximum: maps.maximum }
   Experiment { layout, limits, diluent, solutions: maps.solutions }
 }
@@ -249,217 +203,6 @@ fn check_names(names: Map<Text, Place>, plate: Plate) {
   for name, place in names {
     if parse_well(name.upper_ascii()) is some(well) and plate.has(well) {
       fail place.mistake("'{name}' can't be a name, since it's a well on this plate")
-    }
-  }
-}
-
-// Lays all the grids over each other, one kind at a time.
-fn merge_grids(maps: Document, plate: Plate) -> Overlay {
-  claim if succeeds {
-    is_merge_of(result.samples, maps.grids, :samples)
-      and is_merge_of(result.volumes, maps.grids, :volumes)
-  }
-
-  claim if succeeds {
-    were_typed(result.levels, maps) and misses_none(result.levels, maps.grids)
-  }
-
-  claim if succeeds {
-    every well: Well { result.samples.has(well) == result.volumes.has(well) }
-  }
-
-  claim if succeeds {
-    every well, _ in result.levels { result.samples.has(well) }
-  }
-
-  claim if succeeds {
-    every well, _ in result.samples { plate.has(well) }
-  }
-
-  var overlay = Overlay {}
-  overlay.add_grids(maps, :samples, plate)
-  overlay.add_grids(maps, :volumes, plate)
-  check_same_wells(overlay.samples, overlay.volumes)
-  overlay.add_grids(maps, :additives, plate)
-  overlay
-}
-
-fn Overlay.add_grids(edit self, maps: Document, kind: GridKind, plate: Plate) {
-  proved require is_from(self, maps, plate)
-  claim if succeeds {
-    is_from(self, maps, plate) and has_grids(self, maps.grids, kind)
-  }
-
-  claim if succeeds { keeps_other_kinds(self, old self, kind) }
-
-  for done, grid in maps.grids {
-    invariant is_from(self, maps, plate) and keeps_other_kinds(self, old self, kind)
-    invariant has_grids(self, maps.grids[..done], kind)
-
-    if grid.kind != kind { continue }
-    check_on_plate(grid, plate)
-    blocks = blocks_in(grid)
-    for at, block in blocks {
-      invariant is_from(self, maps, plate) and keeps_other_kinds(self, old self, kind)
-      invariant has_grids(self, maps.grids[..done], kind)
-      invariant every well: Well {
-        every word: Text {
-          if blocks_have(blocks[..at], well, word) { has_cell(self, kind, well, word) }
-        }
-      }
-
-      layer = layer_for(kind, block, maps)
-      spec before = self
-      @add_block(layer, block)
-      proof block_was_typed(blocks, at, grid, maps.grids, plate)
-      proof block_is_kept(self, before, kind, layer, block, maps, plate)
-    }
-  }
-}
-
-fn layer_for(kind: GridKind, block: Block, maps: Document) -> Layer {
-  claim if succeeds { is_layer_for(result, kind, block.cell.word, maps) }
-
-  match kind {
-    :samples => :samples
-    :volumes => :volumes
-    :additives => {
-      (name, factor) = read_additive(block, maps)
-      :additive(name, factor)
-    }
-  }
-}
-
-fn blocks_in(grid: Grid) -> List<Block> {
-  claim are_blocks_of(result, grid)
-
-  var blocks = List<Block>()
-  for done, row in grid.rows {
-    for at, word in row.cells {
-      invariant every well: Well {
-        every typed: Text {
-          blocks_have(blocks, well, typed)
-            == ((any earlier in grid.rows[..done] { row_has(grid, earlier, well, typed) })
-              or any earlier in 0..at { cell_has(grid, row, earlier, well, typed) })
-        }
-      }
-
-      if word == empty_cell { continue }
-      cell = Cell { word, place: row.place }
-      blocks.push(Block { rows: row.label, columns: grid.columns[at], cell })
-    }
-  }
-
-  blocks
-}
-
-// Gives a cell to each well that its labels cover.
-fn Overlay.add_block(edit self, layer: Layer, block: Block) {
-  claim if succeeds {
-    every well: Well {
-      is_given(self, old self, layer, well, block.cell, block_covers(block, well))
-    }
-  }
-
-  for row in block.rows.first..=block.rows.last {
-    for column in block.columns.first..=block.columns.last {
-      invariant every well: Well {
-        is_done = block_covers(block, well) and (well.row, well.column) < (row, column)
-        is_given(self, old self, layer, well, block.cell, is_done)
-      }
-
-      well = Well { row, column }
-      match layer {
-        :samples => add_cell(edit @samples, well, block.cell)
-        :volumes => add_cell(edit @volumes, well, block.cell)
-        :additive(name, factor) => @add_level(well, name, Level { factor, place: block.cell.place })
-      }
-    }
-  }
-}
-
-fn add_cell(edit cells: Map<Well, Cell>, well: Well, cell: Cell) {
-  if cells.get(well) is some(earlier) {
-    fail cell.place.mistake("{well.name()} was already given at {earlier.place.text()}")
-  }
-
-  cells[well] = cell
-}
-
-fn Overlay.add_level(edit self, well: Well, name: Text, take level: Level) {
-  if not @samples.has(well) {
-    fail level.place.mistake("{well.name()} has an additive but no sample")
-  }
-
-  edit own = @levels.get_or_insert(well, Map())
-  if own.get(name) is some(earlier) {
-    fail level.place.mistake("{well.name()} was already given {name} at {earlier.place.text()}")
-  }
-
-  own[name] = level
-}
-
-fn check_on_plate(grid: Grid, plate: Plate) {
-  claim if succeeds { is_on_plate(grid, plate) }
-
-  if grid.columns.any(column => column.last > plate.columns) {
-    fail grid.place.mistake("the plate's last column is {plate.columns}")
-  }
-
-  if grid.rows.first_where(row => row.label.last > plate.rows) is some(row) {
-    fail row.place.mistake("the plate's last row is {row_name(plate.rows)}")
-  }
-}
-
-fn check_same_wells(samples: Map<Well, Cell>, volumes: Map<Well, Cell>) {
-  claim if succeeds {
-    every well: Well { samples.has(well) == volumes.has(well) }
-  }
-
-  if samples.is_empty() {
-    fail Mistake { place: none, message: "no well has a sample" }
-  }
-
-  for well, cell in samples {
-    if not volumes.has(well) {
-      fail cell.place.mistake("{well.name()} has a sample but no volume")
-    }
-  }
-
-  for well, cell in volumes {
-    if not samples.has(well) {
-      fail cell.place.mistake("{well.name()} has a volume but no sample")
-    }
-  }
-}
-
-// Works out what a cell of a samples grid is made from, and by what factor.
-fn resolve(cell: Cell, well: Well, plate: Plate, maps: Document) -> (Source, Factor) {
-  claim if succeeds { asks_for(cell.word, well, result.0, result.1, maps.dilution) }
-  claim if succeeds { is_stocked(result.0, result.1, maps) }
-
-  match read_entry(cell.word, cell.place) {
-    :solution(name, factor) => {
-      if name != maps.diluent and not maps.solutions.has(name) {
-        fail undeclared(name, well, cell.place)
-      }
-
-      if name == maps.diluent and factor > 1 {
-        fail cell.place.mistake("{well.name()} dilutes '{name}', which is the diluent")
-      }
-
-      (:solution(name), factor)
-    }
-    :arrow(direction, own_factor) => {
-      source = plate.behind(well, direction)
-        else fail cell.place.mistake("the arrow in {well.name()} comes from off the plate")
-      factor = own_factor
-        else maps.dilution
-        else fail cell.place.mistake(
-          "the arrow in {well.name()} needs a factor, as in '{cell.word}2', or a 'dilution' line"
-        )
-
-      (:well(source), factor)
     }
   }
 }
