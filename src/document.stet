@@ -1,11 +1,11 @@
 // Reads the text of the maps into settings and grids, which aren't yet checked against each other.
 import unicode
 import ./amounts { Factor, Volume }
-import ./cells { read_concentration, read_factor, read_name, read_unit, read_volume }
 import ./concentration { Sample, undiluted }
 import ./limits { Maximum, Minimum }
 import ./mistake { Place }
 import ./wells { Ordinal, Plate, max_wells, parse_ordinal, parse_row }
+import ./words { read_concentration, read_factor, read_name, read_unit, read_volume }
 
 pub data Document {
   plate: Plate? = none,

@@ -3,7 +3,6 @@ part grids, levels, recipes, proofs/grids, proofs/recipes
 
 import ./additives { Additive }
 import ./amounts { Factor, parse_volume }
-import ./cells { empty_cell, read_entry, read_volume, spells }
 import ./concentration { Sample }
 import ./document { Document, Grid, GridKind, Row, Span }
 import ./layout {
@@ -12,6 +11,7 @@ import ./layout {
 import ./limits { Limits }
 import ./mistake { Mistake, Place }
 import ./wells { Direction, Plate, Well, leads_to, parse_well, row_name }
+import ./words { empty_cell, read_entry, read_volume, spells }
 
 pub data Experiment { layout: Layout, limits: Limits, diluent: Text, solutions: Map<Text, Sample> }
 

@@ -1,4 +1,5 @@
-// The words that a grid's cells hold.
+// Reads one word of a map: a cell of a grid, or a setting's volume, factor, name, concentration or
+// unit.
 import unicode
 import ./amounts { Factor, Volume, parse_factor, parse_volume }
 import ./concentration { Concentration, parse_concentration }
