@@ -135,18 +135,16 @@ fn Overlay.add_block(edit self, layer: Layer, block: Block) {
       match layer {
         :samples => add_cell(edit @samples, well, block.cell)
         :volumes => add_cell(edit @volumes, well, block.cell)
-        :additive(name, factor) => @add_level(well, name, Level { factor, place: block.cell.place })
+        :additive(name, factor) => @add_level(well, name, factor, block.cell.place)
       }
     }
   }
 }
 
-fn add_cell(edit cells: Map<Well, Cell>, well: Well, cell: Cell) {
-  if cells.get(well) is some(earlier) {
+inline fn add_cell(edit cells: Map<Well, Cell>, well: Well, cell: Cell) {
+  if cells.put(well, cell) is some(earlier) {
     fail cell.place.mistake("{well.name()} was already given at {earlier.place.text()}")
   }
-
-  cells[well] = cell
 }
 
 fn check_on_plate(grid: Grid, plate: Plate) {

@@ -7,17 +7,15 @@ data Level { factor: Factor, place: Place }
 // The additives that were typed for each well, by name.
 type TypedLevels = Map<Well, Map<Text, Level>>
 
-fn Overlay.add_level(edit self, well: Well, name: Text, take level: Level) {
+fn Overlay.add_level(edit self, well: Well, name: Text, factor: Factor, place: Place) {
   if not @samples.has(well) {
-    fail level.place.mistake("{well.name()} has an additive but no sample")
+    fail place.mistake("{well.name()} has an additive but no sample")
   }
 
   edit own = @levels.get_or_insert(well, Map())
-  if own.get(name) is some(earlier) {
-    fail level.place.mistake("{well.name()} was already given {name} at {earlier.place.text()}")
+  if own.put(name, Level { factor, place }) is some(earlier) {
+    fail place.mistake("{well.name()} was already given {name} at {earlier.place.text()}")
   }
-
-  own[name] = level
 }
 
 fn read_additive(block: Block, maps: Document) -> (Text, Factor) {

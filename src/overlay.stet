@@ -180,12 +180,12 @@ pub fn combine(maps: Document) -> Experiment {
   diluent = maps.diluent else fail missing("diluent water")
   check_names(maps.names, plate)
 
-  overlay = merge_grids(maps, plate)
-  recipes = make_recipes(overlay, plate, maps, diluent)
-  layout = follow_arrows(recipes) catch error { fail arrow_mistake(error, overlay.samples) }
-  check_series(layout, overlay.levels, overlay.samples)
-  proof additives_are_as_typed(layout.recipes, overlay.levels, maps)
-  proof additives_fit_their_series(layout.recipes, overlay.levels, maps, diluent)
+  Overlay { samples, volumes, levels } = take merge_grids(maps, plate)
+  recipes = make_recipes(samples, volumes, levels, plate, maps, diluent)
+  layout = follow_arrows(recipes) catch error { fail arrow_mistake(error, samples) }
+  check_series(layout, levels, samples)
+  proof additives_are_as_typed(layout.recipes, levels, maps)
+  proof additives_fit_their_series(layout.recipes, levels, maps, diluent)
   limits = Limits { capacity, minimum, maximum: maps.maximum }
   Experiment { layout, limits, diluent, solutions: maps.solutions }
 }

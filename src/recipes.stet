@@ -1,32 +1,37 @@
 // Turns each well's cells into its recipe, and words the mistakes in its sample or its arrow.
 part of overlay
 
-fn make_recipes(overlay: Overlay, plate: Plate, maps: Document, diluent: Str) -> Map<Well, Recipe> {
-  proved require is_merge_of(overlay.samples, maps.grids, :samples)
-  proved require is_merge_of(overlay.volumes, maps.grids, :volumes)
+fn make_recipes(
+  samples: Map<Well, Cell>,
+  volumes: Map<Well, Cell>,
+  levels: TypedLevels,
+  plate: Plate,
+  maps: Document,
+  diluent: Str,
+) -> Map<Well, Recipe> {
+  proved require is_merge_of(samples, maps.grids, :samples)
+  proved require is_merge_of(volumes, maps.grids, :volumes)
   claim if succeeds {
-    every well: Well { result.has(well) == overlay.samples.has(well) }
+    every well: Well { result.has(well) == samples.has(well) }
   }
 
   claim if succeeds {
-    every well, recipe in result { is_as_typed(recipe, well, overlay.levels, maps, diluent) }
+    every well, recipe in result { is_as_typed(recipe, well, levels, maps, diluent) }
   }
 
   var recipes = Map<Well, Recipe>()
-  for well, cell in overlay.samples {
+  for well, cell in samples {
     invariant every other: Well {
-      recipes.has(other) == (overlay.samples.has(other) and not _rest.has(other))
+      recipes.has(other) == (samples.has(other) and not _rest.has(other))
     }
 
-    invariant every other, recipe in recipes {
-      is_as_typed(recipe, other, overlay.levels, maps, diluent)
-    }
+    invariant every other, recipe in recipes { is_as_typed(recipe, other, levels, maps, diluent) }
 
     (source, factor) = resolve(cell, well, plate, maps)
-    volume = overlay.volumes.get(well) else panic("each sample has a volume")
+    volume = volumes.get(well) else panic("each sample has a volume")
     final_volume = read_volume(volume.word, volume.place)
     is_blank = source is :solution(name) and name == diluent
-    additives = additives_for(well, source, overlay.levels)
+    additives = additives_for(well, source, levels)
     recipes[well] = Recipe { source, factor, final_volume, is_blank, additives }
   }
 
