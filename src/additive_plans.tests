@@ -1,26 +1,9 @@
 // These tests run the real main on maps that have additives.
-import server/scenarios { CommandResult, run_command, write_file }
-import ./main
+import server/scenarios { CommandResult, run_command }
+import ./command { dye_map, failed, instrument, run_grids, with_tool, write_map }
 
-const instrument: [u8] = embed "../examples/instrument.txt"
 const checkerboard: [u8] = embed "../examples/checkerboard.txt"
 const checkerboard_plan: [u8] = embed "../examples/checkerboard.plan"
-
-fn settings(capacity: Int) -> Text {
-  "plate 8x12\ncapacity {capacity}\nminimum 1\ndiluent buffer\n"
-    + "solution dye 100 uM\nsolution cells 2000 /uL\n"
-}
-
-// In `grids`, a semicolon ends a line.
-fn run_grids(grids: Str, capacity: Int = 200) -> CommandResult {
-  run_command("", input: settings(capacity) + grids.replace(";", "\n"))
-}
-
-fn with_tool(scene: fn()) { scenarios.run(main.main, autostart: false, scene) }
-
-fn failed(exit_code: u8, message: Str) -> CommandResult {
-  CommandResult { exit_code, stderr: "platemap: {message}\n" }
-}
 
 test "the checkerboard gives its plan" with scenarios {
   with_tool(() => {
@@ -68,9 +51,9 @@ test "a series and its blanks may all have the same cells" with scenarios {
     """
 
   with_tool(() => {
-    grids = "samples; 1 2-3 4-6; A dye/4 >2 buffer; volumes; 1-6; A 100; "
+    grids = "solution cells 2000 /uL; samples; 1 2-3 4-6; A dye/4 >2 buffer; volumes; 1-6; A 100; "
       + "additives; 1-4 5 6; A cells/2 . cells"
-    expect run_grids(grids) == CommandResult { stdout: planned }
+    expect run_grids("capacity 200; minimum 1", grids) == CommandResult { stdout: planned }
   })
 }
 
@@ -130,9 +113,10 @@ test "several grids give a well its additives, which may be samples elsewhere" w
   with_tool(() => {
     layers = "solution Gent 64 mg/L; additives; 1-3; A-B cells/10; "
       + "additives; 1-2 3; A Gent/4 .; B Gent/8 ."
-    plate = "samples; 1 2 3; A <3 dye/5 Gent/4; B <3 dye/5 buffer; volumes; 1-3; A-B 100"
-    write_file("layers.txt", layers.replace(";", "\n"))
-    write_file("plate.txt", settings(200) + plate.replace(";", "\n"))
+    plate = "solution cells 2000 /uL; samples; 1 2 3; A <3 dye/5 Gent/4; B <3 dye/5 buffer; "
+      + "volumes; 1-3; A-B 100"
+    write_map("layers.txt", layers)
+    write_map("plate.txt", dye_map("capacity 200; minimum 1", plate))
     expect run_command("layers.txt plate.txt") == CommandResult { stdout: planned }
   })
 }
@@ -170,9 +154,10 @@ test "a well that its sample and additives fill doesn't fail over rounding" with
     """
 
   with_tool(() => {
-    grids = "solution enzyme 30 nM; samples; 1 2 3; A dye/2 dye/3 dye/4; volumes; 1 2 3; A 100.001 100 100.002; "
-      + "additives; 1 2 3; A cells/2 cells/3 cells/4; additives; 2 3; A enzyme/3 enzyme/2"
-    expect run_grids(grids) == CommandResult { stdout: planned }
+    grids = "solution cells 2000 /uL; solution enzyme 30 nM; samples; 1 2 3; A dye/2 dye/3 dye/4; "
+      + "volumes; 1 2 3; A 100.001 100 100.002; additives; 1 2 3; A cells/2 cells/3 cells/4; "
+      + "additives; 2 3; A enzyme/3 enzyme/2"
+    expect run_grids("capacity 200; minimum 1", grids) == CommandResult { stdout: planned }
   })
 }
 
@@ -212,66 +197,72 @@ test "a top-up is left out if the arrow carries in enough" with scenarios {
     """
 
   with_tool(() => {
-    grids = "samples; 1 2 3 4 5; A dye >2 >1 >2 >2; volumes; 1-5; A 80; "
+    grids = "solution cells 2000 /uL; samples; 1 2 3 4 5; A dye >2 >1 >2 >2; volumes; 1-5; A 80; "
       + "additives; 2-3 4 5; A cells/4 cells/8.08 cells/5"
-    expect run_grids(grids, capacity: 300) == CommandResult { stdout: planned }
+    expect run_grids("capacity 300; minimum 1", grids) == CommandResult { stdout: planned }
   })
 }
 
 test "an arrow can't carry in over 1% too much" with scenarios {
   with_tool(() => {
-    grids =
-      "samples; 1 2; A dye/4 >2; volumes; 1-2; A 100; additives; 1 2; A cells/2 cells/4.040001"
-    expect run_grids(grids) == failed(1, "refused: A2 would be more than 1% off its level of cells")
+    grids = "solution cells 2000 /uL; samples; 1 2; A dye/4 >2; volumes; 1-2; A 100; "
+      + "additives; 1 2; A cells/2 cells/4.040001"
+    expect run_grids("capacity 200; minimum 1", grids)
+      == failed(1, "refused: A2 would be more than 1% off its level of cells")
   })
 }
 
 test "a well needs room for its sample and additives" with scenarios {
   with_tool(() => {
-    grids = "samples; 1 2; A dye >2; volumes; 1 2; A 60 80; additives; 1-2; A cells/4"
-    expect run_grids(grids)
+    grids = "solution cells 2000 /uL; samples; 1 2; A dye >2; volumes; 1 2; A 60 80; "
+      + "additives; 1-2; A cells/4"
+    expect run_grids("capacity 200; minimum 1", grids)
       == failed(1, "refused: A1 needs 125 uL of sample and additives, and is filled to 100 uL")
   })
 }
 
 test "a top-up has to reach the minimum" with scenarios {
   with_tool(() => {
-    grids = "samples; 1 2; A dye/4 >2; volumes; 1-2; A 100; additives; 1-2; A cells/80"
-    expect run_grids(grids)
+    grids = "solution cells 2000 /uL; samples; 1 2; A dye/4 >2; volumes; 1-2; A 100; "
+      + "additives; 1-2; A cells/80"
+    expect run_grids("capacity 200; minimum 1", grids)
       == failed(1, "refused: A2 needs 0.625 uL from cells, and the smallest transfer is 1 uL")
   })
 }
 
 test "a well can't get an additive unasked" with scenarios {
   with_tool(() => {
-    grids = "samples; 1 2-3; A dye/4 >2; volumes; 1-3; A 100; additives; 1-2; A cells/2"
-    expect run_grids(grids)
+    grids = "solution cells 2000 /uL; samples; 1 2-3; A dye/4 >2; volumes; 1-3; A 100; "
+      + "additives; 1-2; A cells/2"
+    expect run_grids("capacity 200; minimum 1", grids)
       == failed(2, "stdin:9: A3 draws from A2, so it needs a level of cells too")
   })
 }
 
 test "a top-up that the difference takes to 0 or less is below the minimum" with scenarios {
   with_tool(() => {
-    grids = "samples; 1; A dye; volumes; 1; A 100; "
+    grids = "solution cells 2000 /uL; samples; 1; A dye; volumes; 1; A 100; "
       + "additives; 1; A cells/100000; A a/100000; solution a"
-    expect run_grids(grids)
+    expect run_grids("capacity 200; minimum 1", grids)
       == failed(1, "refused: A1 needs less than 0.001 uL from a, and the smallest transfer is 1 uL")
   })
 }
 
 test "a file that's cut off in its grid of additives gives no plan without them" with scenarios {
   with_tool(() => {
-    grids = "samples; 1 2; A dye/10 >2; volumes; 1-2; A 100; additives; 1-2;"
-    expect run_grids(grids, capacity: 300)
+    grids = "solution cells 2000 /uL; samples; 1 2; A dye/10 >2; volumes; 1-2; A 100; "
+      + "additives; 1-2;"
+    expect run_grids("capacity 300; minimum 1", grids)
       == failed(2, "stdin:13: this grid of additives has no rows")
   })
 }
 
 test "an additive that's given again in another file is told both places" with scenarios {
   with_tool(() => {
-    grids = "samples; 1-3; A-B dye/4; volumes; 1-3; A-B 100; additives; 2-3; B cells/2;"
-    write_file("map.txt", settings(200) + grids.replace(";", "\n"))
-    write_file("more.txt", "additives\n1-3\nA-B cells/4\n")
+    grids = "solution cells 2000 /uL; samples; 1-3; A-B dye/4; volumes; 1-3; A-B 100; "
+      + "additives; 2-3; B cells/2;"
+    write_map("map.txt", dye_map("capacity 200; minimum 1", grids))
+    write_map("more.txt", "additives; 1-3; A-B cells/4;")
     expect run_command("map.txt more.txt")
       == failed(2, "more.txt:3: B2 was already given cells at map.txt:15")
   })

@@ -1,15 +1,9 @@
 // These tests run the real main on a simulated machine.
 import tasks
 import server/scenarios { CommandResult, run_command, start_command, write_file }
+import ./command { curve, failed, instrument, run_grids, with_tool }
 
-const instrument: [u8] = embed "../examples/instrument.txt"
-const curve: [u8] = embed "../examples/curve.txt"
 const curve_plan: [u8] = embed "../examples/curve.plan"
-
-fn with_tool(scene: fn()) {
-  files = [("instrument", instrument), ("curve", curve)]
-  scenarios.run(main, autostart: false, files: files, scene)
-}
 
 // Runs a series in A1 and A2, with wells of 200 uL and a minimum of 1 uL.
 fn run_pair(samples: Str, volumes: Str) -> CommandResult {
@@ -21,18 +15,21 @@ fn run_pair(samples: Str, volumes: Str) -> CommandResult {
   run_command("instrument pair")
 }
 
-// Runs these grids on a plate of 8x12, with wells of 200 uL. In `grids`, a semicolon ends a line.
-fn run_grids(minimum: Str, grids: Str) -> CommandResult {
-  settings = "plate 8x12\ncapacity 200\nminimum {minimum}\ndiluent buffer\nsolution dye 100 uM\n"
-  run_command("", input: settings + grids.replace(";", "\n"))
-}
-
-fn failed(exit_code: u8, message: Str) -> CommandResult {
-  CommandResult { exit_code, stderr: "platemap: {message}\n" }
-}
-
 fn off_dilution(transfer: Str) -> CommandResult {
   failed(1, "refused: {transfer}, which is more than 1% off its dilution")
+}
+
+// Does what main does with one file, but with no machine around it, so that a test can limit its
+// memory and its time. Returns the plan, the refusal or the mistake.
+fn outcome_of(input: [u8]) -> Text {
+  var maps = Document {}
+  add_bytes(edit maps, "map", input) catch mistake { return mistake.text() }
+  experiment = combine(maps) catch mistake { return mistake.text() }
+  planned = make_plan(experiment.layout, experiment.limits, experiment.diluent) catch refusal {
+    return refusal_text(refusal, experiment)
+  }
+
+  plan_text(planned, experiment)
 }
 
 test "the example gives its plan, from files in any order or from standard input" with scenarios {
@@ -78,7 +75,7 @@ test "a refusal calls the diluent by its name" with scenarios {
 
 test "a well that rounding would make twice as strong is refused" with scenarios {
   with_tool(() => {
-    expect run_grids("0.001", "samples; 1; A dye/1000; volumes; 1; A 0.5")
+    expect run_grids("capacity 200; minimum 0.001", "samples; 1; A dye/1000; volumes; 1; A 0.5")
       == off_dilution("A1 would get 0.001 uL from dye")
   })
 }
@@ -112,26 +109,34 @@ test "a sample may be exactly 1% off in either direction, and no more" with scen
 
       """
 
-    expect run_grids("0.001", grids) == CommandResult { stdout: planned }
-    expect run_grids("0.001", "samples; 1 2; A dye/98.999999 dye/101; volumes; 1-2; A 0.1")
-      == off_dilution("A1 would get 0.001 uL from dye")
-    expect run_grids("0.001", "samples; 1 2; A dye/99 dye/101.000001; volumes; 1-2; A 0.1")
-      == off_dilution("A2 would get 0.001 uL from dye")
+    expect run_grids("capacity 200; minimum 0.001", grids) == CommandResult { stdout: planned }
+    expect run_grids(
+      "capacity 200; minimum 0.001",
+      "samples; 1 2; A dye/98.999999 dye/101; volumes; 1-2; A 0.1",
+    ) == off_dilution("A1 would get 0.001 uL from dye")
+    expect run_grids(
+      "capacity 200; minimum 0.001",
+      "samples; 1 2; A dye/99 dye/101.000001; volumes; 1-2; A 0.1",
+    ) == off_dilution("A2 would get 0.001 uL from dye")
   })
 }
 
 test "a refusal names the last well that can't be made, whatever the reason" with scenarios {
   with_tool(() => {
-    expect run_grids("0.002", "samples; 1 2-3 4; A dye >1000 >2; volumes; 1 2-4; A 300 2.2")
-      == off_dilution("A3 would get 0.003 uL from A2")
-    expect run_grids("0.002", "samples; 1 2; A dye/1000 dye; volumes; 1 2; A 2.5 300")
-      == failed(1, "refused: A2 has to be filled to 300 uL, and a well holds 200 uL")
+    expect run_grids(
+      "capacity 200; minimum 0.002",
+      "samples; 1 2-3 4; A dye >1000 >2; volumes; 1 2-4; A 300 2.2",
+    ) == off_dilution("A3 would get 0.003 uL from A2")
+    expect run_grids(
+      "capacity 200; minimum 0.002",
+      "samples; 1 2; A dye/1000 dye; volumes; 1 2; A 2.5 300",
+    ) == failed(1, "refused: A2 has to be filled to 300 uL, and a well holds 200 uL")
   })
 }
 
 test "a sample that's both off and below the minimum is refused for the minimum" with scenarios {
   with_tool(() => {
-    expect run_grids("1", "samples; 1; A dye/1000; volumes; 1; A 2.5")
+    expect run_grids("capacity 200; minimum 1", "samples; 1; A dye/1000; volumes; 1; A 2.5")
       == failed(1, "refused: A1 needs 0.003 uL from dye, and the smallest transfer is 1 uL")
   })
 }
@@ -151,30 +156,14 @@ test "input that's wrong or can't be read exits with 2" with scenarios {
 test "a slip in the plate's size is a mistake, and doesn't use up the memory" {
   map = "plate 8000x12000\ncapacity 200\nminimum 1\ndiluent buffer\n"
     + "samples\n1-12000\nA-KUR buffer\nvolumes\n1-12000\nA-KUR 100\n"
-  outcome = tasks.isolated(limits: tasks.Limits { memory: 1 << 26 }, () => {
-    var maps = Document {}
-    maps.add_file("map", map) catch mistake { return mistake.text() }
-    _ = combine(maps) catch mistake { return mistake.text() }
-    "no mistake"
-  })
-
+  outcome = tasks.isolated(limits: tasks.Limits { memory: 1 << 26 }, () => outcome_of(map))
   expect outcome == "map:1: a plate can have at most 1000000 wells"
 }
 
 test "a tiny maximum is refused, and doesn't use up the memory" {
   map = "plate 8x12\ncapacity 200\nminimum 0.001\nmaximum 0.001\ndiluent buffer\n"
     + "samples\n1-12\nA-H buffer\nvolumes\n1-12\nA-H 200\n"
-  var maps = Document {}
-  maps.add_file("map", map)
-  experiment = combine(maps)
-  outcome = tasks.isolated(limits: tasks.Limits { memory: 1 << 26 }, () => {
-    planned = make_plan(experiment.layout, experiment.limits, experiment.diluent) catch refusal {
-      return refusal_text(refusal, experiment)
-    }
-
-    plan_text(planned, experiment)
-  })
-
+  outcome = tasks.isolated(limits: tasks.Limits { memory: 1 << 26 }, () => outcome_of(map))
   expect outcome == "splitting would add more than 5000000 steps"
 }
 
@@ -219,7 +208,7 @@ test "a grid doesn't run on into the next file" with scenarios {
 test "a misspelled 'additives' is told all three kinds of grid" with scenarios {
   with_tool(() => {
     grids = "samples; 1 2 3 4; A dye >2 >2 buffer; volumes; 1-4; A 100; additive; 1-4; A cells/4"
-    expect run_grids("1", grids) == failed(
+    expect run_grids("capacity 200; minimum 1", grids) == failed(
       2,
       "stdin:12: 'additive' isn't a row such as C or A-H, a setting, "
         + "'samples', 'volumes' or 'additives'",
@@ -229,10 +218,12 @@ test "a misspelled 'additives' is told all three kinds of grid" with scenarios {
 
 test "a thousand that's written as 1.000 isn't read as 1" with scenarios {
   with_tool(() => {
-    expect run_grids("1", "samples; 1; A dye/1.000; volumes; 1; A 100")
+    expect run_grids("capacity 200; minimum 1", "samples; 1; A dye/1.000; volumes; 1; A 100")
       == failed(2, "stdin:8: '1.000' could mean two numbers: write 1 or 1000")
-    expect run_grids("1", "solution cells 250.000 /mL; samples; 1; A cells; volumes; 1; A 100")
-      == failed(2, "stdin:6: '250.000' could mean two numbers: write 250 or 250000")
+    expect run_grids(
+      "capacity 200; minimum 1",
+      "solution cells 250.000 /mL; samples; 1; A cells; volumes; 1; A 100",
+    ) == failed(2, "stdin:6: '250.000' could mean two numbers: write 250 or 250000")
   })
 }
 
@@ -241,16 +232,10 @@ test "damaged input doesn't hang or crash the program" (position: u16, new_byte:
   var input = concat([instrument, curve])
   index = Int(position) % input.size
   if new_byte is some(byte) { input[index] = byte } else { input.truncate(index) }
-  _ = tasks.isolated(limits: tasks.Limits { cpu: :total(1s), memory: 1 << 28 }, () => {
-    var maps = Document {}
-    add_bytes(edit maps, "map", input) catch _ { return 0 }
-    experiment = combine(maps) catch _ { return 0 }
-    planned = make_plan(experiment.layout, experiment.limits, experiment.diluent) catch refusal {
-      return refusal_text(refusal, experiment).size
-    }
-
-    plan_text(planned, experiment).size
-  })
+  _ = tasks.isolated(
+    limits: tasks.Limits { cpu: :total(1s), memory: 1 << 28 },
+    () => outcome_of(input),
+  )
 }
 
 test "a reader that goes away ends the tool with 141" with scenarios {
@@ -337,16 +322,17 @@ test "a series may branch every way, in a file from a Windows editor" with scena
 
 test "the diluent of a well that an arrow fills has to reach the minimum" with scenarios {
   with_tool(() => {
-    expect run_grids("1", "samples; 1 2; A dye >1.005; volumes; 1-2; A 100")
+    expect run_grids("capacity 200; minimum 1", "samples; 1 2; A dye >1.005; volumes; 1-2; A 100")
       == failed(1, "refused: A2 needs 0.498 uL from buffer, and the smallest transfer is 1 uL")
   })
 }
 
 test "a circle of arrows is a mistake, even beside a solution" with scenarios {
   with_tool(() => {
-    expect run_grids("1", "samples; 1 2 3; A <2 >2 dye; volumes; 1-3; A 50") == failed(
-      2,
-      "stdin:8: the arrow in A1 is in a circle of arrows, with no solution to start from",
-    )
+    expect run_grids("capacity 200; minimum 1", "samples; 1 2 3; A <2 >2 dye; volumes; 1-3; A 50")
+      == failed(
+        2,
+        "stdin:8: the arrow in A1 is in a circle of arrows, with no solution to start from",
+      )
   })
 }

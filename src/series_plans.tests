@@ -1,24 +1,17 @@
 // These tests run the real main on series in which small errors add up.
-import server/scenarios { CommandResult, run_command }
-import ./main
-
-// In `grids`, a semicolon ends a line.
-fn run_grids(minimum: Str, grids: Str) -> CommandResult {
-  map = "plate 8x12; capacity 300; minimum {minimum}; diluent buffer; solution dye 100 uM; {grids}"
-  run_command("", input: map.replace(";", "\n"))
-}
-
-fn with_tool(scene: fn()) { scenarios.run(main.main, autostart: false, scene) }
+import server/scenarios { CommandResult }
+import ./command { failed, run_grids, with_tool }
 
 fn drifted(well: Str, solution: Str) -> CommandResult {
-  reason = "{well} would end more than 1% off its concentration of {solution}"
-  CommandResult { exit_code: 1, stderr: "platemap: refused: {reason}\n" }
+  failed(1, "refused: {well} would end more than 1% off its concentration of {solution}")
 }
 
 test "a sample can't drift along its series" with scenarios {
   with_tool(() => {
-    expect run_grids("0.001", "samples; 1 2-12; A dye >2; volumes; 1-11 12; A 0.05 0.101")
-      == drifted("A3", "dye")
+    expect run_grids(
+      "capacity 300; minimum 0.001",
+      "samples; 1 2-12; A dye >2; volumes; 1-11 12; A 0.05 0.101",
+    ) == drifted("A3", "dye")
   })
 }
 
@@ -26,7 +19,7 @@ test "an additive can't drift along a series" with scenarios {
   with_tool(() => {
     grids = "solution cells 1e7 /mL; samples; 1 2-12; A dye/2 >1.01; "
       + "additives; 1-12; A cells/10100; volumes; 1-11 12; A 1 101"
-    expect run_grids("0.001", grids) == drifted("A3", "cells")
+    expect run_grids("capacity 300; minimum 0.001", grids) == drifted("A3", "cells")
   })
 }
 
@@ -35,8 +28,8 @@ test "a sample may end exactly 1% off in either direction, and no more" with sce
   (left, exact, beyond) = each(("0.251", "2.9799", "2.979899"), ("0.249", "3.0199", "3.019901"))
   grids = "volumes; 1 2; A {left} 0.15; samples; 1 2; A dye/3 >"
   with_tool(() => {
-    expect run_grids("0.001", grids + exact).exit_code == 0
-    expect run_grids("0.001", grids + beyond) == drifted("A2", "dye")
+    expect run_grids("capacity 300; minimum 0.001", grids + exact).exit_code == 0
+    expect run_grids("capacity 300; minimum 0.001", grids + beyond) == drifted("A2", "dye")
   })
 }
 
@@ -44,15 +37,15 @@ test "so may an additive" with scenarios {
   (left, exact, beyond) = each(("0.251", "8.9397", "8.939699"), ("0.249", "9.0597", "9.059701"))
   grids = "samples; 1 2; A buffer >3; volumes; 1 2; A {left} 0.15; additives; 1 2; A dye/3 dye/"
   with_tool(() => {
-    expect run_grids("0.001", grids + exact).exit_code == 0
-    expect run_grids("0.001", grids + beyond) == drifted("A2", "dye")
+    expect run_grids("capacity 300; minimum 0.001", grids + exact).exit_code == 0
+    expect run_grids("capacity 300; minimum 0.001", grids + beyond) == drifted("A2", "dye")
   })
 }
 
 test "a series of blanks has no sample to drift" with scenarios {
   with_tool(() => {
     grids = "samples; 1 2-12; A buffer >2; volumes; 1-11 12; A 0.05 0.101"
-    expect run_grids("0.001", grids).exit_code == 0
+    expect run_grids("capacity 300; minimum 0.001", grids).exit_code == 0
   })
 }
 
@@ -63,15 +56,15 @@ test "a drift is named at the first well to be filled, its sample and then its a
     + "additives; 1 2 3 4; A a/80.8 a/40.4 a/20.2 a/10.1; A B/80.8 B/40.4 B/20.2 B/10.1; "
     + "samples; 1-3 4; A <2 "
   with_tool(() => {
-    expect run_grids("0.001", grids + "dye/101") == drifted("A2", "dye")
-    expect run_grids("0.001", grids + "buffer") == drifted("A2", "B")
+    expect run_grids("capacity 300; minimum 0.001", grids + "dye/101") == drifted("A2", "dye")
+    expect run_grids("capacity 300; minimum 0.001", grids + "buffer") == drifted("A2", "B")
   })
 }
 
 test "a well that fails its own checks is named before any drift" with scenarios {
   with_tool(() => {
     grids = "samples; 1 2-3; A dye >2; B dye .; volumes; 1 2 3; A 0.05 0.05 0.101; B 301 . ."
-    expect run_grids("0.001", grids).stderr
+    expect run_grids("capacity 300; minimum 0.001", grids).stderr
       == "platemap: refused: B1 has to be filled to 301 uL, and a well holds 300 uL\n"
   })
 }
@@ -109,7 +102,7 @@ test "a top-up below the minimum is left out if its well is within 1% without it
   with_tool(() => {
     grids = "solution gent 160 mg/L; samples; 1 2; A dye/4 >3.162278; B dye/2.500 >1.0; "
       + "additives; 1 2; A gent/10 gent/31.6; additives; 1-2; B .; volumes; 1-2; A 100; B 50.000"
-    expect run_grids("1", grids) == CommandResult { stdout: planned }
+    expect run_grids("capacity 300; minimum 1", grids) == CommandResult { stdout: planned }
   })
 }
 
@@ -117,7 +110,7 @@ test "top-ups that are left out can't add up to more than 1%" with scenarios {
   with_tool(() => {
     grids = "solution gent 160 mg/L; samples; 1 2-3; A dye/4 >2; "
       + "additives; 1 2 3; A gent/10 gent/19.85 gent/39.4; volumes; 1-3; A 100"
-    expect run_grids("1", grids) == drifted("A3", "gent")
+    expect run_grids("capacity 300; minimum 1", grids) == drifted("A3", "gent")
   })
 }
 
@@ -143,8 +136,10 @@ test "the Wells table shows a concentration that ends exactly 1% low" with scena
     """
 
   with_tool(() => {
-    expect run_grids("0.001", "samples; 1 2; A dye/3 >2.9799; volumes; 1 2; A 0.251 0.15")
-      == CommandResult { stdout: planned }
+    expect run_grids(
+      "capacity 300; minimum 0.001",
+      "samples; 1 2; A dye/3 >2.9799; volumes; 1 2; A 0.251 0.15",
+    ) == CommandResult { stdout: planned }
   })
 }
 
@@ -154,6 +149,6 @@ test "of two additives that drift in a series of blanks, the first by code point
     grids = "solution amp; solution Gent; samples; 1-3 4; A <2 buffer; additives; 1 2 3 4; "
       + "A amp/80.8 amp/40.4 amp/20.2 amp/10.1; A Gent/80.8 Gent/40.4 Gent/20.2 Gent/10.1; "
       + "volumes; 1 2-4; A 0.101 0.05"
-    expect run_grids("0.001", grids) == drifted("A2", "Gent")
+    expect run_grids("capacity 300; minimum 0.001", grids) == drifted("A2", "Gent")
   })
 }

@@ -1,20 +1,8 @@
 // These tests run the real main on maps that have a maximum.
-import server/scenarios { CommandResult, run_command, write_file }
-import ./main
+import server/scenarios { CommandResult, run_command }
+import ./command { failed, run_grids, run_map, with_tool, write_map }
 
 const series = "samples; 1 2 3 4; A dye >2 >2 buffer; volumes; 1-4; A 100"
-
-// In `limits` and `grids`, a semicolon ends a line.
-fn run_grids(limits: Str, grids: Str) -> CommandResult {
-  map = "plate 8x12; {limits}; diluent buffer; solution dye 100 uM; {grids}"
-  run_command("", input: map.replace(";", "\n"))
-}
-
-fn with_tool(scene: fn()) { scenarios.run(main.main, autostart: false, scene) }
-
-fn failed(exit_code: u8, message: Str) -> CommandResult {
-  CommandResult { exit_code, stderr: "platemap: {message}\n" }
-}
 
 test "a transfer above the maximum takes several steps" with scenarios {
   planned = """
@@ -100,7 +88,7 @@ test "top-ups are split too" with scenarios {
       + "solution amp 640 mg/L; solution cells 1e6 /mL; solution gent 160 mg/L; "
       + "samples; 1 2 3; A amp/4 >2 broth; additives; 1-3; A gent/10; A cells/2; "
       + "volumes; 1-3; A 100"
-    expect run_command("", input: map.replace(";", "\n")) == CommandResult { stdout: planned }
+    expect run_map(map) == CommandResult { stdout: planned }
   })
 }
 
@@ -141,12 +129,9 @@ test "the maximum may be in another file, and have decimal places" with scenario
   with_tool(() => {
     map = "diluent water; solution serum; samples; 1 2 3; A <3 serum/2 >1.5; "
       + "volumes; 1 2 3; A 50 10 45"
-    write_file("map", map.replace(";", "\n"))
-    write_file(
-      "instrument",
-      "plate 8x12\ncapacity 200\nminimum 1\nmaximum 12.5  # the small tips\n",
-    )
-    expect run_command("map instrument") == CommandResult { stdout: planned }
+    write_map("map", map)
+    write_map("tips", "plate 8x12; capacity 200; minimum 1; maximum 12.5  # the small tips;")
+    expect run_command("map tips") == CommandResult { stdout: planned }
   })
 }
 
