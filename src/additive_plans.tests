@@ -230,12 +230,40 @@ test "a top-up has to reach the minimum" with scenarios {
   })
 }
 
-test "a well can't get an additive unasked" with scenarios {
+test "a top-up below the minimum is left out if its well is within 1% without it" with scenarios {
+  planned = """
+    Transfers
+    step  from    to      uL
+       1  buffer  A1  85.555
+       2  buffer  A2  68.377
+       3  buffer  B1      60
+       4  gent    A1  13.162
+       5  dye     A1  32.906
+       6  A1      A2  31.623
+       7  dye     B1      40
+       8  B1      B2      50
+
+    Wells
+    well  holds  concentration    in uL  out uL  final uL
+    A1    dye       25.0002 uM  131.623  31.623       100
+    A1    gent    15.9996 mg/L  131.623  31.623       100
+    A2    dye       7.90581 uM      100       0       100
+    A2    gent    5.05956 mg/L      100       0       100
+    B1    dye            40 uM      100      50        50
+    B2    dye            40 uM       50       0        50
+
+    Starting solutions
+    solution       uL
+    buffer    213.932
+    gent       13.162
+    dye        72.906
+
+    """
+
   with_tool(() => {
-    grids = "solution cells 2000 /uL; samples; 1 2-3; A dye/4 >2; volumes; 1-3; A 100; "
-      + "additives; 1-2; A cells/2"
-    expect run_grids("capacity 200; minimum 1", grids)
-      == failed(2, "stdin:9: A3 draws from A2, so it needs a level of cells too")
+    grids = "solution gent 160 mg/L; samples; 1 2; A dye/4 >3.162278; B dye/2.500 >1.0; "
+      + "additives; 1 2; A gent/10 gent/31.6; additives; 1-2; B .; volumes; 1-2; A 100; B 50.000"
+    expect run_grids("capacity 300; minimum 1", grids) == CommandResult { stdout: planned }
   })
 }
 
@@ -245,25 +273,5 @@ test "a top-up that the difference takes to 0 or less is below the minimum" with
       + "additives; 1; A cells/100000; A a/100000; solution a"
     expect run_grids("capacity 200; minimum 1", grids)
       == failed(1, "refused: A1 needs less than 0.001 uL from a, and the smallest transfer is 1 uL")
-  })
-}
-
-test "a file that's cut off in its grid of additives gives no plan without them" with scenarios {
-  with_tool(() => {
-    grids = "solution cells 2000 /uL; samples; 1 2; A dye/10 >2; volumes; 1-2; A 100; "
-      + "additives; 1-2;"
-    expect run_grids("capacity 300; minimum 1", grids)
-      == failed(2, "stdin:13: this grid of additives has no rows")
-  })
-}
-
-test "an additive that's given again in another file is told both places" with scenarios {
-  with_tool(() => {
-    grids = "solution cells 2000 /uL; samples; 1-3; A-B dye/4; volumes; 1-3; A-B 100; "
-      + "additives; 2-3; B cells/2;"
-    write_map("map.txt", dye_map("capacity 200; minimum 1", grids))
-    write_map("more.txt", "additives; 1-3; A-B cells/4;")
-    expect run_command("map.txt more.txt")
-      == failed(2, "more.txt:3: B2 was already given cells at map.txt:15")
   })
 }

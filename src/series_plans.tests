@@ -1,9 +1,52 @@
-// These tests run the real main on series in which small errors add up.
-import server/scenarios { CommandResult }
+// These tests run the real main on series of wells, along which small errors add up.
+import server/scenarios { CommandResult, run_command }
 import ./command { failed, run_grids, with_tool }
 
 fn drifted(well: Str, solution: Str) -> CommandResult {
   failed(1, "refused: {well} would end more than 1% off its concentration of {solution}")
+}
+
+test "a series may branch every way, in a file from a Windows editor" with scenarios {
+  planned = """
+    Transfers
+    step  from    to    uL
+       1  buffer  B2    50
+       2  buffer  B1  22.5
+       3  buffer  A1    30
+       4  buffer  B3    90
+       5  buffer  C1    35
+       6  buffer  C2    20
+       7  dye     B2  12.5
+       8  B2      B1  22.5
+       9  B1      A1    10
+      10  B2      B3    10
+      11  B1      C1    35
+      12  C1      C2    20
+      13  C2      C3    20
+
+    Wells
+    well  holds  concentration  in uL  out uL  final uL
+    A1    dye           2.5 uM     40       0        40
+    B1    dye            10 uM     45      45         0
+    B2    dye            20 uM   62.5    32.5        30
+    B3    dye             2 uM    100       0       100
+    C1    dye             5 uM     70      20        50
+    C2    dye           2.5 uM     40      20        20
+    C3    dye           2.5 uM     20       0        20
+
+    Starting solutions
+    solution     uL
+    buffer    247.5
+    dye        12.5
+
+    """
+
+  with_tool(() => {
+    map = "\u{feff}plate 8x12; capacity 200; minimum 1; diluent buffer; solution dye 100 uM; "
+      + "dilution 2; samples; 1 2 3; A ↑4 . .; B ← dye/5 →10; C v > >1; "
+      + "volumes; 1 2 3; A 40 . .; B 0 30 100; C 50 20 20; "
+    expect run_command("", input: map.replace("; ", "\r\n")) == CommandResult { stdout: planned }
+  })
 }
 
 test "a sample can't drift along its series" with scenarios {
@@ -33,7 +76,7 @@ test "a sample may end exactly 1% off in either direction, and no more" with sce
   })
 }
 
-test "so may an additive" with scenarios {
+test "an additive may end exactly 1% off in either direction, and no more" with scenarios {
   (left, exact, beyond) = each(("0.251", "8.9397", "8.939699"), ("0.249", "9.0597", "9.059701"))
   grids = "samples; 1 2; A buffer >3; volumes; 1 2; A {left} 0.15; additives; 1 2; A dye/3 dye/"
   with_tool(() => {
@@ -66,43 +109,6 @@ test "a well that fails its own checks is named before any drift" with scenarios
     grids = "samples; 1 2-3; A dye >2; B dye .; volumes; 1 2 3; A 0.05 0.05 0.101; B 301 . ."
     expect run_grids("capacity 300; minimum 0.001", grids).stderr
       == "platemap: refused: B1 has to be filled to 301 uL, and a well holds 300 uL\n"
-  })
-}
-
-test "a top-up below the minimum is left out if its well is within 1% without it" with scenarios {
-  planned = """
-    Transfers
-    step  from    to      uL
-       1  buffer  A1  85.555
-       2  buffer  A2  68.377
-       3  buffer  B1      60
-       4  gent    A1  13.162
-       5  dye     A1  32.906
-       6  A1      A2  31.623
-       7  dye     B1      40
-       8  B1      B2      50
-
-    Wells
-    well  holds  concentration    in uL  out uL  final uL
-    A1    dye       25.0002 uM  131.623  31.623       100
-    A1    gent    15.9996 mg/L  131.623  31.623       100
-    A2    dye       7.90581 uM      100       0       100
-    A2    gent    5.05956 mg/L      100       0       100
-    B1    dye            40 uM      100      50        50
-    B2    dye            40 uM       50       0        50
-
-    Starting solutions
-    solution       uL
-    buffer    213.932
-    gent       13.162
-    dye        72.906
-
-    """
-
-  with_tool(() => {
-    grids = "solution gent 160 mg/L; samples; 1 2; A dye/4 >3.162278; B dye/2.500 >1.0; "
-      + "additives; 1 2; A gent/10 gent/31.6; additives; 1-2; B .; volumes; 1-2; A 100; B 50.000"
-    expect run_grids("capacity 300; minimum 1", grids) == CommandResult { stdout: planned }
   })
 }
 

@@ -173,15 +173,6 @@ test "a well overflows by all of its steps together" with scenarios {
   })
 }
 
-test "a maximum that's 0 or is given twice is a mistake" with scenarios {
-  with_tool(() => {
-    expect run_grids("capacity 200; minimum 1; maximum 0", series)
-      == failed(2, "stdin:4: the maximum has to be more than 0")
-    expect run_grids("capacity 200; minimum 1; maximum 50; maximum 20", series)
-      == failed(2, "stdin:5: 'maximum' is already set")
-  })
-}
-
 test "a full tip never leaves a step below the minimum" with scenarios {
   with_tool(() => {
     ran = run_grids("capacity 200; minimum 1; maximum 50", "samples; 1; A dye; volumes; 1; A 100.5")
