@@ -10,7 +10,7 @@ fn doses_for(layout: Layout, limits: Limits) -> List<Dose> {
 }
 
 // Returns the sample and the diluent for each well.
-fn split(
+fn diluted(
   rows: [(Str, Str, Factor, Volume)],
   capacity: Volume = 1000,
   minimum: Minimum = 1,
@@ -19,26 +19,28 @@ fn split(
 }
 
 test "each well of a series makes enough for the next" {
-  expect split([("A1", "dye", 1, 100), ("A2", "A1", 2, 100), ("A3", "A2", 2, 100)])
+  expect diluted([("A1", "dye", 1, 100), ("A2", "A1", 2, 100), ("A3", "A2", 2, 100)])
     == [(175, 0), (75, 75), (50, 50)]
 }
 
 test "a well makes enough for every well that's drawn from it" {
-  expect split([("A1", "dye", 2, 100), ("A2", "A1", 2, 100), ("B1", "A1", 10, 100)])
+  expect diluted([("A1", "dye", 2, 100), ("A2", "A1", 2, 100), ("B1", "A1", 10, 100)])
     == [(80, 80), (50, 50), (10, 90)]
 }
 
 test "the diluent makes up for a rounded sample" {
-  expect split([("A1", "dye", 3, 100)]) == [(33, 67)]
+  expect diluted([("A1", "dye", 3, 100)]) == [(33, 67)]
 }
 
 test "a blank is all diluent, which has to reach the minimum" {
-  expect split([("A1", "water", 1, 50), ("A2", "A1", 2, 100)]) == [(0, 100), (50, 50)]
-  expect split([("A1", "water", 1, each<Volume>(0, 9))], minimum: 10) fails :too_little(:diluent, _)
+  expect diluted([("A1", "water", 1, 50), ("A2", "A1", 2, 100)]) == [(0, 100), (50, 50)]
+  expect diluted([("A1", "water", 1, each<Volume>(0, 9))], minimum: 10) fails :too_little(
+    :diluent, _,
+  )
 }
 
 test "a well may end empty" {
-  expect split([("A1", "dye", 5, 0), ("A2", "A1", 2, 100)]) == [(10, 40), (50, 50)]
+  expect diluted([("A1", "dye", 5, 0), ("A2", "A1", 2, 100)]) == [(10, 40), (50, 50)]
 }
 
 test "a well overflows by what it holds before it's drawn from" {
@@ -55,33 +57,33 @@ test "volumes too large to add up are an overflow" {
 }
 
 test "the minimum applies to the sample and to the diluent" {
-  expect split([("A1", "dye", 10, 100), ("A2", "dye", 1.25, 50)], minimum: 10).size == 2
-  expect split([("A1", "dye", 10, 100)], minimum: 11) fails :too_little(:sample(_), _)
-  expect split([("A1", "dye", 1.25, 50)], minimum: 11) fails :too_little(:diluent, _)
+  expect diluted([("A1", "dye", 10, 100), ("A2", "dye", 1.25, 50)], minimum: 10).size == 2
+  expect diluted([("A1", "dye", 10, 100)], minimum: 11) fails :too_little(:sample(_), _)
+  expect diluted([("A1", "dye", 1.25, 50)], minimum: 11) fails :too_little(:diluent, _)
 }
 
 test "a transfer that rounds to nothing is refused, and not left out" {
-  expect split([("A1", "dye", 1000, 100)]) fails :too_little(:sample(_), _)
-  expect split([("A1", "dye", 1.001, 100)]) fails :too_little(:diluent, _)
+  expect diluted([("A1", "dye", 1000, 100)]) fails :too_little(:sample(_), _)
+  expect diluted([("A1", "dye", 1.001, 100)]) fails :too_little(:diluent, _)
 }
 
 test "a sample is judged by what its well holds before it's drawn from" {
-  expect split([("A1", "dye", 100, 150)]) fails :off_dilution(_, _)
-  expect split([("A1", "dye", 100, 150), ("A2", "A1", 2, 100)]) == [(2, 198), (50, 50)]
-  expect split([("A1", "dye", 100, 100), ("A2", "A1", 2, 100)]) fails :off_dilution(_, _)
+  expect diluted([("A1", "dye", 100, 150)]) fails :off_dilution(_, _)
+  expect diluted([("A1", "dye", 100, 150), ("A2", "A1", 2, 100)]) == [(2, 198), (50, 50)]
+  expect diluted([("A1", "dye", 100, 100), ("A2", "A1", 2, 100)]) fails :off_dilution(_, _)
 }
 
 test "each well is measured as if its source were exactly right" {
   // Each step is 1% too weak.
-  expect split([("A1", "dye", 3, 67), ("A2", "A1", 3, 67), ("A3", "A2", 3, 100)])
+  expect diluted([("A1", "dye", 3, 67), ("A2", "A1", 3, 67), ("A3", "A2", 3, 100)])
     == [(33, 67), (33, 67), (33, 67)]
 }
 
 test "a well that's off its dilution is refused for a limit that it also breaks" {
-  expect split([("A1", "dye", 1.5, 5)], capacity: 5, minimum: 2) fails :off_dilution(_, _)
-  expect split([("A1", "dye", 1.5, 5)], capacity: 4) fails :overflow(_)
-  expect split([("A1", "dye", 1.5, 5)], minimum: 4) fails :too_little(:sample(_), _)
-  expect split([("A1", "dye", 1.5, 5)], minimum: 3) fails :too_little(:diluent, _)
+  expect diluted([("A1", "dye", 1.5, 5)], capacity: 5, minimum: 2) fails :off_dilution(_, _)
+  expect diluted([("A1", "dye", 1.5, 5)], capacity: 4) fails :overflow(_)
+  expect diluted([("A1", "dye", 1.5, 5)], minimum: 4) fails :too_little(:sample(_), _)
+  expect diluted([("A1", "dye", 1.5, 5)], minimum: 3) fails :too_little(:diluent, _)
 }
 
 // Returns the sample, the top-ups and the diluent for each well.
