@@ -20,28 +20,17 @@
     refused gives me no transfers to run.
 
 ## Other rules that a user would notice
-- All the diluent is dispensed first. Top-ups follow, one additive at a time by name, and samples
-  come last. Each goes in reading order, except that a well's source is moved ahead of it. Totals
-  are listed in the order of first use.
-- "By name" means by Unicode code point, so `Gent` comes before `cells`.
-- Totals include no dead volume.
-- A well may be filled exactly to its capacity, and a transfer may be exactly the minimum.
-- A transfer above the maximum takes as few steps as possible, one straight after another. Each is
-  as large as it can be while leaving the minimum for each later one.
-- Whether a top-up is left out is decided before any takes up a difference, and as if its source
-  were exactly at its level. One that falls below the minimum by taking up the difference is
-  refused, as needing "less than 0.001 uL" if it comes to 0 or less.
-- The minimum is compared with the rounded volume. It applies to diluent too, even if its volume
-  would round to nothing, unless the well's top-ups take its place.
-- A well has one source, any additives, and the plate's one diluent. Two cells that give a well a
-  sample, two that give it a volume, or two that give it the same additive are a mistake. Its
-  different additives may come from one grid, as when a row is repeated.
-- A well that's drawn from a blank has no sample either, so only its additives can drift, and with
-  additives it has only their lines.
-- A well is filled once. It's never refilled between draws to avoid an overflow.
-- A final volume may be 0 if the well feeds another. If it feeds none, it's below the minimum.
+- The diluent, each additive's top-ups and the samples all go to the wells in the order of filling.
+- Totals are listed in the order of first use, and include no dead volume.
+- Whether a top-up is left out is decided as if its source were exactly at its level.
+- A top-up that falls below the minimum by taking up a difference is refused, and isn't left out.
+- A refusal gives a volume of 0 or less as "less than 0.001 uL".
+- Two cells that give a well a sample, or two that give it a volume, are a mistake even if they
+  agree. A well's different additives may come from one grid, as when a row is repeated.
+- A well that's drawn from a blank has no sample either, so only its additives can drift. In the
+  Wells table, a well with additives and no sample has only their lines.
+- A well that ends empty still has to be within 1% of its concentrations.
 - A factor is 1 or more, with up to six decimal places. The diluent can't be given one above 1.
-- Concentrations are shown to six significant digits, in their solution's unit.
 - A name is one word. It can't be `.`, contain `/`, begin with an arrow (`v` counts if it's alone or
   before a digit), or be the name of a well on the plate in either case.
 - A name may use any alphabet, even if it then looks like a well, as `А1` with a Cyrillic А does.
@@ -53,12 +42,6 @@
 - A file needn't end with a line break, but files can only be joined and piped in if each one does.
 - Byte-order marks are skipped at the start of any line, since it may have begun a joined file.
 - A grid ends at the next setting, the next grid or the end of its file. If it has no rows by then,
-  with or without its column numbers, that's a mistake at the line of its first word.
+  with or without its column numbers, the mistake is at the line of its first word.
 - Maps in which no well has a sample are a mistake.
-- Only one mistake or refusal is reported in a run. If wells fail their own checks, the refusal
-  names the last of them in the order of filling, since the earlier wells' volumes depend on it. If
-  that well has several faults, it gives the first of these, taking additives by name: an overflow,
-  no room for its sample and top-ups, too little sample, too small a top-up, too little diluent, a
-  sample, a top-up or diluent that can't be split, a sample that's more than 1% off, and an additive
-  that's more than 1% off.
-- A well that ends empty still has to be within 1% of its concentrations.
+- Only one mistake is reported in a run.

@@ -1,14 +1,18 @@
 # platemap
 
-Turns text maps of a sample plate into an ordered list of liquid transfers. It overlays your grids
-of samples, additives and final volumes, follows the dilution arrows, and works backward to what
-each well needs. It also gives each well's concentrations, and the total of each starting solution.
+platemap is for people who set up experiments on a sample plate, which is a tray of small wells in
+lettered rows and numbered columns. You type grids of the samples, additives and final volumes that
+you want, with an arrow wherever a well is diluted from its neighbor. It works backward to what each
+well needs, and prints the liquid transfers in order. It also prints each well's concentrations, and
+the total that you need of each starting solution.
+
+## Making a plan
+Build the command in this folder, and give it the files that hold your settings and grids:
 
     stet build -o tmp/platemap
     tmp/platemap examples/instrument.txt examples/curve.txt
 
-It combines all the files that you name, in any order, or reads standard input if there are none.
-These are the two above:
+These are the two files:
 
 ```
 # The plate and the instrument. Volumes are in microliters.
@@ -66,10 +70,17 @@ dye           175
 serum       6.667
 ```
 
+The command combines all the files that you name, in any order. If you name none, it reads standard
+input.
+
+**Name your files, and don't join them with `cat`.** If a file ends in a comment with no line break,
+joining puts the next file's first line into that comment. A `maximum 50` on that line would be lost
+without a warning. Files that you name are read one at a time, so that can't happen to them.
+
 | Exit code | Meaning |
 |-|-|
 | 0 | The plan was printed. |
-| 1 | The plan is refused: a well would overflow or have no room for its additives, a transfer would be below the minimum or can't be split, a sample or an additive would be more than 1% off, or splitting would add too many steps. |
+| 1 | The plan is refused, for a reason in [Why a plan is refused](#why-a-plan-is-refused). |
 | 2 | A map or the command line has a mistake, or a file can't be read. |
 | 3 | The plan couldn't be written in full. |
 | 101 | The command crashed. |
@@ -133,8 +144,9 @@ A-H  100
 
 ## Additives
 In an `additives` grid, `cells/4` asks that a quarter of the finished well be `cells`, whatever its
-series does. Additives replace diluent, so a well's sample and its volume stay as they are. Several
-grids may give one well different additives, and a blank may have them too.
+series does. That's the well's *level* of `cells`, and what it gets from the starting solution to
+reach that level is its *top-up*. Additives replace diluent, so a well's sample and its volume stay
+as they are. Several grids may give one well different additives, and a blank may have them too.
 
 This is a checkerboard of two drugs, with the same cells in every well. `amp` falls along each row,
 and `gent` down each column:
@@ -225,10 +237,7 @@ step 2 is 49.5 µL: a full tip would leave only 0.5. If no steps fit both limits
 `minimum 30` and `maximum 50`, the plan is refused. So is every plan if the maximum is below the
 minimum.
 
-Splitting may add up to 5,000,000 steps to the plan's whole transfers. A plan that passes every
-other check and needs more is refused:
-
-    refused: splitting would add more than 5000000 steps
+Splitting may add up to 5,000,000 steps to the plan's whole transfers.
 
 ## Rounding
 A well's exact share of its source is the volume that it's filled to, before anything is drawn from
@@ -252,120 +261,90 @@ Those checks judge each well as if its source were exactly right, but errors add
 So if every well passes them, each concentration that the transfers really make is compared with the
 one that you asked for. For a sample, that's its solution's divided by every factor along its
 series. For an additive, it's its solution's divided by the well's factor for it. If one is more
-than 1% above or below, the plan is refused. The message names the first such well in the order of
-filling, taking its sample and then its additives by name:
-
-    refused: A3 would end more than 1% off its concentration of dye
+than 1% above or below, the plan is refused.
 
 Exactly 1% is always accepted. The comparison keeps 18 decimal places, so a concentration may also
 pass if it's beyond 1% by up to 4 parts in 10^18 for each well in use. Even with 1,000,000 wells,
-nothing over 1.0000000004% passes. The Wells table gives the concentration that the transfers make.
+nothing over 1.0000000004% passes.
 
-## What's proved
-These rules hold for any plate, in any run that finishes. They're about the plan that's worked out
-from your settings and grids. Reading those from the text, and putting the plan into the printed
-tables and messages, are only tested.
+The Wells table gives the concentrations that the transfers make, in their solutions' units. Each is
+cut off after 18 digits in every well, and is then shown to the nearest six, with a tie rounded up.
 
-**The maps.** If they're accepted:
-- Each well has the source, the factor and the final volume that were typed for it, in any grid and
-  under any range. An arrow draws from the neighbor behind it, and takes `dilution` only if it has
-  no factor of its own. No cell's factor ends in `.000`.
-- Each well has just the additives that were typed for it, at their factors, and they include all
-  of its source's. Each is a declared solution, and isn't the one that the well's series starts
-  from.
-- No cell is ignored or overruled by another, and no well is added or is off the plate.
-- The plate has at most 1,000,000 wells.
-- Each series starts from the diluent or a declared solution.
-- The capacity, the minimum, the maximum, the diluent and the solutions are the ones in the
-  settings.
+## Why a plan is refused
+If your maps have no mistake but can't be made, the command prints one reason and no transfers:
 
-**The transfers,** before any is split into steps.
-- What goes into each well, less what comes out, is exactly its final volume.
-- Nothing goes into a well after it has been drawn from, and no well gives more than it holds.
-- No well ever holds more than its capacity.
-- No transfer is below the minimum.
-- Each well gets its factor's share of its source, to the nearest 0.001 µL with a tie rounded up,
-  and the rest is top-ups and diluent. All the diluent is dispensed first. A well gets at most one
-  sample, after its top-ups.
-- Each well's sample is within 1% of its exact share.
-- Each top-up is the volume that "Rounding" gives, and is left out just where that says.
-- Each additive is within 1% of its share, counting its top-up and what its arrow carries in.
-- Each concentration that they make, of a sample or an additive, is within 1% of the one that you
-  asked for, however long its series, give or take the 4 parts in 10^18 for each well.
-- Nothing goes into a well that isn't on the map, or comes from anywhere but that well's source, its
-  additives and the diluent.
-- Each starting solution's total is exactly what the transfers take from it.
+    platemap: refused: A1 has to be filled to 225 uL, and a well holds 200 uL
 
-**The steps** that the transfers are split into.
-- No step is above the maximum or below the minimum.
-- A transfer's steps come together in its place, have its source and its well, and add up to it.
-- They're as few as possible, so with no maximum there's just one. Each fills the tip, unless all
-  the later ones are down to the minimum.
-- There are at most 5,000,000 more steps than transfers.
-- The steps move just what the whole transfers do, into and out of each well and from each solution.
-- Nothing goes into a well after a step has drawn from it. No step overflows a well, or takes more
-  than it holds.
+The wells are filled in reading order, except that a well's source is moved ahead of it. If any
+wells have faults of their own, the message is about the last of them in that order, since the
+earlier wells' volumes depend on it. It gives the first of these faults that the well has:
 
-**The wells.**
-- A well's volumes in and out are the sums of its transfers.
-- A well that gets a sample holds its source's solution, in the same unit. Its concentration is its
-  source's, times the share of the well that the sample makes up. No other well is said to hold a
-  sample.
-- A well is said to hold its own additives and no others. Each one's concentration is what its
-  top-up and the sample from the source make together.
-- Each well's concentrations are cut off after 18 digits. Rounding one to six gives the nearest,
-  with a tie rounded up.
+| Fault | What the message says of the well |
+|-|-|
+| 1. It would overflow before it's drawn from. | `has to be filled to 225 uL, and a well holds 200 uL` |
+| 2. Its sample and top-ups don't fit. | `needs 125 uL of sample and additives, and is filled to 100 uL` |
+| 3. A transfer into it is below the minimum. | `needs 0.498 uL from buffer, and the smallest transfer is 1 uL` |
+| 4. A transfer into it can't be split. | `needs 55 uL from dye, which can't be split into steps of at least 30 uL and at most 50 uL` |
+| 5. Its sample is more than 1% off its share. | `would get 0.001 uL from dye, which is more than 1% off its dilution` |
+| 6. An additive is more than 1% off its share. | `would be more than 1% off its level of cells` |
 
-**Refusals.**
-- A plan is only refused if, with each well filled once with the volumes that "Rounding" gives, it
-  has one of the faults below. Other volumes aren't tried, so a sample of 0.999 µL is refused at
-  `minimum 1` although 1 µL would be within 1%.
-- If any well has a fault of its own, the refusal is about the last such well in the order of
-  filling, and any volume in it is the one that breaks the limit. It gives that well's first fault
-  in this order, taking additives by name:
-  1. The well would overflow.
-  2. It has no room for its sample and top-ups.
-  3. Its sample, a top-up or its diluent is below the minimum.
-  4. One of those can't be split into steps within both limits.
-  5. Its sample is more than 1% off.
-  6. An additive is more than 1% off.
-- Otherwise it's for one of two faults of the plan as a whole:
-  1. A concentration would end more than 1% off. The one that's named really would, by exact
-     arithmetic, and all those before it are within 1%, as finely as that's judged.
-  2. All the concentrations are within 1%, and splitting would add more than 5,000,000 steps.
-- A volume of 0 is below the minimum too, if the well needs that liquid. Every well but a blank
-  needs a sample. A blank, or a well with a factor above 1, needs diluent unless top-ups take its
-  place. A top-up that takes up a difference is still needed. So a well that feeds no other can't
-  have a final volume of 0.
+For faults 3 and 4, the sample is judged first, then the top-ups, and then the diluent. Additives
+and their top-ups are always taken by name.
 
-**The command,** once its command line is accepted:
-- It only prints to standard output after a plan has been accepted. A refusal exits with 1, and
-  prints nothing there.
-- If it exits with 0, it has read all the files that you named, or else standard input, and has
-  printed the report of the plan for those maps and their limits, and nothing else.
+If no well has a fault of its own, the plan as a whole may still have one of these, in this order:
 
-## What's only tested
-- Sorting the text into settings and grids, with their comments, labels, names, units and line
-  endings.
-- Reading numbers. The proofs read a volume or a factor with the same functions as the code does,
-  and share its test of whether a well is on the plate. Catching `.000` in a setting is only tested.
-- That maps with no mistake are accepted, and that those with one get the right message.
-- The order of the wells, apart from each coming after its source, and the order of the totals.
-- That all the top-ups come before any sample, one additive at a time by name, and the order and
-  units of the additives' lines.
-- Writing the report and the messages: that Transfers lists every step in order, that the other two
-  tables are made from the same plan and leave nothing out, which number goes in which column,
-  "final uL" as "in" less "out", and how numbers and wells' names are spelled.
+| Fault | What the message says |
+|-|-|
+| 7. Small errors add up to more than 1% along a series. | `A3 would end more than 1% off its concentration of dye` |
+| 8. The maximum makes too many steps. | `splitting would add more than 5000000 steps` |
 
-Several tests type random maps of up to 20 wells: with up to three additives, with none, with a
-maximum, with rounded levels, and as one long series of small volumes. They type them as several
-grids in two files, with ranges, four solutions, bare arrows and rows after Z. They compare the
-steps and their order, or the refusal, with a model's. They also carry out each printed plan on a
-simulated plate, and compare every number with what they find there. One checks that a maximum
-leaves the other two tables as they are. Another tries every way to put arrows in four wells, and
-scripts fill 1,000,000: plainly, with an additive and with a maximum. One more prints the most steps
-that splitting may add.
+For fault 7, the message names the first such well to be filled, and takes its sample before its
+additives.
 
-## What's checked at run time
-It isn't proved that the command never crashes. Arithmetic, indexes and lookups that the compiler
-can't prove safe are checked as it runs, and a failed check ends it with 101.
+A well may be filled exactly to its capacity, and a transfer may be exactly the minimum. Each well
+is filled only once, with the volumes that [Rounding](#rounding) gives, and no others are tried. So
+a sample of 0.999 µL is refused at `minimum 1`, although 1 µL would be within 1%.
+
+A volume that comes to 0 is below the minimum too, if the well needs that liquid. Every well but a
+blank needs a sample. A blank, or a well with a factor above 1, needs diluent unless top-ups take
+its place. So a well can only have a final volume of 0 if it feeds another.
+
+## What's proved and what's only tested
+The compiler proves these rules for every plate, in any run that finishes:
+
+- **The plan follows your maps.** Once the text has been sorted into settings and grids, each well
+  has just the source, the factor, the additives and the final volume that were typed for it. No
+  cell is ignored, and no well is added.
+- **The volumes add up.** Each well ends with exactly its final volume, and each starting solution's
+  total is exactly what the transfers take from it.
+- **The instrument can carry it out.** No well overflows, gives more than it holds, or is drawn from
+  before it's filled. No step is below the minimum or above the maximum.
+- **Splitting changes only the steps.** A transfer's steps add up to it and are as few as possible,
+  and at most 5,000,000 are added in all.
+- **The concentrations are right.** Each sample and top-up has the volume that "Rounding" gives, and
+  each concentration ends within 1% of what you asked for, as finely as that section says. Those
+  that are worked out for the Wells table are the ones that the transfers make.
+- **A refusal is true.** A plan is only refused for one of the eight faults above, and the well, the
+  fault and the volume are the ones that the order above picks.
+- **Only an accepted plan is printed.** A refusal exits with 1 and prints no transfers. If a command
+  line is accepted and the command exits with 0, it has read all of your files and printed the plan
+  for them.
+
+These jobs are only tested:
+
+- Reading the text is only tested, with its comments, labels, names, units and numbers. The proofs
+  read numbers, and ask whether a well is on the plate, with the same functions as the code.
+- It's only tested that maps with no mistake are accepted, and that a mistake gets the right
+  message.
+- It's proved that the diluent goes first, and that each well is filled before it's drawn from. The
+  rest of the order of wells, top-ups and totals is only tested.
+- Writing the plan into its three tables, and a refusal into its message, is only tested.
+
+Some tests type random maps of up to 20 wells, and compare each answer with a separate model's. They
+also carry out each printed plan on a simulated plate. Scripts run plates of 1,000,000 wells.
+
+It isn't proved that the command never crashes. Arithmetic and lookups that the compiler can't prove
+safe are checked as it runs, and a failed check ends it with 101.
+
+To check all of this yourself, run `stet prove --thorough` and `stet test --thorough --scripts`.
+`stet prove --list-claims` prints the exact wording of what's proved.
