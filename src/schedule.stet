@@ -128,9 +128,7 @@ fn diluent_transfers(doses: [Dose], bottle: Source) -> List<Transfer> {
   claim is_diluent_stage(result, doses, bottle)
 
   var transfers = List<Transfer>()
-  for at, dose in doses {
-    invariant is_diluent_stage(transfers, doses[..at], bottle)
-
+  for dose in doses {
     if dose.diluent > 0 {
       transfers.push(Transfer { from: bottle, to: dose.well, volume: dose.diluent })
     }
@@ -150,9 +148,7 @@ fn top_up_transfers(doses: [Dose]) -> List<Transfer> {
     add_top_ups(edit transfers, dose)
   }
 
-  spec unsorted = transfers
   transfers.sort_by(transfer => transfer.from.name())
-  proof sorting_keeps_the_stage(transfers, unsorted, doses)
   transfers
 }
 

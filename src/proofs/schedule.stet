@@ -95,15 +95,6 @@ spec fn is_sample_stage(transfers: [Transfer], doses: [Dose]) -> Bool {
   }
 }
 
-proof fn sorting_keeps_the_stage(sorted: [Transfer], unsorted: [Transfer], doses: [Dose]) {
-  require is_permutation(sorted, unsorted), is_top_up_stage(unsorted, doses)
-  claim is_top_up_stage(sorted, doses)
-
-  prove every transfer in sorted { unsorted.has(transfer) }
-  prove every well: Well { incoming(sorted, well) == incoming(unsorted, well) }
-  prove every limits: Limits { steps_added(sorted, limits) == steps_added(unsorted, limits) }
-}
-
 proof fn dosed_in_three_stages(doses: [Dose], source: Source, well: Well, bottle: Source) {
   claim dosed_from(doses, source, well, bottle)
     == (if source == bottle { dosed_diluent(doses, well) } else { 0 })
