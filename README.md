@@ -314,7 +314,7 @@ The compiler proves these rules for every plate, in any run that finishes:
 
 - **The plan follows your maps.** Once the text has been sorted into settings and grids, each well
   has just the source, the factor, the additives and the final volume that were typed for it. No
-  cell is ignored, and no well is added.
+  cell is ignored, and no well is added. The limits and the solutions are those in your settings.
 - **The volumes add up.** Each well ends with exactly its final volume, and each starting solution's
   total is exactly what the transfers take from it.
 - **The instrument can carry it out.** No well overflows, gives more than it holds, or is drawn from
@@ -323,7 +323,8 @@ The compiler proves these rules for every plate, in any run that finishes:
   and at most 5,000,000 are added in all.
 - **The concentrations are right.** Each sample and top-up has the volume that "Rounding" gives, and
   each concentration ends within 1% of what you asked for, as finely as that section says. Those
-  that are worked out for the Wells table are the ones that the transfers make.
+  that are worked out for the Wells table are the ones that the transfers make, cut off after 18
+  digits in each well.
 - **A refusal is true.** A plan is only refused for one of the eight faults above, and the well, the
   fault and the volume are the ones that the order above picks.
 - **Only an accepted plan is printed.** A refusal exits with 1 and prints no transfers. If a command
