@@ -1,4 +1,4 @@
-// The terms and lemmas that only the proof of merging the grids uses.
+// The terms that describe an overlay of the grids, and the lemmas that merging them needs.
 part of overlay
 
 // Whether these cells are all that was typed in the grids of one kind, and nothing else.
